@@ -1,0 +1,95 @@
+// From the length of a bar to the counts that could have drawn it.
+//
+// A tool may round a bar down, up or to the nearest mark, so all that's known is that the count is
+// less than one mark away from the bar.
+import ./buckets { Count }
+
+pub type Requests = Int where it >= 0
+
+// So many requests for so many marks.
+pub data Rate { requests: Requests, marks: Int } where marks > 0
+
+// What one mark is worth, which may only be known to lie between two rates.
+pub data Scale { low: Rate, high: Rate? }
+
+// A row that has both a bar and a printed count.
+pub data Sample { marks: Size, count: Requests }
+
+pub type Verdict = agrees | too_long | too_short
+
+pub type Uncountable = no_upper_bound | no_whole_count | too_large
+
+pub fn Scale.exactly(rate: Rate) -> Scale { Scale { low: rate, high: rate } }
+
+fn Rate.is_below(self, other: Rate) -> Bool {
+  i128(@requests) * other.marks < i128(other.requests) * @marks
+}
+
+// Says whether the bar's length suits the count.
+pub fn Scale.judge(self, sample: Sample) -> Verdict {
+  if sample.count == 0 {
+    return if sample.marks == 0 { :agrees } else { :too_long }
+  }
+
+  if i128(sample.count) * @low.marks <= i128(sample.marks - 1) * @low.requests { return :too_long }
+  if @high is some(high)
+      and i128(sample.count) * high.marks >= i128(sample.marks + 1) * high.requests {
+    return :too_short
+  }
+
+  :agrees
+}
+
+pub fn Scale.possible_counts(self, marks: Size) -> Count {
+  // A count that draws this bar, however it's rounded, is never ruled out.
+  claim if succeeds and @high == @low {
+    every count: Requests {
+      if draws(count, @low, marks) { result.least <= count <= result.most }
+    }
+  }
+
+  high = @high else fail Uncountable.no_upper_bound
+  least = if marks == 0 { i128(0) } else { i128(marks - 1) * @low.requests / @low.marks + 1 }
+  most = (i128(marks + 1) * high.requests - 1).floor_div(high.marks)
+  if most < least { fail Uncountable.no_whole_count }
+  if most > Int.max_value() { fail Uncountable.too_large }
+  Count { least: Int(least), most: Int(most) }
+}
+
+// Whether rounding down or rounding up gives this many marks. Rounding to the nearest is one of
+// those.
+spec fn draws(count: Int, rate: Rate, marks: Int) -> Bool {
+  rate.requests > 0
+    and (marks == (count * rate.marks) / rate.requests
+      or marks == (count * rate.marks + rate.requests - 1) / rate.requests)
+}
+
+// A sample agrees with the rates that are strictly between these two.
+fn Sample.lowest_rate(self) -> Rate { Rate { requests: @count, marks: @marks + 1 } }
+
+fn Sample.highest_rate(self) -> Rate? {
+  if @marks > 1 { Rate { requests: @count, marks: @marks - 1 } } else { none }
+}
+
+// Works out the scale of a chart that doesn't state one: the range of rates that the most samples
+// agree with.
+pub fn infer_scale(samples: [Sample]) -> Scale {
+  // A count of zero agrees with every rate or with none, so it tells nothing.
+  telling = samples.filter(sample => sample.count > 0)
+  var lows = telling.map(sample => sample.lowest_rate())
+  var highs = telling.filter_map(sample => sample.highest_rate())
+  lows.sort_with((a, b) => a.is_below(b))
+  highs.sort_with((a, b) => a.is_below(b))
+
+  var best = Scale { low: Rate { requests: 0, marks: 1 }, high: none }, best_votes = 0
+  for index, low in lows {
+    passed = highs.partition_point(high => not low.is_below(high))
+    votes = index + 1 - passed
+    if votes > best_votes {
+      best = Scale { low, high: highs.get(passed) }
+      best_votes = votes
+    }
+  }
+
+  best
+}

@@ -43,19 +43,28 @@ pub fn Number.times(self, factor: Int) -> Int? {
 // One unit of the number's last digit.
 pub fn Number.step(self) -> Number { Number { digits: "1", places: @places } }
 
-// Skips spaces and reads the first of the choices that comes next. If none does, it reads nothing.
-// A choice that ends with a letter has to end a word.
+// Skips spaces and reads the first of the choices that comes next, in capitals or not. If none
+// does, it reads nothing. A choice that ends with a letter has to end a word.
 pub fn eat_any(edit scanner: Scanner, choices: [Str]) -> Bool {
   for choice in choices {
     var ahead = copy scanner
     ahead.skip_while(" ")
-    if not ahead.eat(choice) { continue }
+    if not eat_no_case(edit ahead, choice) { continue }
     if is_letter(choice.bytes.last()) and is_letter(ahead.peek_byte()) { continue }
     scanner = ahead
     return true
   }
 
   false
+}
+
+fn eat_no_case(edit scanner: Scanner, lower: Str) -> Bool {
+  for wanted in lower.chars {
+    found = scanner.next() else return false
+    if found.lower_ascii() != wanted { return false }
+  }
+
+  true
 }
 
 fn is_letter(byte: u8?) -> Bool { byte is some(present) and present.is_letter() }

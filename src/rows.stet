@@ -1,0 +1,62 @@
+// One row of a chart: a range of times, with a bar, a count, both or neither.
+import scan { Scanner }
+import ./numbers { Number, eat_any, read_number }
+import ./ranges { Range, read_range }
+
+pub data Row { range: Range, marks: Size, count: Number? }
+
+// What stands beside a range.
+pub data Tally { marks: Size = 0, count: Number? = none }
+
+const margin = ascii_set(" |")
+const punctuation = ascii_set(" |:;=()[]_")
+
+const count_words: List<Str> = [
+  "n", "x", "count", "requests", "request", "reqs", "req", "samples", "sample", "hits", "hit",
+]
+
+// The line has to be simplified first. Every part of it has to be understood, or it isn't a row.
+pub fn read_row(line: Str) -> Row? {
+  var scanner = scan.new(line)
+  leading_marks = read_leading_marks(edit scanner)
+  range = try read_range(edit scanner)
+  tally = try read_tally(edit scanner, Tally { marks: leading_marks })
+  Row { range, marks: tally.marks, count: tally.count }
+}
+
+// Some charts put the bar before the range.
+pub fn read_leading_marks(edit scanner: Scanner) -> Size {
+  scanner.skip_while(margin)
+  marks = scanner.eat_while("#").size
+  scanner.skip_while(margin)
+  marks
+}
+
+// Reads to the end of the line. There may be one bar and one count, in either order, and any
+// percentages, which are ignored.
+pub fn read_tally(edit scanner: Scanner, take so_far: Tally) -> Tally? {
+  var tally = so_far
+  loop {
+    scanner.skip_while(punctuation)
+    if scanner.is_at_end() { return tally }
+
+    marks = scanner.eat_while("#").size
+    if marks > 0 {
+      if tally.marks > 0 { return none }
+      tally.marks = marks
+    } else if read_number(edit scanner) is some(number) {
+      if eat_any(edit scanner, ["%"]) { continue }
+      if tally.count is not none or number.places > 0 { return none }
+      tally.count = number
+    } else if not eat_any(edit scanner, count_words) and not eat_padding(edit scanner) {
+      return none
+    }
+  }
+}
+
+const padding = ascii_set(".,-")
+
+// These may fill out a bar or separate columns, but just before a digit they're part of a number.
+fn eat_padding(edit scanner: Scanner) -> Bool {
+  not scanner.eat_while(padding).is_empty() and scanner.peek_byte() is not some('0'..='9')
+}

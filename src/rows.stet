@@ -17,6 +17,8 @@ const count_words: List<Str> = [
 
 // The line has to be simplified first. Every part of it has to be understood, or it isn't a row.
 pub fn read_row(line: Str) -> Row? {
+  if line.contains("==") { return none }  // It's a bar of another kind, and not an empty one.
+
   var scanner = scan.new(line)
   leading_marks = read_leading_marks(edit scanner)
   range = try read_range(edit scanner)

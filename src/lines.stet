@@ -1,0 +1,85 @@
+// Sorts the lines of a message into rows and the text around them.
+import scan
+import ./numbers { digits, eat_any }
+import ./ranges { read_range }
+import ./rows { Row, Tally, read_leading_marks, read_row, read_tally }
+import ./symbols { simplify }
+
+pub type Kind =
+  | blank
+  | row(Row)
+  | broken_row  // Taking this for prose could lose a chart's slowest requests.
+  | stray_bar   // After a row, this is the rest of a bar that was wrapped.
+  | prose
+
+// `text` has been simplified.
+pub data Line { number: Int, text: Text, kind: Kind }
+
+pub fn read_line(number: Int, written: Str) -> Line {
+  text = simplify(written)
+  Line { number, text, kind: if written.is_blank() { :blank } else { classify(text) } }
+}
+
+fn classify(text: Str) -> Kind {
+  if read_row(text) is some(row) { return :row(row) }
+  if starts_like_row(text) or has_labeled_bar(text) or has_labeled_count(text) {
+    return :broken_row
+  }
+
+  if tally_in(text) is some(tally) and tally.marks > 0 { return :stray_bar }
+  :prose
+}
+
+fn tally_in(text: Str) -> Tally? {
+  var scanner = scan.new(text)
+  read_tally(edit scanner, Tally {})
+}
+
+const before_count = ascii_set(" :([")
+
+// A range, and then something that may be a bar or a count.
+fn starts_like_row(text: Str) -> Bool {
+  var scanner = scan.new(text)
+  _ = read_leading_marks(edit scanner)
+  if read_range(edit scanner) is none { return false }
+
+  rest = text[scanner.offset()..]
+  scanner.skip_while(before_count)
+  if rest.starts_with("-") { return false }  // It's a date.
+  rest.has('#') or rest.has('|') or rest.contains("==") or scanner.peek_byte() is some('0'..='9')
+}
+
+// A bar after something that isn't a range. Markdown, "#12" and "#channel" aren't bars.
+fn has_labeled_bar(text: Str) -> Bool {
+  start = text.find('#') else return false
+  end = text.skip(start, "#")
+  if text[..start].is_blank() or text[start - 1] is not ' ' | '|' | '[' { return false }
+  if text.get(end) is some(next) and (next.is_letter() or next.is_digit()) { return false }
+  end - start > 1 or tally_in(text[start..]) is not none
+}
+
+const overflow_labels: List<Str> = [
+  "overflow", "more", "slower", "above", "other", "rest", "+inf", "inf", "timeouts", "timeout",
+]
+
+// A row whose bar is empty, and that has a word in place of its range or in front of it.
+fn has_labeled_count(text: Str) -> Bool {
+  var scanner = scan.new(text)
+  _ = read_leading_marks(edit scanner)
+  if eat_any(edit scanner, overflow_labels) {
+    rest = text[scanner.offset()..]
+    if tally_in(rest) is some(tally) and (tally.count is not none or rest.has('|')) { return true }
+  }
+
+  (_, some(after_word)) = text.trim().cut(' ') else return false
+  read_row(after_word) is some(row) and row.count is not none
+}
+
+// Whether the line is worth a report even with no other row beside it.
+pub fn Line.stands_alone(self) -> Bool {
+  match @kind {
+    :row(row) => row.marks > 0 or (row.count is not none and row.range.unit() is not none)
+    :broken_row => @text.has('#') and @text.find_in(digits) is not none
+    :blank | :stray_bar | :prose => false
+  }
+}

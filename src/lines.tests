@@ -1,0 +1,33 @@
+fn kind_of(text: Str) -> Text {
+  match read_line(1, text).kind {
+    :blank => "blank"
+    :row(_) => "row"
+    :broken_row => "broken"
+    :stray_bar => "stray"
+    :prose => "prose"
+  }
+}
+
+test kind_of {
+  " \t"                      => "blank"
+  "`0-10ms ### 4`"           => "row"
+  "0-10ms 1.2k"              => "broken"
+  "0-10 KB ###"              => "broken"
+  "0-10ms ====="             => "broken"
+  "0.012 [123] |■■■"         => "broken"
+  "slow | #"                 => "broken"
+  "errors ### 3 of them"     => "broken"
+  "overflow | 3"             => "broken"
+  "alpha 0-10ms 3"           => "broken"
+  "  ##### 12"               => "stray"
+  "```"                      => "prose"
+  "## Ann's server ##"       => "prose"
+  "from **Ann**:"            => "prose"
+  "see #12 in ##ops"         => "prose"
+  "I'm @ home"               => "prose"
+  "10-20ms is typical"       => "prose"
+  "2027-01-08 12:00 | alpha" => "prose"
+  "median: 10-20ms"          => "prose"
+  "total: 500"               => "prose"
+  "more later"               => "prose"
+}

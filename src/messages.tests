@@ -1,0 +1,26 @@
+import ./buckets { total }
+
+// Returns each chart's total, or its problem. Semicolons end the lines.
+fn outcomes(message: Str) -> Text {
+  findings = read_message(message.replace(";", "\n"), none, Fallbacks {})
+  findings.map(finding => describe(finding.outcome)).join(", ")
+}
+
+fn describe(outcome: Outcome) -> Text {
+  match outcome {
+    :read(chart) => {
+      count = total(chart.buckets())
+      if count.is_exact() { "{count.least}" } else { "{count.least}-{count.most}" }
+    }
+    :left_out(problem) => "{problem.reason.name} on {problem.line}"
+  }
+}
+
+test outcomes {
+  "hello"                                   => ""
+  "mine:\r;0-1ms ## 4\r;1-2ms # 2\r;and hers:;0-5s 3" => "6, 3"
+  "0-1ms ## 4;;1-2ms # 2"                   => "6"
+  "0-1ms ## 4;1-2ms # 2k;2-3ms # 2;;0-5s 3" => "unreadable_row on 2, 3"
+  "0-1ms ##;###;1-2ms #"                    => "unreadable_row on 2"
+  "<1ms ## 4;<2ms ### 6"                    => "overlap on 2"
+}

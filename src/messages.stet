@@ -9,6 +9,10 @@ pub type Outcome = read(Chart) | left_out(Problem)
 // `source` names the message, if there are several.
 pub data Finding { source: Text?, first_line: Int, last_line: Int, outcome: Outcome }
 
+pub fn Finding.chart(self) -> Chart? {
+  if @outcome is :read(chart) { chart } else { none }
+}
+
 pub fn read_message(message: Str, source: Str?, fallbacks: Fallbacks) -> List<Finding> {
   var lines = List<Line>()
   for at, text in message.lines() { lines.push(read_line(at + 1, text)) }

@@ -1,0 +1,39 @@
+// The whole job, from the messages' text to the report's.
+import ./buckets { Nanos }
+import ./charts { Fallbacks }
+import ./combined { combine }
+import ./messages { Finding, read_message }
+import ./percentiles { Share }
+import ./report { describe_combined, describe_findings }
+
+pub data Message { source: Text?, text: Text }
+
+pub data Settings {
+  fallbacks: Fallbacks = Fallbacks {},
+  edges: List<Nanos> = [],
+  shares: List<Share> = [500_000, 900_000, 950_000, 990_000, 1_000_000],
+}
+
+pub data Report { text: Text, charts_left_out: Int }
+
+pub table MergeError | message: Str {
+  no_charts          | "no chart was found (a row looks like \"10-20ms ##### 52\")"
+  too_many_requests  | "the counts add up to more than can be counted"
+}
+
+pub fn merge(pasted: [Message], settings: Settings) -> Report {
+  findings = pasted.flat_map(item => read_message(item.text, item.source, settings.fallbacks))
+  if findings.is_empty() { fail MergeError.no_charts }
+
+  read = findings.filter_map(finding => finding.chart())
+  result = combine(read.flat_map(chart => chart.rows), settings.edges, settings.shares) catch _ {
+    fail MergeError.too_many_requests
+  }
+
+  var text = describe_findings(findings)
+  if not read.is_empty() {
+    text.add("\n{describe_combined(result, read.size, findings.size)}")
+  }
+
+  Report { text, charts_left_out: findings.size - read.size }
+}

@@ -1,0 +1,137 @@
+// Words what was found and what it adds up to.
+import unicode
+import ./buckets { Bucket, Count, total }
+import ./charts { Basis, Chart, Disagreement }
+import ./combined { Combined, Percentile }
+import ./messages { Finding }
+import ./percentiles { Share, whole }
+import ./times { show_span, show_time }
+
+const bar_width = 40
+
+// One entry for each chart, with whatever is wrong with it.
+pub fn describe_findings(findings: [Finding]) -> Text {
+  var text = ""
+  for at, finding in findings {
+    text.add("Chart {at + 1} ({place(finding)}): ")
+    match finding.outcome {
+      :read(chart) => text.add(describe_chart(chart))
+      :left_out(problem) => text.add("LEFT OUT\n  line {problem.line}: {problem.reason.message}\n")
+    }
+  }
+
+  text
+}
+
+fn place(finding: Finding) -> Text {
+  lines = if finding.first_line == finding.last_line {
+    "line {finding.first_line}"
+  } else {
+    "lines {finding.first_line}-{finding.last_line}"
+  }
+
+  if finding.source is some(source) { "{source}, {lines}" } else { lines }
+}
+
+// The times and the scale are shown so that a wrong guess about either is easy to spot.
+fn describe_chart(chart: Chart) -> Text {
+  rows = chart.buckets()
+  first = rows.min_by(row => row.span.low) else panic("a chart has a row")
+  last = rows.max_by(row => row.span.low) else panic("a chart has a row")
+  upward = if last.span.high is some(high) { "to {show_time(high)}" } else { "up" }
+  how = if chart.rows.all(row => row.printed is not none) {
+    "as printed"
+  } else {
+    "by {describe_basis(chart.basis)}"
+  }
+
+  var text =
+    "{show_requests(total(rows))} {how}, in rows from {show_time(first.span.low)} {upward}\n"
+  for item in chart.disagreements { text.add(describe_disagreement(item, chart.basis)) }
+  text
+}
+
+fn describe_basis(basis: Basis) -> Text {
+  match basis {
+    :legend(line) => "the scale on line {line}"
+    :printed_counts => "the scale of the chart's other rows"
+    :fallback => "--scale"
+  }
+}
+
+fn describe_disagreement(item: Disagreement, basis: Basis) -> Text {
+  count = item.sample.count.with_commas()
+  bar = "a bar of {item.sample.marks.with_noun("mark")}"
+  length = if item.verdict == :too_long { "long" } else { "short" }
+  "  line {item.line} disagrees: {bar} is too {length} for {count} by {describe_basis(basis)}."
+    + " The count is used.\n"
+}
+
+pub fn describe_combined(combined: Combined, charts_read: Int, charts_found: Int) -> Text {
+  charts = if charts_read == charts_found {
+    charts_read.with_noun("chart")
+  } else {
+    "only {charts_read} of {charts_found} charts"
+  }
+
+  exactly = if combined.total.is_exact() { "exactly " } else { "" }
+
+  var sections: List<Text> = ["Combined: {exactly}{show_requests(combined.total)} from {charts}\n"]
+  if not combined.histogram.is_empty() { sections.push(draw_histogram(combined.histogram)) }
+  sections.push(list_percentiles(combined.percentiles))
+  sections.join("\n")
+}
+
+fn draw_histogram(rows: [Bucket]) -> Text {
+  tallest = rows.map(row => row.count.most).max() else panic("the histogram has a row")
+  per_mark = tallest.ceil_div(bar_width)
+  cells = rows.map(row => {
+    certain = row.count.least.ceil_div(per_mark)
+    possible = row.count.most.ceil_div(per_mark) - certain
+    bar = "#".repeat(certain) + "?".repeat(possible)
+    line: List<Text> = [show_span(row.span), show_count(row.count), "|{bar}"]
+    line
+  })
+
+  var legend = "Each # is {per_mark.with_noun("request")}, rounded up."
+  if rows.any(row => not row.count.is_exact()) {
+    legend.add(" A ? is the same, for requests that may be in that row.")
+  }
+
+  "{unicode.format_table(cells, [:right, :right, :left])}{legend}\n"
+}
+
+fn list_percentiles(percentiles: [Percentile]) -> Text {
+  if percentiles.is_empty() {
+    return "No request is certain, so there are no percentiles.\n"
+  }
+
+  cells = percentiles.map(item => {
+    upper = if item.bounds.high is some(high) {
+      "at most {show_time(high)}"
+    } else {
+      "no upper bound"
+    }
+
+    line: List<Text> = [share_name(item.share), "at least {show_time(item.bounds.low)}", upper]
+    line
+  })
+
+  unicode.format_table(cells, [:left, :left, :left])
+}
+
+fn share_name(share: Share) -> Text {
+  if share == whole / 2 { return "median" }
+  if share == whole { return "slowest" }
+  per_percent = whole / 100
+  "p{share / per_percent}.{(share % per_percent).zero_pad(4)}".without_trailing_zeros()
+}
+
+fn show_count(count: Count) -> Text {
+  if count.is_exact() { return count.least.with_commas() }
+  "{count.least.with_commas()} to {count.most.with_commas()}"
+}
+
+fn show_requests(count: Count) -> Text {
+  if count == Count.exactly(1) { "1 request" } else { "{show_count(count)} requests" }
+}

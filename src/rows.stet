@@ -11,7 +11,7 @@ pub data Tally { marks: Size = 0, count: Number? = none }
 const margin = ascii_set(" |")
 const punctuation = ascii_set(" |:;=()[]_")
 
-const count_words: List<Str> = [
+pub const count_words: List<Str> = [
   "n", "x", "count", "requests", "request", "reqs", "req", "samples", "sample", "hits", "hit",
 ]
 

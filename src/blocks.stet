@@ -14,7 +14,7 @@ pub fn find_blocks(lines: [Line]) -> List<Block> {
 fn find_runs(lines: [Line]) -> List<Block> {
   var runs = List<Block>()
   for at, line in lines {
-    if line.kind is :blank | :prose { continue }
+    if line.kind is :blank | :legend(_) | :prose { continue }
     if edit runs.last() is some(run) and run.end == at {
       run.end = at + 1
     } else if line.kind is not :stray_bar {

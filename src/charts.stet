@@ -32,6 +32,13 @@ data Entry { line: Int, span: Span, marks: Size, printed: Requests? }
 
 pub fn read_chart(draft: Draft, fallbacks: Fallbacks) -> Chart {
   entries = read_entries(draft, fallbacks.unit)
+
+  // Bars of dots or dashes look like padding, and mustn't be counted as empty.
+  if entries.all(entry => entry.marks == 0)
+      and entries.first_where(entry => entry.printed is none) is some(uncounted) {
+    fail Problem { line: uncounted.line, reason: :no_bars }
+  }
+
   (scale, basis) = choose_scale(entries, draft.legends, fallbacks.scale)
   Chart {
     rows: entries.map(entry => count(entry, scale)),

@@ -1,5 +1,7 @@
 // Sorts the lines of a message into rows and the text around them.
 import scan
+import ./bars { Scale }
+import ./legends { read_legend }
 import ./numbers { digits, eat_any }
 import ./ranges { read_range }
 import ./rows { Row, Tally, read_leading_marks, read_row, read_tally }
@@ -10,6 +12,7 @@ pub type Kind =
   | row(Row)
   | broken_row  // Taking this for prose could lose a chart's slowest requests.
   | stray_bar   // After a row, this is the rest of a bar that was wrapped.
+  | legend(Scale)
   | prose
 
 // `text` has been simplified.
@@ -22,10 +25,9 @@ pub fn read_line(number: Int, written: Str) -> Line {
 
 fn classify(text: Str) -> Kind {
   if read_row(text) is some(row) { return :row(row) }
-  if starts_like_row(text) or has_labeled_bar(text) or has_labeled_count(text) {
-    return :broken_row
-  }
-
+  if starts_like_row(text) { return :broken_row }
+  if read_legend(text) is some(scale) { return :legend(scale) }
+  if has_labeled_bar(text) or has_labeled_count(text) { return :broken_row }
   if tally_in(text) is some(tally) and tally.marks > 0 { return :stray_bar }
   :prose
 }
@@ -55,7 +57,7 @@ fn has_labeled_bar(text: Str) -> Bool {
   end = text.skip(start, "#")
   if text[..start].is_blank() or text[start - 1] is not ' ' | '|' | '[' { return false }
   if text.get(end) is some(next) and (next.is_letter() or next.is_digit()) { return false }
-  end - start > 1 or tally_in(text[start..]) is not none
+  end - start > 1 or (not text.has('=') and tally_in(text[start..]) is not none)
 }
 
 const overflow_labels: List<Str> = [
@@ -80,6 +82,6 @@ pub fn Line.stands_alone(self) -> Bool {
   match @kind {
     :row(row) => row.marks > 0 or (row.count is not none and row.range.unit() is not none)
     :broken_row => @text.has('#') and @text.find_in(digits) is not none
-    :blank | :stray_bar | :prose => false
+    :blank | :stray_bar | :legend(_) | :prose => false
   }
 }

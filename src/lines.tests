@@ -4,6 +4,7 @@ fn kind_of(text: Str) -> Text {
     :row(_) => "row"
     :broken_row => "broken"
     :stray_bar => "stray"
+    :legend(_) => "legend"
     :prose => "prose"
   }
 }
@@ -20,6 +21,9 @@ test kind_of {
   "overflow | 3"             => "broken"
   "alpha 0-10ms 3"           => "broken"
   "  ##### 12"               => "stray"
+  "# = 10"                   => "legend"
+  "0-10ms ### (each # = 5)"  => "broken"
+  "each # = 2%"              => "prose"
   "```"                      => "prose"
   "## Ann's server ##"       => "prose"
   "from **Ann**:"            => "prose"

@@ -1,7 +1,8 @@
 // Reads every chart in a pasted message.
-import ./blocks { Block, find_blocks }
-import ./charts { Chart, Draft, Fallbacks, NumberedRow, read_chart }
+import ./blocks { find_blocks }
+import ./charts { Chart, Draft, Fallbacks, Legend, NumberedRow, read_chart }
 import ./lines { Line, read_line }
+import ./ownership { assign_legends }
 import ./problems { Problem }
 
 pub type Outcome = read(Chart) | left_out(Problem)
@@ -17,18 +18,23 @@ pub fn read_message(message: Str, source: Str?, fallbacks: Fallbacks) -> List<Fi
   var lines = List<Line>()
   for at, text in message.lines() { lines.push(read_line(at + 1, text)) }
 
-  find_blocks(lines).map(block => Finding {
-    source,
-    first_line: lines[block.start].number,
-    last_line: lines[block.end - 1].number,
-    outcome: read_block(lines, block, fallbacks),
+  found = find_blocks(lines)
+  legends = assign_legends(lines, found)
+  List.filled_by(found.size, at => {
+    block = found[at]
+    Finding {
+      source,
+      first_line: lines[block.start].number,
+      last_line: lines[block.end - 1].number,
+      outcome: read_block(lines[block.start..block.end], legends[at], fallbacks),
+    }
   })
 }
 
 // A chart is read whole or not at all, since the row that's missing may be the slowest.
-fn read_block(lines: [Line], block: Block, fallbacks: Fallbacks) -> Outcome {
+fn read_block(lines: [Line], legends: [Legend], fallbacks: Fallbacks) -> Outcome {
   var rows = List<NumberedRow>()
-  for line in lines[block.start..block.end] {
+  for line in lines {
     match line.kind {
       :row(row) => rows.push(NumberedRow { line: line.number, row })
       :blank => {}
@@ -36,6 +42,6 @@ fn read_block(lines: [Line], block: Block, fallbacks: Fallbacks) -> Outcome {
     }
   }
 
-  chart = read_chart(Draft { rows }, fallbacks) catch problem { return :left_out(problem) }
+  chart = read_chart(Draft { rows, legends }, fallbacks) catch problem { return :left_out(problem) }
   :read(chart)
 }

@@ -22,5 +22,8 @@ test outcomes {
   "0-1ms ## 4;;1-2ms # 2"                   => "6"
   "0-1ms ## 4;1-2ms # 2k;2-3ms # 2;;0-5s 3" => "unreadable_row on 2, 3"
   "0-1ms ##;###;1-2ms #"                    => "unreadable_row on 2"
+  "# = 10;0-1ms ###;1-2ms;;0-5ms ##"        => "21-48, no_scale on 5"
+  "0-1ms ##;1-2ms #;0-5ms ##;5-9ms #;# = 1" => "no_scale on 1, 3"
+  "scale: 10;0-1ms .....;1-2ms .."          => "no_bars on 2"
   "<1ms ## 4;<2ms ### 6"                    => "overlap on 2"
 }

@@ -7,6 +7,7 @@ pub table Reason  | message: Str {
   backward_range  | "the range ends before it starts"
   overlap         | "the range overlaps another row's, so the chart may be cumulative"
   no_scale        | "there's no count and no scale (add \"each # = N\", or use --scale)"
+  no_bars         | "there's no count, and no row of the chart has a bar of marks"
   two_scales      | "there's no count, and the chart has two different scales"
   no_whole_count  | "at this scale, no whole number of requests draws this bar"
   count_too_large | "the count is too large"

@@ -1,0 +1,92 @@
+// Decides which chart each stated scale belongs to. Some tools print it above and some below, so
+// one that's between two charts may be either's. A chart never borrows another's scale.
+import ./blocks { Block }
+import ./charts { Legend }
+import ./lines { Line }
+
+// `disputed[i]` is a legend between charts i - 1 and i that the layout doesn't settle.
+data Claims { owned: List<List<Legend>>, disputed: List<Legend?> }
+
+// Returns the legends of each block. One that gets two different scales can't use either.
+pub fn assign_legends(lines: [Line], blocks: [Block]) -> List<List<Legend>> {
+  first = blocks.first() else return []
+  last = blocks[blocks.size - 1]
+  var claims = Claims {
+    owned: List.filled(blocks.size, List<Legend>()),
+    disputed: List.filled_by(blocks.size, _ => none),
+  }
+
+  claims.owned[0].extend(legends_in(lines[..first.start]))
+  for below in 1..blocks.size {
+    claims.share_gap(below, lines[blocks[below - 1].end..blocks[below].start])
+  }
+
+  claims.owned[blocks.size - 1].extend(legends_in(lines[last.end..]))
+
+  // A chart that has a scale doesn't want another, and after that, nor does one that has its
+  // counts.
+  claims.settle(claims.owned.map(legends => legends.is_empty()))
+  claims.settle(List.filled_by(blocks.size, i => {
+    claims.owned[i].is_empty() and lacks_counts(lines[blocks[i].start..blocks[i].end])
+  }))
+
+  claims.owned
+}
+
+fn legend_of(line: Line) -> Legend? {
+  if line.kind is :legend(scale) { Legend { line: line.number, scale } } else { none }
+}
+
+fn legends_in(lines: [Line]) -> List<Legend> { lines.filter_map(line => legend_of(line)) }
+
+fn lacks_counts(lines: [Line]) -> Bool {
+  lines.any(line => line.kind is :row(row) and row.count is none)
+}
+
+// A legend goes with the chart that it introduces, or else the only one in its paragraph.
+fn Claims.share_gap(edit self, below: Int, gap: [Line]) {
+  first_blank = gap.find_where(line => line.kind is :blank) else gap.size
+  last_blank = gap.find_last_where(line => line.kind is :blank) else -1
+  var unsettled = List<Legend>()
+  for at, line in gap {
+    legend = legend_of(line) else continue
+    touches_above = at < first_blank
+    touches_below = at > last_blank
+    if line.text.trim_end().ends_with(":") or (touches_below and not touches_above) {
+      @owned[below].push(legend)
+    } else if touches_above and not touches_below {
+      @owned[below - 1].push(legend)
+    } else {
+      unsettled.push(legend)
+    }
+  }
+
+  if unsettled.size == 1 {
+    @disputed[below] = unsettled[0]
+  } else if unsettled.size > 1 {
+    @owned[below - 1].push(unsettled[0])
+    @owned[below].extend(unsettled[1..])
+  }
+}
+
+// Gives a disputed legend to a chart that wants one, if the chart on its other side doesn't or has
+// been served. It goes down and then up, so a chart that could take either of two gets both.
+fn Claims.settle(edit self, wants: [Bool]) {
+  var awards = List<(Int, Int)>(), is_served = false
+  for chart in 0..wants.size {
+    is_served = not wants[chart] or (is_served and @disputed[chart] is not none)
+    if wants[chart] and is_served { awards.push((chart, chart)) }
+  }
+
+  is_served = false
+  for chart in reverse 0..wants.size {
+    is_served = not wants[chart] or (is_served and @disputed[chart + 1] is not none)
+    if wants[chart] and is_served { awards.push((chart, chart + 1)) }
+  }
+
+  for (chart, gap) in awards {
+    @owned[chart].push(@disputed[gap] else panic("it was disputed"))
+  }
+
+  for (_, gap) in awards { @disputed[gap] = none }
+}

@@ -1,0 +1,40 @@
+import ./blocks { find_blocks }
+import ./lines { read_line }
+
+// In the sketch, B is a chart of bars, C a chart with counts, a digit that scale, a dot a blank
+// line and a colon a scale of 9 that introduces a chart. Returns each chart's scales.
+fn owners(sketch: Str) -> Text {
+  message = sketch.char_list().map(part => expand(part)).join("\n")
+  lines = message.split('\n').map(text => read_line(0, text))
+  assign_legends(lines, find_blocks(lines))
+    .map(legends => "[{legends.map(legend => "{legend.scale.low.requests}").join("")}]")
+    .join("")
+}
+
+fn expand(part: Char) -> Text {
+  match part {
+    'B' => "0-1ms ##\n1-2ms #"
+    'C' => "0-1ms ## 4\n1-2ms # 2"
+    '.' => ""
+    ':' => "Mine, with # = 9:"
+    else => "# = {part}"
+  }
+}
+
+test owners {
+  "1"      => ""
+  "1.B"    => "[1]"
+  "B.1"    => "[1]"
+  "1B.B"   => "[1][]"
+  "C1.B"   => "[1][]"
+  "B.1C"   => "[][1]"
+  "B:.B"   => "[][9]"
+  "B12B"   => "[1][2]"
+  "1B2B3B" => "[1][2][3]"
+  "B1B2B3" => "[1][2][3]"
+  "C1B"    => "[][1]"
+  "B1C"    => "[1][]"
+  "1C2B3C" => "[1][2][3]"
+  "B1B"    => "[][]"
+  "C1B2C"  => "[][12][]"
+}

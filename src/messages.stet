@@ -1,6 +1,7 @@
 // Reads every chart in a pasted message.
 import ./blocks { find_blocks }
-import ./charts { Chart, Draft, Fallbacks, Legend, NumberedRow, read_chart }
+import ./charts { Chart, Draft, Fallbacks, NumberedRow, read_chart }
+import ./headings { heading_unit }
 import ./lines { Line, read_line }
 import ./ownership { assign_legends }
 import ./problems { Problem }
@@ -22,17 +23,19 @@ pub fn read_message(message: Str, source: Str?, fallbacks: Fallbacks) -> List<Fi
   legends = assign_legends(lines, found)
   List.filled_by(found.size, at => {
     block = found[at]
+    above = lines[if at == 0 { 0 } else { found[at - 1].end }..block.start]
+    context = Draft { rows: [], unit: heading_unit(above), legends: legends[at] }
     Finding {
       source,
       first_line: lines[block.start].number,
       last_line: lines[block.end - 1].number,
-      outcome: read_block(lines[block.start..block.end], legends[at], fallbacks),
+      outcome: read_block(lines[block.start..block.end], context, fallbacks),
     }
   })
 }
 
 // A chart is read whole or not at all, since the row that's missing may be the slowest.
-fn read_block(lines: [Line], legends: [Legend], fallbacks: Fallbacks) -> Outcome {
+fn read_block(lines: [Line], context: Draft, fallbacks: Fallbacks) -> Outcome {
   var rows = List<NumberedRow>()
   for line in lines {
     match line.kind {
@@ -42,6 +45,9 @@ fn read_block(lines: [Line], legends: [Legend], fallbacks: Fallbacks) -> Outcome
     }
   }
 
-  chart = read_chart(Draft { rows, legends }, fallbacks) catch problem { return :left_out(problem) }
+  chart = read_chart(Draft { ..context, rows }, fallbacks) catch problem {
+    return :left_out(problem)
+  }
+
   :read(chart)
 }

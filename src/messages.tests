@@ -25,5 +25,6 @@ test outcomes {
   "# = 10;0-1ms ###;1-2ms;;0-5ms ##"        => "21-48, no_scale on 5"
   "0-1ms ##;1-2ms #;0-5ms ##;5-9ms #;# = 1" => "no_scale on 1, 3"
   "scale: 10;0-1ms .....;1-2ms .."          => "no_bars on 2"
+  "in ms;0-1 ## 4;1-2 # 2;;0-5 ## 3"        => "6, no_unit on 5"
   "<1ms ## 4;<2ms ### 6"                    => "overlap on 2"
 }

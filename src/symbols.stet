@@ -18,7 +18,7 @@ fn stand_in(symbol: Char) -> Str? {
     '\u{200b}' | '\u{feff}' => ""
     '–' | '—' | '−' => "-"
     '│' | '┃' | '┤' | '║' => "|"
-    'µ' | 'μ' => "u"
+    'µ' | 'μ' => "micro"
     '≤' => "<="
     '≥' => ">="
     '→' => "->"
@@ -29,5 +29,5 @@ fn stand_in(symbol: Char) -> Str? {
   }
 }
 
-expect simplify("≤ 5\u{a0}µs │██▌ 3") == "<= 5 us |### 3"
+expect simplify("≤ 5\u{a0}µs │██▌ 3") == "<= 5 micros |### 3"
 expect simplify("né") == "né"

@@ -5,7 +5,7 @@ import ./numbers { Number, letters, read_number }
 
 pub table Unit | nanos: Int        | spellings: Str {
   ns           | 1                 | "ns nsec nsecs nanos nanosecond nanoseconds"
-  us           | 1000              | "us usec usecs micros microsecond microseconds"
+  us           | 1000              | "us usec usecs micros microsec microsecs microsecond microseconds"
   ms           | 1_000_000         | "ms msec msecs millis millisecond milliseconds"
   s            | 1_000_000_000     | "s sec secs second seconds"
   min          | 60_000_000_000    | "m min mins minute minutes"

@@ -4,7 +4,6 @@
 // or input that can't be read, and with 3 if output was lost.
 import cli
 import io
-import printf
 import system
 import ./merge { Message, Settings }
 
@@ -24,7 +23,7 @@ fn read_messages(files: [cli.FileOrDash]) -> List<Message> {
   }
 
   files.map(file => Message {
-    source: if files.size > 1 { printf.replace_control_chars(file.text()) } else { none },
+    source: if files.size > 1 { file.text() } else { none },
     text: read_text(io.reader_or_stdin(file.path())),
   })
 }

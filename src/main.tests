@@ -53,6 +53,13 @@ test "a chart that's left out is named, and the rest are combined" with scenario
   })
 }
 
+test "a speaker is named, without any control characters" with scenarios {
+  with_tool(() => {
+    stdout = run_command("", input: "<a\u{1b}b> 0-5ms 3").stdout
+    expect stdout.starts_with("Chart 1 (line 1, from a") and not stdout.has(0x1b)
+  })
+}
+
 test "empty charts have no percentiles" with scenarios {
   with_tool(() => {
     expect run_command("", input: "0-5ms | 0").stdout

@@ -5,20 +5,31 @@ import ./headings { heading_unit }
 import ./lines { Line, read_line }
 import ./ownership { assign_legends }
 import ./problems { Problem }
+import ./speakers { Thread, split_threads }
 
 pub type Outcome = read(Chart) | left_out(Problem)
 
 // `source` names the message, if there are several.
-pub data Finding { source: Text?, first_line: Int, last_line: Int, outcome: Outcome }
+pub data Finding {
+  source: Text?,
+  speaker: Text?,
+  first_line: Int,
+  last_line: Int,
+  outcome: Outcome,
+}
 
 pub fn Finding.chart(self) -> Chart? {
   if @outcome is :read(chart) { chart } else { none }
 }
 
 pub fn read_message(message: Str, source: Str?, fallbacks: Fallbacks) -> List<Finding> {
-  var lines = List<Line>()
-  for at, text in message.lines() { lines.push(read_line(at + 1, text)) }
+  var findings = split_threads(message).flat_map(thread => read_thread(thread, source, fallbacks))
+  findings.sort_by(finding => finding.first_line)
+  findings
+}
 
+fn read_thread(thread: Thread, source: Str?, fallbacks: Fallbacks) -> List<Finding> {
+  lines = thread.lines.map(line => read_line(line.number, line.text))
   found = find_blocks(lines)
   legends = assign_legends(lines, found)
   List.filled_by(found.size, at => {
@@ -27,6 +38,7 @@ pub fn read_message(message: Str, source: Str?, fallbacks: Fallbacks) -> List<Fi
     context = Draft { rows: [], unit: heading_unit(above), legends: legends[at] }
     Finding {
       source,
+      speaker: thread.speaker,
       first_line: lines[block.start].number,
       last_line: lines[block.end - 1].number,
       outcome: read_block(lines[block.start..block.end], context, fallbacks),

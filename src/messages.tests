@@ -26,5 +26,7 @@ test outcomes {
   "0-1ms ##;1-2ms #;0-5ms ##;5-9ms #;# = 1" => "no_scale on 1, 3"
   "scale: 10;0-1ms .....;1-2ms .."          => "no_bars on 2"
   "in ms;0-1 ## 4;1-2 # 2;;0-5 ## 3"        => "6, no_unit on 5"
+  "<a> # = 10;<b> 0-5ms 7;<a> 0-1ms ##;<b> wow;<a> 1-2ms #" => "7, 12-48"
+  "<a> # = 10;<a> 0-1ms ##;###;<a> 1-2ms #" => "unreadable_row on 3"
   "<1ms ## 4;<2ms ### 6"                    => "overlap on 2"
 }

@@ -1,4 +1,5 @@
 // Words what was found and what it adds up to.
+import printf
 import unicode
 import ./buckets { Bucket, Count, total }
 import ./charts { Basis, Chart, Disagreement }
@@ -30,7 +31,13 @@ fn place(finding: Finding) -> Text {
     "lines {finding.first_line}-{finding.last_line}"
   }
 
-  if finding.source is some(source) { "{source}, {lines}" } else { lines }
+  var parts = List<Text>()
+  if finding.source is some(source) { parts.push(source) }
+  parts.push(lines)
+  if finding.speaker is some(speaker) { parts.push("from {speaker}") }
+
+  // Other people chose these names.
+  printf.replace_control_chars(parts.join(", "))
 }
 
 // The times and the scale are shown so that a wrong guess about either is easy to spot.

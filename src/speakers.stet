@@ -1,0 +1,47 @@
+// Splits a chat log by who is speaking, so that one person's remark doesn't cut another's chart in
+// two. Its lines begin as in "[12:01] <ann> ".
+import ./numbers { digits }
+
+pub data Pasted { number: Int, text: Str }
+pub data Thread { speaker: Str?, lines: List<Pasted> }
+
+data Said { speaker: Str?, text: Str }
+
+// A line with no name may be the rest of one that was wrapped, so it goes with the line above it,
+// until there's a blank one.
+pub fn split_threads(message: Str) -> List<Thread> {
+  var threads = List<Thread>(), positions = Map<Text, Size>(), current: Str? = none
+  for at, line in message.lines() {
+    said = split_speaker(line)
+    if said.speaker is not none { current = said.speaker }
+
+    position = positions.get_or_insert(current else "", threads.size)
+    if position == threads.size { threads.push(Thread { speaker: current, lines: [] }) }
+    threads[position].lines.push(Pasted { number: at + 1, text: said.text })
+    if line.is_blank() { current = none }
+  }
+
+  threads
+}
+
+const stamp_characters = ascii_set("0123456789:-.TZ+ ")
+
+fn split_speaker(line: Str) -> Said {
+  unnamed = Said { speaker: none, text: line }
+  rest = without_timestamp(line.trim_start()).strip_prefix("<") else return unnamed
+  (written, some(text)) = rest.cut('>') else return unnamed
+
+  // A channel operator's name has a sign in front. In "<10ms ->" there's no name at all.
+  name = written.trim_start_chars(rank_signs)
+  first = name.get(0) else return unnamed
+  if digits.has(first) or first == '=' or name.has(' ') { return unnamed }
+  Said { speaker: name, text }
+}
+
+const rank_signs = ascii_set(" ~&@%+")
+
+fn without_timestamp(line: Str) -> Str {
+  line.trim_prefix("[").trim_start_chars(stamp_characters).trim_prefix("]").trim_start_chars(blanks)
+}
+
+const blanks = ascii_set(" \t")

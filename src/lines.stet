@@ -6,6 +6,7 @@ import ./numbers { digits, eat_any }
 import ./ranges { read_range }
 import ./rows { Row, Tally, read_leading_marks, read_row, read_tally }
 import ./symbols { simplify }
+import ./times { read_time }
 
 pub type Kind =
   | blank
@@ -64,11 +65,12 @@ const overflow_labels: List<Str> = [
   "overflow", "more", "slower", "above", "other", "rest", "+inf", "inf", "timeouts", "timeout",
 ]
 
-// A row whose bar is empty, and that has a word in place of its range or in front of it.
+// A row whose bar is empty, and that has a word or one time in place of its range, or a word in
+// front of it.
 fn has_labeled_count(text: Str) -> Bool {
   var scanner = scan.new(text)
   _ = read_leading_marks(edit scanner)
-  if eat_any(edit scanner, overflow_labels) {
+  if eat_any(edit scanner, overflow_labels) or read_time(edit scanner)?.unit is not none {
     rest = text[scanner.offset()..]
     if tally_in(rest) is some(tally) and (tally.count is not none or rest.has('|')) { return true }
   }

@@ -60,6 +60,13 @@ test "a speaker is named, without any control characters" with scenarios {
   })
 }
 
+test "a quoted copy of a chart is counted, and pointed out" with scenarios {
+  with_tool(() => {
+    stdout = run_command("alpha -", input: "> " + alpha.replace("\n", "\n> ")).stdout
+    expect stdout.contains("  This repeats chart 1. Both are counted.\n\nCombined: exactly 240 ")
+  })
+}
+
 test "empty charts have no percentiles" with scenarios {
   with_tool(() => {
     expect run_command("", input: "0-5ms | 0").stdout

@@ -5,6 +5,7 @@ import ./headings { heading_unit }
 import ./lines { Line, read_line }
 import ./ownership { assign_legends }
 import ./problems { Problem }
+import ./quotes { unquote }
 import ./speakers { Thread, split_threads }
 
 pub type Outcome = read(Chart) | left_out(Problem)
@@ -29,7 +30,7 @@ pub fn read_message(message: Str, source: Str?, fallbacks: Fallbacks) -> List<Fi
 }
 
 fn read_thread(thread: Thread, source: Str?, fallbacks: Fallbacks) -> List<Finding> {
-  lines = thread.lines.map(line => read_line(line.number, line.text))
+  lines = unquote(thread.lines).map(line => read_line(line.number, line.text))
   found = find_blocks(lines)
   legends = assign_legends(lines, found)
   List.filled_by(found.size, at => {

@@ -28,5 +28,7 @@ test outcomes {
   "in ms;0-1 ## 4;1-2 # 2;;0-5 ## 3"        => "6, no_unit on 5"
   "<a> # = 10;<b> 0-5ms 7;<a> 0-1ms ##;<b> wow;<a> 1-2ms #" => "7, 12-48"
   "<a> # = 10;<a> 0-1ms ##;###;<a> 1-2ms #" => "unreadable_row on 3"
+  "> 1 # = 10;> 0-1ms ##;> > 1ms #;I agree" => "12-48"
+  "0-1ms 4;> 1ms 2;> a quote"               => "unreadable_row on 2"
   "<1ms ## 4;<2ms ### 6"                    => "overlap on 2"
 }

@@ -12,11 +12,19 @@ const bar_width = 40
 
 // One entry for each chart, with whatever is wrong with it.
 pub fn describe_findings(findings: [Finding]) -> Text {
-  var text = ""
+  var text = "", first_seen = Map<List<Bucket>, Int>()
   for at, finding in findings {
     text.add("Chart {at + 1} ({place(finding)}): ")
     match finding.outcome {
-      :read(chart) => text.add(describe_chart(chart))
+      :read(chart) => {
+        text.add(describe_chart(chart))
+
+        // It may be quoted in a reply, but two servers may also happen to agree.
+        original = first_seen.get_or_insert(chart.buckets(), at)
+        if original != at {
+          text.add("  This repeats chart {original + 1}. Both are counted.\n")
+        }
+      }
       :left_out(problem) => text.add("LEFT OUT\n  line {problem.line}: {problem.reason.message}\n")
     }
   }

@@ -5,14 +5,26 @@
 import cli
 import io
 import system
-import ./merge { Message, Settings }
+import ./merge { Message }
+import ./options { read_settings }
+import ./times { Unit }
 
 // Combines the text histograms in pasted messages, and bounds their percentiles.
 data Options {
   files: List<cli.FileOrDash>,  // the messages (standard input if there are none)
+  percentiles: Text?,  // which to bound, in place of 50,90,95,99,100
+  edges: Text?,  // the new histogram's boundaries, as in 10ms,50ms,1s
+  scale: Text?,  // requests for each mark, in a chart that has no counts and no scale
+  unit: Unit?,  // the unit of time, in a chart that names none
 }
 
-Options is cli.Cli { files as "FILE" }
+Options is cli.Cli {
+  files as "FILE",
+  percentiles as "-p --percentiles LIST",
+  edges as "-e --edges LIST",
+  scale as "--scale N",
+  unit as "--unit"
+}
 
 // A stray byte in the chat around a chart is no reason to refuse the chart.
 fn read_text(take reader: io.Reader) -> Text { reader.read_all().utf8_lossy() }
@@ -33,9 +45,13 @@ fn report_error(exit_code: u8, message: Str) -> u8 {
 }
 
 fn main() -> u8 {
-  options = cli.read<Options>("histmerge") catch e { return cli.report(e) }
-  pasted = read_messages(options.files) catch e { return report_error(2, "{e}") }
-  report = merge.merge(pasted, Settings {}) catch e { return report_error(1, e.message) }
+  given = cli.read<Options>("histmerge") catch e { return cli.report(e) }
+  settings = read_settings(given.percentiles, given.edges, given.scale, given.unit) catch e {
+    return cli.report(cli.invalid("histmerge", e.message))
+  }
+
+  pasted = read_messages(given.files) catch e { return report_error(2, "{e}") }
+  report = merge.merge(pasted, settings) catch e { return report_error(1, e.message) }
   io.with_stdout(print => print(report.text)) catch e {
     return report_error(3, "the output is incomplete: {e.text()}")
   }

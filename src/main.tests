@@ -67,6 +67,30 @@ test "a quoted copy of a chart is counted, and pointed out" with scenarios {
   })
 }
 
+test "options supply what a chart lacks, and choose the rows and percentiles" with scenarios {
+  expected = """
+    Chart 1 (lines 1-2): 7 to 13 requests by --scale, in rows from 0 to 9 s
+
+    Combined: 7 to 13 requests from 1 chart
+
+       0 to 5 s  6 to 9  |######???
+     5 s to 6 s  0 to 4  |????
+    6 s or more  0 to 4  |????
+    Each # is 1 request, rounded up. A ? is the same, for requests that may be in that row.
+
+    p60    at least 0    at most 5 s
+    p99.9  at least 5 s  at most 9 s
+
+    """
+  with_tool(() => {
+    expect run_command("--scale 2.5 --unit s -e 5s,6s -p 60,99.9", input: "0-5 ###\n5-9 #")
+      == CommandResult { stdout: expected }
+
+    refused = run_command("-p 101 alpha")
+    expect refused.exit_code == 2 and refused.stderr.contains("--percentiles takes numbers")
+  })
+}
+
 test "empty charts have no percentiles" with scenarios {
   with_tool(() => {
     expect run_command("", input: "0-5ms | 0").stdout

@@ -1,0 +1,53 @@
+// Reads the values of the command's options.
+import scan
+import ./bars { Scale }
+import ./buckets { Nanos }
+import ./charts { Fallbacks }
+import ./legends { read_legend }
+import ./merge { Settings }
+import ./numbers { read_number }
+import ./percentiles { Share, whole }
+import ./symbols { simplify }
+import ./times { Unit, read_time }
+
+pub table BadOption | message: LogLine {
+  percentiles       | "--percentiles takes numbers above 0 and up to 100, with at most 4 places, as in 50,99.9"
+  edges             | "--edges takes times with their units, as in 10ms,50ms,1s"
+  scale             | "--scale takes a number above 0, as in 10 or 2.5"
+}
+
+pub fn read_settings(percentiles: Str?, edges: Str?, scale: Str?, unit: Unit?) -> Settings {
+  var settings = Settings { fallbacks: Fallbacks { unit } }
+  if percentiles is some(list) {
+    settings.shares = list.split(',').map(item => read_share(item) else fail BadOption.percentiles)
+  }
+
+  if edges is some(list) {
+    settings.edges = list.split(',').map(item => read_edge(item) else fail BadOption.edges)
+  }
+
+  if scale is some(text) {
+    settings.fallbacks.scale = read_scale(text) else fail BadOption.scale
+  }
+
+  settings
+}
+
+fn read_share(text: Str) -> Share? {
+  var scanner = scan.new(text.trim().trim_prefix("p"))
+  percent = try read_number(edit scanner)
+  if not scanner.is_at_end() { return none }
+  Share.of(try percent.times(whole / 100))
+}
+
+fn read_edge(text: Str) -> Nanos? {
+  simple = simplify(text.trim())
+  if simple == "0" { return 0 }
+
+  var scanner = scan.new(simple)
+  time = try read_time(edit scanner)
+  if not scanner.is_at_end() { return none }
+  time.nanos(try time.unit)
+}
+
+fn read_scale(text: Str) -> Scale? { read_legend("# = {text}") }

@@ -1,0 +1,23 @@
+test read_share {
+  "50"       => 500_000
+  "p99.9"    => 999_000
+  "100"      => 1_000_000
+  "0"        => none
+  "100.1"    => none
+  "99.99999" => none
+  "9x"       => none
+  ""         => none
+}
+
+test read_edge {
+  "1.5s"   => 1_500_000_000
+  " 20 µs" => 20_000
+  "0"      => 0
+  "10"     => none
+  "10ms+"  => none
+}
+
+expect read_settings(none, none, none, none) == Settings {}
+expect read_settings("50,,90", none, none, none) fails :percentiles
+expect read_settings(none, "1,000ms", none, none) fails :edges
+expect read_settings(none, none, each("0", "-1", "x", "1,5"), none) fails :scale

@@ -12,7 +12,7 @@ pub type Kind =
   | blank
   | row(Row)
   | broken_row  // Taking this for prose could lose a chart's slowest requests.
-  | stray_bar   // After a row, this is the rest of a bar that was wrapped.
+  | stray_bar   // After a row, this may be the rest of a bar that was wrapped.
   | legend(Scale)
   | prose
 
@@ -28,10 +28,17 @@ fn classify(text: Str) -> Kind {
   if read_row(text) is some(row) { return :row(row) }
   if starts_like_row(text) { return :broken_row }
   if read_legend(text) is some(scale) { return :legend(scale) }
-  if has_labeled_bar(text) or has_labeled_count(text) { return :broken_row }
+  if has_labeled_count(text) { return :broken_row }
+  if has_labeled_bar(text) {
+    // Above a chart, the one mark in "time | # requests" only names a column.
+    return if text.count("#") == 1 and not has_digit(text) { :stray_bar } else { :broken_row }
+  }
+
   if tally_in(text) is some(tally) and tally.marks > 0 { return :stray_bar }
   :prose
 }
+
+fn has_digit(text: Str) -> Bool { text.find_in(digits) is not none }
 
 fn tally_in(text: Str) -> Tally? {
   var scanner = scan.new(text)
@@ -82,8 +89,8 @@ fn has_labeled_count(text: Str) -> Bool {
 // Whether the line is worth a report even with no other row beside it.
 pub fn Line.stands_alone(self) -> Bool {
   match @kind {
-    :row(row) => row.marks > 0 or (row.count is not none and row.range.unit() is not none)
-    :broken_row => @text.has('#') and @text.find_in(digits) is not none
+    :row(row) => row.marks > 0 or row.count is not none or @text.has('|')
+    :broken_row => starts_like_row(@text) or (@text.has('#') and has_digit(@text))
     :blank | :stray_bar | :legend(_) | :prose => false
   }
 }

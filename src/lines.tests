@@ -16,7 +16,9 @@ test kind_of {
   "0-10 KB ###"              => "broken"
   "0-10ms ====="             => "broken"
   "0.012 [123] |■■■"         => "broken"
-  "slow | #"                 => "broken"
+  "slow | ##"                => "broken"
+  "slow | #"                 => "stray"
+  "slow | # 3"               => "broken"
   "errors ### 3 of them"     => "broken"
   "overflow | 3"             => "broken"
   "alpha 0-10ms 3"           => "broken"

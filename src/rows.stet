@@ -29,18 +29,19 @@ pub fn read_row(line: Str) -> Row? {
 // Some charts put the bar before the range.
 pub fn read_leading_marks(edit scanner: Scanner) -> Size {
   scanner.skip_while(margin)
+  _ = scanner.eat("- ")  // The rows may be items in a list.
   marks = scanner.eat_while("#").size
   scanner.skip_while(margin)
   marks
 }
 
 // Reads to the end of the line. There may be one bar and one count, in either order, and any
-// percentages, which are ignored.
+// percentages, which are ignored, as is a remark after "<-".
 pub fn read_tally(edit scanner: Scanner, take so_far: Tally) -> Tally? {
   var tally = so_far
   loop {
     scanner.skip_while(punctuation)
-    if scanner.is_at_end() { return tally }
+    if scanner.is_at_end() or scanner.eat("<-") { return tally }
 
     marks = scanner.eat_while("#").size
     if marks > 0 {

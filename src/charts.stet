@@ -1,6 +1,7 @@
 // Turns the rows of one chart into buckets, and checks its bars against its counts.
 import ./bars { Requests, Sample, Scale, Verdict, infer_scale }
 import ./buckets { Bucket, Count, Span }
+import ./ladders { fill_lower_ends }
 import ./problems { Problem, Reason }
 import ./rows { Row }
 import ./spans { Label }
@@ -50,7 +51,9 @@ pub fn read_chart(draft: Draft, fallbacks: Fallbacks) -> Chart {
 pub fn Chart.buckets(self) -> List<Bucket> { @rows.map(row => row.bucket) }
 
 fn read_entries(draft: Draft, fallback_unit: Unit?) -> List<Entry> {
-  labels = draft.rows.map(numbered => Label { line: numbered.line, range: numbered.row.range })
+  filled = fill_lower_ends(draft.rows.map(numbered => numbered.row))
+  labels =
+    List.filled_by(filled.size, at => Label { line: draft.rows[at].line, range: filled[at].range })
   resolved = spans.resolve(labels, draft.unit else spans.shared_unit(labels) else fallback_unit)
 
   var entries = List<Entry>()

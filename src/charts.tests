@@ -61,3 +61,12 @@ expect read_chart(draft("0-1ms 9223372036854775808"), Fallbacks {}) fails Proble
   line: 1,
   reason: :count_too_large,
 }
+
+test "upper ends alone are read as steps only if the chart can't be cumulative" {
+  steps = each("<1ms 5; <5ms 9; <=9ms 2; >9ms 1", "<1ms #; <5ms ##; <9ms #; >9ms")
+  expect read_chart(draft(steps, [5]), Fallbacks {}).buckets().map(bucket => bucket.span.low)
+    == [0, 1_000_000, 5_000_000, 9_000_000]
+
+  unclear = each("<1ms 5; <5ms 9; >5ms 1", "<1ms ## 5; <5ms # 5", "<1ms ## 5; <5ms #")
+  expect read_chart(draft(unclear, [5]), Fallbacks {}) fails Problem { line: 2, reason: :overlap }
+}

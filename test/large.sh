@@ -1,0 +1,18 @@
+#!/bin/sh
+# Runs far more through the built program than anyone would paste, in many charts and in one.
+set -eu
+
+awk 'BEGIN {
+  for (chart = 0; chart < 20000; chart++) {
+    width = chart % 97 + 1
+    print "server " chart
+    for (row = 0; row < 10; row++) print row * width "-" (row + 1) * width "ms ### 30"
+  }
+}' > many
+"$PROGRAM" many > out
+grep -qxF 'Combined: exactly 6,000,000 requests from 20000 charts' out
+
+awk 'BEGIN { for (row = 0; row < 200000; row++) print row "-" row + 1 "ms ### 30" }' > tall
+"$PROGRAM" tall > out
+grep -qxF 'Combined: exactly 6,000,000 requests from 1 chart' out
+grep -qx 'median  *at least 99.999 s  *at most 100 s' out

@@ -27,6 +27,11 @@ fn Rate.is_below(self, other: Rate) -> Bool {
 
 // Says whether the bar's length suits the count.
 pub fn Scale.judge(self, sample: Sample) -> Verdict {
+  // At an exact scale, a bar disagrees just when no rounding of the count draws it.
+  claim if @high == @low and @low.requests > 0 {
+    (result == :agrees) == draws(sample.count, @low, sample.marks)
+  }
+
   if sample.count == 0 {
     return if sample.marks == 0 { :agrees } else { :too_long }
   }

@@ -9,6 +9,9 @@ SPEC.md leaves these open. Each says what the program does for now.
   least 90% of the requests are no slower than. Nothing is interpolated.
 - **Should one unreadable chart stop the rest?** No. It is left out whole, the report says so, and
   the command exits with 1.
+- **Is a chart that appears twice one chart?** It may be a quotation, or another server's. Both are
+  counted, and the report points out the repeat.
+- **Does a disagreement discredit a stated scale?** No. Rows with no count are still read by it.
 
 ## Rules that must always hold
 1. The real median, and every other real percentile, is never outside the bounds that I'm shown.
@@ -19,3 +22,26 @@ SPEC.md leaves these open. Each says what the program does for now.
    either side.
 5. A bar with no count stands for every count that could have drawn it.
 6. A chart is never left out, or counted with a row missing, without my being told.
+
+## Other rules
+- A request that took exactly a boundary's time is taken to be in the slower row.
+  Percentile bounds include both ends, so they hold whichever side a tool put it on.
+- In a chart such as `0-9`, `10-19` or `4 -> 7`, each row goes on for one more unit of its last
+  digit, but never into the next row. So does a single value such as `[1]`.
+- `<10`, `<50`, `<100` are read as consecutive rows only if a count or a bar falls somewhere among
+  them. Otherwise the chart may be cumulative, and is left out.
+- In brackets, K, M and G are powers of 1,024, as bpftrace has them.
+- A row's unit comes from the row, then the paragraph above the chart, then the other rows if they
+  agree, and last from `--unit`.
+- Bars are taken to be linear. With no stated scale, they're checked against the scale that most of
+  the chart's printed counts agree with. That scale stands in for a missing count only if all agree.
+- A rough scale such as `# = about 12` may be off by half of its last digit.
+- A scale serves one chart. Between two, it goes to the lower if its line ends with a colon, then to
+  the only one in its paragraph, then to the only one that has no scale, and then to the only one
+  that needs it. If that doesn't settle it, neither gets it.
+- A blank line ends a chart, unless every row is double-spaced. So do times that start again.
+- A line that touches a chart and looks like a row, such as `timeouts: 3` or the wrapped end of a
+  bar, leaves the chart out. A line with no range, no bar and no such label is chat, and is ignored.
+- The new histogram has at most 30 rows unless `-e` is given, and omits empty rows at its ends.
+- There are no percentiles unless at least one request is certain.
+- Times are whole nanoseconds, up to 292 years, and counts and their total are below 2^63.

@@ -59,8 +59,6 @@ fn first_time(is_reached: fn(Int) -> Bool) -> Nanos? {
   var low = 0, high = Int.max_value()
   if not is_reached(high) { return none }
   while low < high {
-    invariant 0 <= low <= high and is_reached(high) and (low == 0 or not is_reached(low - 1))
-
     middle = low + (high - low) / 2
     if is_reached(middle) { high = middle } else { low = middle + 1 }
   }

@@ -10,7 +10,7 @@ awk 'BEGIN {
   }
 }' > many
 "$PROGRAM" many > out
-grep -qxF 'Combined: exactly 6,000,000 requests from 20000 charts' out
+grep -qxF 'Combined: exactly 6,000,000 requests from 20,000 charts' out
 
 awk 'BEGIN { for (row = 0; row < 200000; row++) print row "-" row + 1 "ms ### 30" }' > tall
 "$PROGRAM" tall > out

@@ -40,8 +40,10 @@ SPEC.md leaves these open. Each says what the program does for now.
   the only one in its paragraph, then to the only one that has no scale, and then to the only one
   that needs it. If that doesn't settle it, neither gets it.
 - A blank line ends a chart, unless every row is double-spaced. So do times that start again.
-- A line that touches a chart and looks like a row, such as `timeouts: 3` or the wrapped end of a
-  bar, leaves the chart out. A line with no range, no bar and no such label is chat, and is ignored.
+- A line that touches a chart and looks like a row leaves the chart out. That's one with a range,
+  a bar, or a label made of times and words about speed, such as `20ms and slower` or `timed out`.
+  Below a chart, it's also the wrapped end of a bar, or any label with a `|` and a count.
+- A summary beside a chart, such as `total | 40` or `p99: 18ms`, is ignored unless it has a bar.
 - The new histogram has at most 30 rows unless `-e` is given, and omits empty rows at its ends.
 - There are no percentiles unless at least one request is certain.
 - Times are whole nanoseconds, up to 292 years, and counts and their total are below 2^63.

@@ -17,7 +17,7 @@ fn find_runs(lines: [Line]) -> List<Block> {
     if line.kind is :blank | :legend(_) | :prose { continue }
     if edit runs.last() is some(run) and run.end == at {
       run.end = at + 1
-    } else if line.kind is not :stray_bar {
+    } else if line.kind is not :stray {
       runs.push(Block { start: at, end: at + 1 })
     }
   }

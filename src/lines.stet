@@ -2,17 +2,17 @@
 import scan
 import ./bars { Scale }
 import ./legends { read_legend }
-import ./numbers { digits, eat_any }
+import ./lookalikes { likeness }
+import ./numbers { digits }
 import ./ranges { read_range }
 import ./rows { Row, Tally, read_leading_marks, read_row, read_tally }
 import ./symbols { simplify }
-import ./times { read_time }
 
 pub type Kind =
   | blank
   | row(Row)
   | broken_row  // Taking this for prose could lose a chart's slowest requests.
-  | stray_bar   // After a row, this may be the rest of a bar that was wrapped.
+  | stray  // After a row, this may be the rest of its bar, or one more row. Above, it's a heading.
   | legend(Scale)
   | prose
 
@@ -28,13 +28,15 @@ fn classify(text: Str) -> Kind {
   if read_row(text) is some(row) { return :row(row) }
   if starts_like_row(text) { return :broken_row }
   if read_legend(text) is some(scale) { return :legend(scale) }
-  if has_labeled_count(text) { return :broken_row }
+
+  looks = likeness(text)
+  if looks is :row | :chart or has_labeled_row(text) { return :broken_row }
   if has_labeled_bar(text) {
     // Above a chart, the one mark in "time | # requests" only names a column.
-    return if text.count("#") == 1 and not has_digit(text) { :stray_bar } else { :broken_row }
+    return if text.count("#") == 1 and not has_digit(text) { :stray } else { :broken_row }
   }
 
-  if tally_in(text) is some(tally) and tally.marks > 0 { return :stray_bar }
+  if looks == :last_row or (tally_in(text) is some(tally) and tally.marks > 0) { return :stray }
   :prose
 }
 
@@ -68,20 +70,8 @@ fn has_labeled_bar(text: Str) -> Bool {
   end - start > 1 or (not text.has('=') and tally_in(text[start..]) is not none)
 }
 
-const overflow_labels: List<Str> = [
-  "overflow", "more", "slower", "above", "other", "rest", "+inf", "inf", "timeouts", "timeout",
-]
-
-// A row whose bar is empty, and that has a word or one time in place of its range, or a word in
-// front of it.
-fn has_labeled_count(text: Str) -> Bool {
-  var scanner = scan.new(text)
-  _ = read_leading_marks(edit scanner)
-  if eat_any(edit scanner, overflow_labels) or read_time(edit scanner)?.unit is not none {
-    rest = text[scanner.offset()..]
-    if tally_in(rest) is some(tally) and (tally.count is not none or rest.has('|')) { return true }
-  }
-
+// A row with a word in front of it.
+fn has_labeled_row(text: Str) -> Bool {
   (_, some(after_word)) = text.trim().cut(' ') else return false
   read_row(after_word) is some(row) and row.count is not none
 }
@@ -90,7 +80,9 @@ fn has_labeled_count(text: Str) -> Bool {
 pub fn Line.stands_alone(self) -> Bool {
   match @kind {
     :row(row) => row.marks > 0 or row.count is not none or @text.has('|')
-    :broken_row => starts_like_row(@text) or (@text.has('#') and has_digit(@text))
-    :blank | :stray_bar | :legend(_) | :prose => false
+    :broken_row => {
+      starts_like_row(@text) or (@text.has('#') and has_digit(@text)) or likeness(@text) == :chart
+    }
+    :blank | :stray | :legend(_) | :prose => false
   }
 }

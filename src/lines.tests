@@ -3,7 +3,7 @@ fn kind_of(text: Str) -> Text {
     :blank => "blank"
     :row(_) => "row"
     :broken_row => "broken"
-    :stray_bar => "stray"
+    :stray => "stray"
     :legend(_) => "legend"
     :prose => "prose"
   }
@@ -17,7 +17,8 @@ test kind_of {
   "0-10ms ====="             => "broken"
   "0.012 [123] |■■■"         => "broken"
   "slow | ##"                => "broken"
-  "slow | #"                 => "stray"
+  "slow | #"                 => "broken"
+  "time | #"                 => "stray"
   "slow | # 3"               => "broken"
   "errors ### 3 of them"     => "broken"
   "overflow | 3"             => "broken"

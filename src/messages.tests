@@ -32,3 +32,25 @@ test outcomes {
   "0-1ms 4;> 1ms 2;> a quote"               => "unreadable_row on 2"
   "<1ms ## 4;<2ms ### 6"                    => "overlap on 2"
 }
+
+test "a slowest row that's labeled with words is never lost, even with an empty bar" {
+  label = each("greater than 20ms", "20ms and slower", "longer", "timed out", "Too slow", "+Inf")
+  expect outcomes("0-10ms |### 30;10-20ms |# 10;{label} | 2") == "unreadable_row on 3"
+  expect outcomes("0-10ms ### 30;10-20ms # 10;{label} 2") == "unreadable_row on 3"
+  expect outcomes("0-10ms ### 30;;10-20ms # 10;;{label}: 2") == "unreadable_row on 5"
+  expect outcomes("{label} | 2;10-20ms |# 10;0-10ms |### 30") == "unreadable_row on 1"
+  expect outcomes("# = 10;0-10ms ###;10-20ms #;{label}") == "unreadable_row on 4"
+  expect outcomes("# = 10;### 0-10ms;## 10-20ms;# {label}") == "unreadable_row on 4"
+  expect outcomes("0-10ms | 30;10-20ms | 10;;{label} | 2") == "40, unreadable_row on 4"
+}
+
+test "a table's last row is never lost, whatever its label" {
+  label = each("no reply", "dropped", "超时", "5000")
+  expect outcomes("| 0-10ms | 30 |;| 10-20ms | 10 |;| {label} | 2 |") == "unreadable_row on 3"
+}
+
+test "headings and summaries don't get a chart left out" {
+  text = each("server 2", "total: 40", "| Total | 40 |", "p99: 18ms", "last 24h", "more later")
+  expect outcomes("{text};0-10ms 30;10-20ms 10;{text}") == "40"
+  expect outcomes("Alpha | 2027;0-10ms 30;10-20ms 10") == "40"
+}

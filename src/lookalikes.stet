@@ -1,0 +1,132 @@
+// Judges how much a line that can't be read as a row looks like one. It goes by what the line is
+// made of, so that it doesn't depend on knowing each way to word a label.
+import scan { Scanner }
+import unicode
+import ./numbers { digits, eat_any }
+import ./ranges { read_range }
+import ./rows { count_words }
+import ./times { read_time }
+
+pub type Likeness =
+  | chat
+  | last_row  // It's a row if it comes after one. Anywhere else it may be a heading.
+  | row       // It's a row if it touches one.
+  | chart     // It's worth a report even by itself.
+
+type Piece =
+  | range
+  | time
+  | speed_word
+  | summary_word
+  | filler
+  | other_word
+  | count
+  | figure  // a date, a time of day or a percentage
+  | bar
+  | divider
+
+// A label that has no time in it needs one of these.
+const speed_words: List<Str> = [
+  "above", "below", "beyond", "bigger", "fast", "faster", "greater", "higher", "inf", "infinity",
+  "larger", "less", "longer", "lower", "more", "other", "others", "outliers", "over", "overflow",
+  "quicker", "remaining", "rest", "shorter", "slow", "slower", "timed", "timeout", "timeouts",
+  "under", "underflow", "worse",
+]
+
+const fillers: List<Str> = [
+  "all", "and", "anything", "at", "between", "everything", "from", "least", "or", "out", "than",
+  "that", "the", "to", "too", "up", "very",
+]
+
+// Tools print these beside a chart, and they describe requests that its rows already count.
+const summary_words: List<Str> = [
+  "average", "avg", "max", "maximum", "mean", "median", "min", "minimum", "stddev", "sum", "total",
+  "totals",
+]
+
+// The line has to be simplified first.
+pub fn likeness(line: Str) -> Likeness {
+  pieces = split(line)
+  if pieces.first_where(piece => piece is not :divider | :bar) == :summary_word { return :chat }
+  if not pieces.any(piece => piece.is_label()) or pieces.has(:other_word) {
+    return if is_table_row(pieces) { :last_row } else { :chat }
+  }
+
+  if pieces.has(:count) and pieces.has(:divider) { return :chart }
+  if pieces.has(:count) or pieces.has(:divider) { :row } else { :last_row }
+}
+
+fn Piece.is_label(self) -> Bool { self is :range | :time | :speed_word }
+
+// A label of any words, and a cell beside it that has a count or is empty.
+fn is_table_row(pieces: [Piece]) -> Bool {
+  label = pieces.find_where(piece => piece != :divider) else return false
+  cells = pieces[label + (pieces[label..].find(:divider) else return false)..]
+  cells.all(piece => piece == :divider) or (cells.has(:count) and not cells.has(:other_word))
+}
+
+const punctuation = ascii_set(" .,:;!?'\"()]-_/")
+
+fn split(line: Str) -> List<Piece> {
+  var pieces = List<Piece>(), scanner = scan.new(line), is_past_label = false
+  while not scanner.is_at_end() {
+    piece = read_piece(edit scanner, is_past_label) else continue
+    if piece.is_label() or piece == :divider { is_past_label = true }
+    pieces.push(piece)
+  }
+
+  pieces
+}
+
+// Reads at least one character, and returns none if what it read tells nothing.
+fn read_piece(edit scanner: Scanner, is_past_label: Bool) -> Piece? {
+  if not scanner.eat_while(punctuation).is_empty() { return none }
+  if scanner.eat("|") { return :divider }
+  if eat_range(edit scanner) { return :range }
+  if read_time(edit scanner) is some(time) {
+    return if time.unit is none { read_number_tail(edit scanner) } else { :time }
+  }
+
+  word = scanner.eat_chars_while(symbol => unicode.is_letter(symbol) or symbol.is_digit())
+  if not word.is_empty() { return word_piece(word.lower_ascii(), is_past_label) }
+  if not scanner.eat_while("#").is_empty() { return :bar }
+  _ = scanner.next()
+  none
+}
+
+// Here "(2)" is a count, and "2027-01-08" a date.
+fn eat_range(edit scanner: Scanner) -> Bool {
+  var ahead = copy scanner
+  range = read_range(edit ahead) else return false
+  if range.low == range.high or eat_joined_digits(edit ahead) { return false }
+  scanner = ahead
+  true
+}
+
+const joiners = ascii_set("-:/.")
+
+fn eat_joined_digits(edit scanner: Scanner) -> Bool {
+  var ahead = copy scanner
+  if ahead.eat_while(joiners).size != 1 or ahead.eat_while(digits).is_empty() { return false }
+  scanner = ahead
+  true
+}
+
+fn read_number_tail(edit scanner: Scanner) -> Piece {
+  var is_figure = eat_any(edit scanner, ["%"])
+  while eat_joined_digits(edit scanner) { is_figure = true }
+  if is_figure { :figure } else { :count }
+}
+
+// "over 24h: 12 requests" may be a row, but "12 requests over 24h" is a heading.
+fn word_piece(word: Str, is_past_label: Bool) -> Piece {
+  if speed_words.has(word) { return :speed_word }
+  if summary_words.has(word) or is_percentile(word) { return :summary_word }
+  if word.size == 1 or fillers.has(word) or (is_past_label and count_words.has(word)) {
+    :filler
+  } else {
+    :other_word
+  }
+}
+
+fn is_percentile(word: Str) -> Bool { word.strip_prefix("p")?.to_int() is not none }

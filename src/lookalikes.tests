@@ -1,0 +1,27 @@
+test likeness {
+  "greater than 20ms | 2"      => :chart
+  "| timed out | 1.2k |"       => :chart
+  "20ms and slower: 2 (5%)"    => :row
+  "timed out [2]"              => :row
+  "20ms+ (timeouts) 2 reqs"    => :row
+  "## longer 20"               => :row
+  "longer |"                   => :row
+  "above max 2"                => :row
+  "20ms and slower"            => :last_row
+  "# longer"                   => :last_row
+  "no reply | 2 requests"      => :last_row
+  "| länger | 2 |"             => :last_row
+  "5000 | 3"                   => :last_row
+  "dropped |"                  => :last_row
+  "| Total | 40 |"             => :chat
+  "p99 | 120"                  => :chat
+  "max 20ms | 2"               => :chat
+  "ms | n"                     => :chat
+  "| range | count |"          => :chat
+  "|---|---|"                  => :chat
+  "server 2"                   => :chat
+  "more from server 2"         => :chat
+  "1200 requests over 24h"     => :chat
+  "2027-01-08 12:00-13:00"     => :chat
+  "it got slower after a week" => :chat
+}

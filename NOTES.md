@@ -43,6 +43,7 @@ SPEC.md leaves these open. Each says what the program does for now.
 - A line that touches a chart and looks like a row leaves the chart out. That's one with a range,
   a bar, or a label made of times and words about speed, such as `20ms and slower` or `timed out`.
   Below a chart, it's also the wrapped end of a bar, or any label with a `|` and a count.
+- A chart whose bars are of an unknown mark, such as `+` or `▒`, is left out even if it has counts.
 - A summary beside a chart, such as `total | 40` or `p99: 18ms`, is ignored unless it has a bar.
 - The new histogram has at most 30 rows unless `-e` is given, and omits empty rows at its ends.
 - There are no percentiles unless at least one request is certain.

@@ -22,7 +22,7 @@ type Piece =
   | other_word
   | count
   | figure  // a date, a time of day or a percentage
-  | bar
+  | bar     // of any marks, such as "+++" or "ooo"
   | divider
 
 // A label that has no time in it needs one of these.
@@ -48,13 +48,26 @@ const summary_words: List<Str> = [
 pub fn likeness(line: Str) -> Likeness {
   pieces = split(line)
   if pieces.first_where(piece => piece is not :divider | :bar) == :summary_word { return :chat }
-  if not pieces.any(piece => piece.is_label()) or pieces.has(:other_word) {
+
+  // A row may name its range, as in "0-10ms (cached) ++++".
+  allowed_words = if pieces.first() == :range { 1 } else { 0 }
+  other_words = pieces.count(piece => piece == :other_word)
+  if not pieces.any(piece => piece.is_label()) or other_words > allowed_words {
     return if is_table_row(pieces) { :last_row } else { :chat }
   }
 
-  if pieces.has(:count) and pieces.has(:divider) { return :chart }
-  if pieces.has(:count) or pieces.has(:divider) { :row } else { :last_row }
+  has_range = pieces.has(:range)
+  has_count = pieces.has(:count)
+  has_bar = has_bar_after_label(pieces)
+  has_divider = pieces.has(:divider)
+  if has_range and (has_bar or has_count) { return :chart }
+  if has_count and (has_bar or has_divider) { return :chart }
+  if other_words > 0 { return :chat }
+  if has_range or has_count or has_bar or has_divider { :row } else { :last_row }
 }
+
+// In "## 24h" and "=== 24h ===" the signs may only set off a heading.
+fn has_bar_after_label(pieces: [Piece]) -> Bool { pieces.has(:bar) and pieces.first() != :bar }
 
 fn Piece.is_label(self) -> Bool { self is :range | :time | :speed_word }
 
@@ -87,18 +100,27 @@ fn read_piece(edit scanner: Scanner, is_past_label: Bool) -> Piece? {
     return if time.unit is none { read_number_tail(edit scanner) } else { :time }
   }
 
-  word = scanner.eat_chars_while(symbol => unicode.is_letter(symbol) or symbol.is_digit())
+  word = scanner.eat_chars_while(symbol => is_in_word(symbol))
   if not word.is_empty() { return word_piece(word.lower_ascii(), is_past_label) }
-  if not scanner.eat_while("#").is_empty() { return :bar }
-  _ = scanner.next()
-  none
+  if scanner.eat("(") or scanner.eat("[") { return none }
+
+  // Any other signs may be a bar, unless they lead into a word, as in "+Inf" and "#channel".
+  _ = scanner.eat_chars_while(symbol => may_be_mark(symbol))
+  if scanner.peek() is some(next) and unicode.is_letter(next) { none } else { :bar }
 }
 
-// Here "(2)" is a count, and "2027-01-08" a date.
+fn is_in_word(symbol: Char) -> Bool { unicode.is_letter(symbol) or symbol.is_digit() }
+
+fn may_be_mark(symbol: Char) -> Bool {
+  not is_in_word(symbol) and symbol is not ' ' | '|' | '[' | '('
+}
+
+// Here "(2)" is a count, and "2027-01-08" and "10-20%" are figures.
 fn eat_range(edit scanner: Scanner) -> Bool {
   var ahead = copy scanner
   range = read_range(edit ahead) else return false
-  if range.low == range.high or eat_joined_digits(edit ahead) { return false }
+  is_percentage = range.unit() is none and ahead.eat("%")
+  if range.low == range.high or is_percentage or eat_joined_digits(edit ahead) { return false }
   scanner = ahead
   true
 }
@@ -113,15 +135,16 @@ fn eat_joined_digits(edit scanner: Scanner) -> Bool {
 }
 
 fn read_number_tail(edit scanner: Scanner) -> Piece {
-  var is_figure = eat_any(edit scanner, ["%"])
+  var is_figure = false
   while eat_joined_digits(edit scanner) { is_figure = true }
-  if is_figure { :figure } else { :count }
+  if eat_any(edit scanner, ["%"]) or is_figure { :figure } else { :count }
 }
 
 // "over 24h: 12 requests" may be a row, but "12 requests over 24h" is a heading.
 fn word_piece(word: Str, is_past_label: Bool) -> Piece {
   if speed_words.has(word) { return :speed_word }
   if summary_words.has(word) or is_percentile(word) { return :summary_word }
+  if word.size > 1 and word.bytes.all(letter => letter == word[0]) { return :bar }
   if word.size == 1 or fillers.has(word) or (is_past_label and count_words.has(word)) {
     :filler
   } else {

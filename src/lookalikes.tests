@@ -1,13 +1,23 @@
 test likeness {
   "greater than 20ms | 2"      => :chart
   "| timed out | 1.2k |"       => :chart
+  "20ms+ (timeouts) 2 reqs"    => :chart
+  "0-10ms ++++"                => :chart
+  "[0, 10) oooo"               => :chart
+  "0-10ms (cached) ▒▒"         => :chart
+  "30 | 0-10ms"                => :chart
+  "fast ++++ 40"               => :chart
+  "++++ 0-10ms"                => :row
+  "0-10ms ////"                => :row
+  "10ms ▒▒▒▒"                  => :row
+  "10-20ms!!"                  => :row
   "20ms and slower: 2 (5%)"    => :row
   "timed out [2]"              => :row
-  "20ms+ (timeouts) 2 reqs"    => :row
   "## longer 20"               => :row
   "longer |"                   => :row
   "above max 2"                => :row
   "20ms and slower"            => :last_row
+  "=== 24h ==="                => :last_row
   "# longer"                   => :last_row
   "no reply | 2 requests"      => :last_row
   "| länger | 2 |"             => :last_row
@@ -19,6 +29,11 @@ test likeness {
   "ms | n"                     => :chat
   "| range | count |"          => :chat
   "|---|---|"                  => :chat
+  "10-20ms is typical"         => :chat
+  "10-20ms, probably"          => :chat
+  "10-20% of them"             => :chat
+  "10-20%, roughly"            => :chat
+  "wow 🔥🔥🔥"                 => :chat
   "server 2"                   => :chat
   "more from server 2"         => :chat
   "1200 requests over 24h"     => :chat

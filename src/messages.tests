@@ -54,3 +54,22 @@ test "headings and summaries don't get a chart left out" {
   expect outcomes("{text};0-10ms 30;10-20ms 10;{text}") == "40"
   expect outcomes("Alpha | 2027;0-10ms 30;10-20ms 10") == "40"
 }
+
+test "a chart whose bars are of an unknown mark is never passed over" {
+  mark = each("+", "▒", "=", "x", "o", "O", "~", "%", "$", "^", ">", "/", "!", "●", "▪", "━", "🟩")
+  (long, short) = (mark.repeat(4), mark.repeat(2))
+  rows = each(
+    "0-10ms {long};10-20ms {short}",
+    "0-10ms {long} 40;10-20ms {mark} 10",
+    "[0, 10) |{long};[10, 20) |{short}",
+    "{long} 0-10ms;{short} 10-20ms",
+    "0-10ms {long} 40",
+  )
+
+  expect outcomes("{rows};;0-5ms 3;5-9ms 2") == "unreadable_row on 1, 5"
+}
+
+test "one bar of an unknown mark leaves out the chart that it's in" {
+  bar = each("+", "▒▒", "oo", "🟩 7")
+  expect outcomes("# = 10;0-10ms ###;10-20ms #;20-30ms {bar}") == "unreadable_row on 4"
+}

@@ -43,6 +43,10 @@ SPEC.md leaves these open. Each says what the program does for now.
 - A line that touches a chart and looks like a row leaves the chart out. That's one with a range,
   a bar, or a label made of times and words about speed, such as `20ms and slower` or `timed out`.
   Below a chart, it's also the wrapped end of a bar, or any label with a `|` and a count.
+- `no reply 2` below a chart can't be told from `server 2`. The chart is counted without such a
+  line, and the report points it out, with no effect on the exit code. So it does above a chart
+  whose first row doesn't start at zero, and for a line that looks like a row but is set apart.
+- A label alone, such as `too slow`, is only a row if the row above it has no count.
 - A chart whose bars are of an unknown mark, such as `+` or `▒`, is left out even if it has counts.
 - A summary beside a chart, such as `total | 40` or `p99: 18ms`, is ignored unless it has a bar.
 - The new histogram has at most 30 rows unless `-e` is given, and omits empty rows at its ends.

@@ -16,8 +16,8 @@ fn find_runs(lines: [Line]) -> List<Block> {
   for at, line in lines {
     if line.kind is :blank | :legend(_) | :prose { continue }
     if edit runs.last() is some(run) and run.end == at {
-      run.end = at + 1
-    } else if line.kind is not :stray {
+      if line.kind is not :label or not lines[at - 1].has_count() { run.end = at + 1 }
+    } else if line.kind is not :stray | :label {
       runs.push(Block { start: at, end: at + 1 })
     }
   }

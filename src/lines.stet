@@ -13,6 +13,7 @@ pub type Kind =
   | row(Row)
   | broken_row  // Taking this for prose could lose a chart's slowest requests.
   | stray  // After a row, this may be the rest of its bar, or one more row. Above, it's a heading.
+  | label  // This may be a row with no count and an empty bar, or a remark such as "too slow".
   | legend(Scale)
   | prose
 
@@ -37,7 +38,7 @@ fn classify(text: Str) -> Kind {
   }
 
   if looks == :last_row or (tally_in(text) is some(tally) and tally.marks > 0) { return :stray }
-  :prose
+  if looks == :label { :label } else { :prose }
 }
 
 fn has_digit(text: Str) -> Bool { text.find_in(digits) is not none }
@@ -83,6 +84,8 @@ pub fn Line.stands_alone(self) -> Bool {
     :broken_row => {
       starts_like_row(@text) or (@text.has('#') and has_digit(@text)) or likeness(@text) == :chart
     }
-    :blank | :stray | :legend(_) | :prose => false
+    :blank | :stray | :label | :legend(_) | :prose => false
   }
 }
+
+pub fn Line.has_count(self) -> Bool { @kind is :row(row) and row.count is not none }

@@ -4,6 +4,7 @@ fn kind_of(text: Str) -> Text {
     :row(_) => "row"
     :broken_row => "broken"
     :stray => "stray"
+    :label => "label"
     :legend(_) => "legend"
     :prose => "prose"
   }
@@ -24,6 +25,8 @@ test kind_of {
   "overflow | 3"             => "broken"
   "alpha 0-10ms 3"           => "broken"
   "  ##### 12"               => "stray"
+  "   45"                    => "stray"
+  "too slow"                 => "label"
   "# = 10"                   => "legend"
   "0-10ms ### (each # = 5)"  => "broken"
   "each # = 2%"              => "prose"

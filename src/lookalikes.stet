@@ -9,6 +9,8 @@ import ./times { read_time }
 
 pub type Likeness =
   | chat
+  | doubtful  // It's read as chat, but its words may be a label and its number a count.
+  | label     // It's a row if it comes after one that has no count. Otherwise it's a remark.
   | last_row  // It's a row if it comes after one. Anywhere else it may be a heading.
   | row       // It's a row if it touches one.
   | chart     // It's worth a report even by itself.
@@ -47,23 +49,27 @@ const summary_words: List<Str> = [
 // The line has to be simplified first.
 pub fn likeness(line: Str) -> Likeness {
   pieces = split(line)
+  if pieces == [:count] { return :last_row }  // It may have been wrapped off the row above.
   if pieces.first_where(piece => piece is not :divider | :bar) == :summary_word { return :chat }
+
+  has_range = pieces.has(:range)
+  has_count = pieces.has(:count)
 
   // A row may name its range, as in "0-10ms (cached) ++++".
   allowed_words = if pieces.first() == :range { 1 } else { 0 }
   other_words = pieces.count(piece => piece == :other_word)
   if not pieces.any(piece => piece.is_label()) or other_words > allowed_words {
-    return if is_table_row(pieces) { :last_row } else { :chat }
+    if is_table_row(pieces) { return :last_row }
+    return if has_count or has_range { :doubtful } else { :chat }
   }
 
-  has_range = pieces.has(:range)
-  has_count = pieces.has(:count)
   has_bar = has_bar_after_label(pieces)
   has_divider = pieces.has(:divider)
   if has_range and (has_bar or has_count) { return :chart }
   if has_count and (has_bar or has_divider) { return :chart }
-  if other_words > 0 { return :chat }
-  if has_range or has_count or has_bar or has_divider { :row } else { :last_row }
+  if other_words > 0 { return :doubtful }
+  if has_range or has_count or has_bar or has_divider { return :row }
+  if pieces.has(:bar) { :last_row } else { :label }
 }
 
 // In "## 24h" and "=== 24h ===" the signs may only set off a heading.

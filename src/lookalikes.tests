@@ -16,7 +16,7 @@ test likeness {
   "## longer 20"               => :row
   "longer |"                   => :row
   "above max 2"                => :row
-  "20ms and slower"            => :last_row
+  "20ms and slower"            => :label
   "=== 24h ==="                => :last_row
   "# longer"                   => :last_row
   "no reply | 2 requests"      => :last_row
@@ -29,14 +29,14 @@ test likeness {
   "ms | n"                     => :chat
   "| range | count |"          => :chat
   "|---|---|"                  => :chat
-  "10-20ms is typical"         => :chat
-  "10-20ms, probably"          => :chat
+  "10-20ms is typical"         => :doubtful
+  "10-20ms, probably"          => :doubtful
   "10-20% of them"             => :chat
   "10-20%, roughly"            => :chat
   "wow 🔥🔥🔥"                 => :chat
-  "server 2"                   => :chat
-  "more from server 2"         => :chat
-  "1200 requests over 24h"     => :chat
+  "server 2"                   => :doubtful
+  "more from server 2"         => :doubtful
+  "1200 requests over 24h"     => :doubtful
   "2027-01-08 12:00-13:00"     => :chat
   "it got slower after a week" => :chat
 }

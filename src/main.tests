@@ -53,6 +53,14 @@ test "a chart that's left out is named, and the rest are combined" with scenario
   })
 }
 
+test "a line that may be one more row is pointed out" with scenarios {
+  with_tool(() => {
+    result = run_command("", input: "0-5ms 3\n5-9ms 1\nno reply 2")
+    expect result.exit_code == 0
+    expect result.stdout.lines()[1] == "  line 3 was taken for chat, but may belong to this chart."
+  })
+}
+
 test "a speaker is named, without any control characters" with scenarios {
   with_tool(() => {
     stdout = run_command("", input: "<a\u{1b}b> 0-5ms 3").stdout

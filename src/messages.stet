@@ -3,6 +3,7 @@ import ./blocks { find_blocks }
 import ./charts { Chart, Draft, Fallbacks, NumberedRow, read_chart }
 import ./headings { heading_unit }
 import ./lines { Line, read_line }
+import ./neighbors { doubtful_neighbors }
 import ./ownership { assign_legends }
 import ./problems { Problem }
 import ./quotes { unquote }
@@ -17,6 +18,7 @@ pub data Finding {
   first_line: Int,
   last_line: Int,
   outcome: Outcome,
+  doubtful_lines: List<Int>,  // These were taken for chat, but may belong to the chart.
 }
 
 pub fn Finding.chart(self) -> Chart? {
@@ -36,13 +38,16 @@ fn read_thread(thread: Thread, source: Str?, fallbacks: Fallbacks) -> List<Findi
   List.filled_by(found.size, at => {
     block = found[at]
     above = lines[if at == 0 { 0 } else { found[at - 1].end }..block.start]
+    below = lines[block.end..found.get(at + 1)?.start else lines.size]
+    own = lines[block.start..block.end]
     context = Draft { rows: [], unit: heading_unit(above), legends: legends[at] }
     Finding {
       source,
       speaker: thread.speaker,
       first_line: lines[block.start].number,
       last_line: lines[block.end - 1].number,
-      outcome: read_block(lines[block.start..block.end], context, fallbacks),
+      outcome: read_block(own, context, fallbacks),
+      doubtful_lines: doubtful_neighbors(above, own, below),
     }
   })
 }

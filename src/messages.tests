@@ -73,3 +73,43 @@ test "one bar of an unknown mark leaves out the chart that it's in" {
   bar = each("+", "▒▒", "oo", "🟩 7")
   expect outcomes("# = 10;0-10ms ###;10-20ms #;20-30ms {bar}") == "unreadable_row on 4"
 }
+
+test "a remark is only taken for a row if the row above it has no count" {
+  expect outcomes("0-10ms ### 30;10-20ms # 10;too slow!") == "40"
+  expect outcomes("# = 10;0-10ms ###;10-20ms #;too slow!") == "unreadable_row on 4"
+}
+
+expect outcomes("0-10ms #### 40;10-20ms ####;   45") == "unreadable_row on 3"
+
+fn doubts(message: Str) -> List<Int> {
+  findings = read_message(message.replace(";", "\n"), none, Fallbacks {})
+  findings.flat_map(finding => finding.doubtful_lines)
+}
+
+test doubts {
+  "0-1ms 4;1-2ms 2;no reply 3"           => [3]
+  "0-1ms 4;1-2ms 2;-------;no reply 3"   => [4]
+  "0-1ms 4;1-2ms 2;;timeouts: 3"         => [4]
+  "0-1ms 4;1-2ms 2;too slow"             => [3]
+  "# = 5;0-1ms ##;1-2ms #;...;90-100ms"  => [5]
+  "<a> 0-1ms 4;<b> 7 here;<a> dropped 3" => [3]
+  "instant 3;1-2ms 4;2-3ms 2"            => [1]
+  "no reply 3;1-2ms 4;0-1ms 2"           => [1]
+  "server 2;0-1ms 4;1-2ms 2"             => []
+  "0-1ms 4;1-2ms 2;;server 2;0-5ms 3"    => []
+  "0-1ms 4;1-2ms 2;total: 6"             => []
+  "0-1ms 4;1-2ms 2;thanks;see you at 5"  => []
+  "0-1ms ##;1-2ms #;each # = 5"          => []
+}
+
+type Word = no | reply | dropped | server | slower | than | out | n | ms | requests | longer
+
+test "a count below a chart is never passed over in silence" (words: List<Word>, count: u16) {
+  label = words.map(word => word.name).join(" ")
+  for line in ["{label} {count}", "{label}: ({count})", "{label} | {count}", "{count} {label}"] {
+    // "5 ms" is a time, and not a count.
+    if line.starts_with("{count} ms") { continue }
+    message = "0-10ms ### 30;10-20ms # 10;{line}"
+    expect outcomes(message) != "40" or doubts(message) == [3]
+  }
+}

@@ -18,6 +18,9 @@ pub fn describe_findings(findings: [Finding]) -> Text {
     match finding.outcome {
       :read(chart) => {
         text.add(describe_chart(chart))
+        for line in finding.doubtful_lines {
+          text.add("  line {line} was taken for chat, but may belong to this chart.\n")
+        }
 
         // It may be quoted in a reply, but two servers may also happen to agree.
         original = first_seen.get_or_insert(chart.buckets(), at)

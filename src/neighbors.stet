@@ -1,0 +1,42 @@
+// Finds the lines beside a chart that weren't read as its rows, but might be. Nothing tells
+// "no reply 2" from "server 2", so the reader is left to judge.
+import ./lines { Line }
+import ./lookalikes { likeness }
+import ./numbers { digits, letters }
+
+// `above` and `below` are the lines between the chart and the ones before and after it.
+pub fn doubtful_neighbors(above: [Line], chart: [Line], below: [Line]) -> List<Int> {
+  var found = List<Int>()
+  if not starts_at_zero(chart[0]) and nearest_doubt(above.reversed()) is some(number) {
+    found.push(number)
+  }
+
+  if nearest_doubt(below) is some(number) { found.push(number) }
+  found
+}
+
+// No row can come before such a row, so what's above it is a heading.
+fn starts_at_zero(line: Line) -> Bool {
+  :row(row) = line.kind else return false
+  low = row.range.low else return true
+  low.number.times(1) == 0
+}
+
+// The lines come nearest first. Past a blank line, it takes more than a number to raise a doubt.
+fn nearest_doubt(lines: [Line]) -> Int? {
+  at = try lines.find_where(line => has_text(line))
+  is_apart = lines[..at].any(line => line.kind is :blank)
+  is_doubtful = match lines[at].kind {
+    :row(_) | :broken_row | :stray => true
+    :label => not is_apart
+    :prose => not is_apart and likeness(lines[at].text) == :doubtful
+    :blank | :legend(_) => false
+  }
+
+  if is_doubtful { lines[at].number } else { none }
+}
+
+// A ruled line, a code fence or "..." has none.
+fn has_text(line: Line) -> Bool {
+  line.text.find_in(letters) is not none or line.text.find_in(digits) is not none
+}

@@ -33,6 +33,9 @@ SPEC.md leaves these open. Each says what the program does for now.
 - In brackets, K, M and G are powers of 1,024, as bpftrace has them.
 - A row's unit comes from the row, then the paragraph above the chart, then the other rows if they
   agree, and last from `--unit`.
+- The paragraph only gives a unit as a heading would: `(ms)`, `times in seconds`, `usecs : count`.
+  `a few seconds` and `back in seconds` are chat. If a chart is read by `--unit` and a line near it
+  mentions another unit, the report points that line out.
 - Bars are taken to be linear. With no stated scale, they're checked against the scale that most of
   the chart's printed counts agree with. That scale stands in for a missing count only if all agree.
 - A rough scale such as `# = about 12` may be off by half of its last digit.

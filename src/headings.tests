@@ -14,6 +14,21 @@ test unit_in {
   "in seconds, every 5 ms"                => :s
   "in seconds;ms | count"                 => :ms
   "Latency [s];;# = 10;"                  => :s
+  "latency in seconds for alpha"          => :s
+  "Times are seconds"                     => :s
+  "Alpha, in milliseconds:"               => :ms
+  "Ann's server in ms, last night"        => :ms
+  "ms      count"                         => :ms
+  "| Latency, ms | Count |"               => :ms
+  "latency in ms, not seconds"            => :ms
+  "Latency (ms);it hung for seconds"      => :ms
+  "it hung for a few seconds last night"  => none
+  "it was back in seconds"                => none
+  "they fixed it in minutes"              => none
+  "only a few ms"                         => none
+  "seconds later, it died"                => none
+  "is your latency in seconds?"           => none
+  "these are not in ms"                   => none
   "it took seconds;;Here's mine"          => none
   "ms or seconds"                         => none
   "Ms Lee's second server(s) (US), for us, in us-east, last 60 seconds" => none

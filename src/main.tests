@@ -99,6 +99,21 @@ test "options supply what a chart lacks, and choose the rows and percentiles" wi
   })
 }
 
+test "chat doesn't set a chart's unit" with scenarios {
+  input = "it hung for a few seconds last night\n0-10 ### 30\n10-20 # 10"
+  with_tool(() => {
+    refused = run_command("", input: input)
+    expect refused.exit_code == 1 and refused.stdout.contains("line 2: the times have no unit")
+
+    result = run_command("--unit ms", input: input)
+    expect result.exit_code == 0
+    expect result.stdout.starts_with(
+      "Chart 1 (lines 2-3): 40 requests as printed, in rows from 0 to 20 ms\n"
+        + "  line 1 was taken for chat, but may belong to this chart.\n"
+    )
+  })
+}
+
 test "empty charts have no percentiles" with scenarios {
   with_tool(() => {
     expect run_command("", input: "0-5ms | 0").stdout

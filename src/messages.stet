@@ -3,7 +3,7 @@ import ./blocks { find_blocks }
 import ./charts { Chart, Draft, Fallbacks, NumberedRow, read_chart }
 import ./headings { heading_unit }
 import ./lines { Line, read_line }
-import ./neighbors { doubtful_neighbors }
+import ./neighbors { doubtful_neighbors, doubtful_units }
 import ./ownership { assign_legends }
 import ./problems { Problem }
 import ./quotes { unquote }
@@ -41,13 +41,23 @@ fn read_thread(thread: Thread, source: Str?, fallbacks: Fallbacks) -> List<Findi
     below = lines[block.end..found.get(at + 1)?.start else lines.size]
     own = lines[block.start..block.end]
     context = Draft { rows: [], unit: heading_unit(above), legends: legends[at] }
+
+    var doubtful_lines = doubtful_neighbors(above, own, below)
+    if context.unit is none and fallbacks.unit is some(assumed) {
+      for number in doubtful_units(above, own, below, assumed) {
+        doubtful_lines.push_unique(number)
+      }
+
+      doubtful_lines.sort()
+    }
+
     Finding {
       source,
       speaker: thread.speaker,
       first_line: lines[block.start].number,
       last_line: lines[block.end - 1].number,
       outcome: read_block(own, context, fallbacks),
-      doubtful_lines: doubtful_neighbors(above, own, below),
+      doubtful_lines,
     }
   })
 }

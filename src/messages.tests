@@ -82,7 +82,7 @@ test "a remark is only taken for a row if the row above it has no count" {
 expect outcomes("0-10ms #### 40;10-20ms ####;   45") == "unreadable_row on 3"
 
 fn doubts(message: Str) -> List<Int> {
-  findings = read_message(message.replace(";", "\n"), none, Fallbacks {})
+  findings = read_message(message.replace(";", "\n"), none, Fallbacks { unit: :ms })
   findings.flat_map(finding => finding.doubtful_lines)
 }
 
@@ -95,6 +95,11 @@ test doubts {
   "<a> 0-1ms 4;<b> 7 here;<a> dropped 3" => [3]
   "instant 3;1-2ms 4;2-3ms 2"            => [1]
   "no reply 3;1-2ms 4;0-1ms 2"           => [1]
+  "0-1 4;1-2 2;(seconds)"                => [3]
+  "Latency (s);;from Ann;0-1 4;1-2 2"    => [1]
+  "Latency (s);0-1 4;1-2 2"              => []
+  "a few ms;0-1 4;1-2 2;;(s);0-5 3"      => []
+  "a few seconds;0-1ms 4;1-2 2"          => []
   "server 2;0-1ms 4;1-2ms 2"             => []
   "0-1ms 4;1-2ms 2;;server 2;0-5ms 3"    => []
   "0-1ms 4;1-2ms 2;total: 6"             => []

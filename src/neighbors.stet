@@ -1,8 +1,10 @@
-// Finds the lines beside a chart that weren't read as its rows, but might be. Nothing tells
+// Finds the lines beside a chart that weren't read as part of it, but might be. Nothing tells
 // "no reply 2" from "server 2", so the reader is left to judge.
+import ./headings { mentions_other_unit }
 import ./lines { Line }
 import ./lookalikes { likeness }
 import ./numbers { digits, letters }
+import ./times { Unit }
 
 // `above` and `below` are the lines between the chart and the ones before and after it.
 pub fn doubtful_neighbors(above: [Line], chart: [Line], below: [Line]) -> List<Int> {
@@ -12,6 +14,24 @@ pub fn doubtful_neighbors(above: [Line], chart: [Line], below: [Line]) -> List<I
   }
 
   if nearest_doubt(below) is some(number) { found.push(number) }
+  found
+}
+
+// For a chart that's read in the `assumed` unit, finds the lines that may have meant to give
+// another.
+pub fn doubtful_units(above: [Line], chart: [Line], below: [Line], assumed: Unit) -> List<Int> {
+  if chart.any(line => line.kind is :row(row) and row.range.unit() is not none) { return [] }
+
+  footer = below[..below.find_where(line => line.kind is :blank) else below.size]
+  var found = List<Int>()
+  if above.last_where(line => mentions_other_unit(line, assumed)) is some(line) {
+    found.push(line.number)
+  }
+
+  if footer.first_where(line => mentions_other_unit(line, assumed)) is some(line) {
+    found.push(line.number)
+  }
+
   found
 }
 

@@ -77,3 +77,15 @@ test "no rate agrees with more rows than the inferred scale does" (
   expect drawn.count(sample => inferred.judge(sample) == :agrees)
     >= drawn.count(sample => scale(requests, per).judge(sample) == :agrees)
 }
+
+test "rows only pass without a disagreement if one rate draws them all" (
+  rows: List<(Small, Small)>,
+) {
+  drawn = rows.map(((marks, count)) => Sample { marks, count })
+  inferred = infer_scale(drawn)
+
+  // This rate is strictly between the scale's ends.
+  high = inferred.high else Rate { requests: 1000, marks: 1 }
+  between = scale(inferred.low.requests + high.requests, inferred.low.marks + high.marks)
+  expect drawn.map(sample => inferred.judge(sample)) == drawn.map(sample => between.judge(sample))
+}

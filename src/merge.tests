@@ -1,22 +1,29 @@
 // These tests start from real times, draw them as tools would, and check the printed report
 // against the times. They use none of the program's own arithmetic.
+import ./options { read_settings }
 
 type Millis = Int where 0 <= it <= 60
 type Width = Int where 1 <= it <= 20
-type PerMark = Int where 1 <= it <= 4
+type Repeats = Int where 1 <= it <= 30
+type Tenths = Int where 5 <= it <= 125
 type Widths = List<Width> where 2 <= it.size <= 5
-type Times = List<(Millis, PerMark)> where 1 <= it.size <= 12
+type Times = List<(Millis, Repeats)> where 1 <= it.size <= 12
 type Notation = dashed | bracketed | stepped | arrowed
 type Rounding = down | nearest | up
+type Telling = stated | rough | untold | by_option
+type Printing = every_count | no_count | some_counts(u8)  // The number has a bit for each row.
+type Medium = plain | quoted | logged
 
 data Server {
   times: Times,  // each with how many requests took it
   widths: Widths,
   notation: Notation,
   rounding: Rounding,
-  per_mark: PerMark,
-  prints_counts: Bool,
+  per_mark: Tenths,  // of a request
+  telling: Telling,  // how the reader learns that
+  printing: Printing,
   has_legend_below: Bool,
+  medium: Medium,
 }
 
 type Servers = List<Server> where 1 <= it.size <= 4
@@ -26,20 +33,28 @@ fn micros_of(server: Server) -> List<Int> {
   server.times.flat_map(((millis, repeats)) => List.filled(repeats, millis * 1000 + 900))
 }
 
-fn draw_row(server: Server, label: Str, count: Int) -> Text {
+data DrawnRow { label: Text, count: Int, marks: Int, is_printed: Bool }
+
+fn draw_row(server: Server, at: Int, label: Str, count: Int) -> DrawnRow {
   marks = match server.rounding {
-    :down => count / server.per_mark
-    :nearest => (2 * count + server.per_mark) / (2 * server.per_mark)
-    :up => count.ceil_div(server.per_mark)
+    :down => (10 * count) / server.per_mark
+    :nearest => (20 * count + server.per_mark) / (2 * server.per_mark)
+    :up => (10 * count).ceil_div(server.per_mark)
   }
 
-  "{label} |{"#".repeat(marks)} {if server.prints_counts { "{count}" } else { "" }}\n"
+  is_printed = match server.printing {
+    :every_count => true
+    :no_count => false
+    :some_counts(bits) => ((bits >> at) & 1) == 1
+  }
+
+  DrawnRow { label, count, marks, is_printed }
 }
 
-fn draw(server: Server) -> Text {
+fn draw_rows(server: Server) -> List<DrawnRow> {
   times = micros_of(server)
-  var rows = "", low = 0
-  for width in server.widths {
+  var rows = List<DrawnRow>(), low = 0
+  for at, width in server.widths {
     high = low + width
     label = match server.notation {
       :dashed => "{low}-{high}"
@@ -48,20 +63,62 @@ fn draw(server: Server) -> Text {
       :arrowed => "{low} -> {high - 1} :"
     }
 
-    rows.add(draw_row(server, label, times.count(time => low * 1000 <= time < high * 1000)))
+    rows.push(draw_row(server, at, label, times.count(time => low * 1000 <= time < high * 1000)))
     low = high
   }
 
-  rows.add(draw_row(server, "{low}+", times.count(time => time >= low * 1000)))
+  rows.push(draw_row(server, rows.size, "{low}+", times.count(time => time >= low * 1000)))
 
-  legend = "each # = {server.per_mark}\n"
-  if server.has_legend_below { "Latency (ms)\n{rows}{legend}" } else { "{legend}in msec:\n{rows}" }
+  // A chart is left out if nothing shows what a mark is worth, so such a chart prints more counts.
+  if server.telling == :untold and not rows.any(row => row.is_printed and row.marks > 1) {
+    longest = rows.find_max_by(row => row.marks) else panic("there's a row")
+    rows[longest].is_printed = true
+  }
+
+  fewest_marks = if server.telling == :untold { 2 } else { 1 }
+  if rows.all(row => row.marks < fewest_marks) {
+    for edit row in rows { row.is_printed = true }
+  }
+
+  rows
+}
+
+fn in_decimal(tenths: Tenths) -> Text { "{tenths / 10}.{tenths % 10}" }
+
+fn draw(server: Server, rows: [DrawnRow]) -> Text {
+  body = rows
+    .map(row => {
+      "{row.label} |{"#".repeat(row.marks)} {if row.is_printed { "{row.count}" } else { "" }}\n"
+    })
+    .join("")
+
+  legend = match server.telling {
+    :stated => "each # = {in_decimal(server.per_mark)}\n"
+    :rough => "each # is about {(server.per_mark + 5) / 10}\n"
+    :untold | :by_option => ""
+  }
+
+  text = if server.has_legend_below {
+    "Latency (ms)\n{body}{legend}"
+  } else {
+    "{legend}in msec:\n{body}"
+  }
+
+  prefix = match server.medium {
+    :plain => ""
+    :quoted => "> "
+    :logged => "[12:01] <ann> "
+  }
+
+  text.lines().map(line => "{prefix}{line}\n").join("")
 }
 
 // Reads the "0" or "12 ms" that the words begin with.
 fn micros_at(words: [Str]) -> Int { number(words[0]) * 1000 }
 
-fn number(word: Str) -> Int { word.to_int() else panic("{word} should be a number") }
+fn number(word: Str) -> Int {
+  word.replace(",", "").to_int() else panic("{word} should be a number")
+}
 
 // Whether the words begin with the count, or with a range such as "3 to 7" that holds it.
 fn allows(words: [Str], count: Int) -> Bool {
@@ -88,23 +145,18 @@ fn check_percentile(line: Str, percent: Int, sorted: [Int]) {
   if words.find("most") is some(at) { expect real <= micros_at(words[at + 1..]) }
 }
 
-test "every number in the report is true of the real times" (
-  servers: Servers,
-  edges: List<Millis>,
-) {
-  // A chart with neither counts nor marks is left out, so these print their counts.
-  drawn = servers.map(server => {
-    has_marks = draw(server).contains("|#")
-    draw(Server { ..server, prints_counts: server.prints_counts or not has_marks })
-  })
-
-  settings = Settings { edges: edges.map(millis => millis * 1_000_000) }
+// Those that rely on --scale must all be drawn at `option`.
+fn check_report(servers: [Server], option: Tenths, edges: [Millis]) {
+  drawn = servers.map(server => draw(server, draw_rows(server)))
+  var settings = read_settings(none, none, in_decimal(option), none)
+  settings.edges = edges.map(millis => millis * 1_000_000)
   report = merge([Message { source: none, text: drawn.join("\n") }], settings)
   expect report.charts_left_out == 0 and not report.text.contains("disagrees")
+  expect not report.text.contains("taken for chat")
 
   times = servers.flat_map(server => micros_of(server)).sorted()
   [_, combined, histogram, percentiles] = report.text.split_text("\n\n") else panic("four sections")
-  if servers.all(server => server.prints_counts) {
+  if servers.all(server => draw_rows(server).all(row => row.is_printed)) {
     expect combined.starts_with("Combined: exactly {times.size} request")
   }
 
@@ -120,6 +172,66 @@ test "every number in the report is true of the real times" (
   for at, percent in [50, 90, 95, 99, 100] {
     check_percentile(percentiles.lines()[at], percent, times)
   }
+}
+
+test "every number in the report is true of the real times" (
+  servers: Servers,
+  option: Tenths,
+  edges: List<Millis>,
+) {
+  check_report(
+    servers.map(server => if server.telling == :by_option {
+      Server { ..server, per_mark: option }
+    } else {
+      server
+    }),
+    option,
+    edges,
+  )
+}
+
+fn busy_server(
+  per_mark: Tenths,
+  rounding: Rounding,
+  telling: Telling,
+  printing: Printing,
+) -> Server {
+  Server {
+    times: [(1, 7), (4, 30), (4, 30), (5, 29), (8, 30), (8, 11), (12, 3), (40, 1)],
+    widths: [3, 4, 4, 4],
+    notation: :dashed,
+    rounding,
+    per_mark,
+    telling,
+    printing,
+    has_legend_below: false,
+    medium: :plain,
+  }
+}
+
+// Other charts' slack can hide an error in one, and a long bar shows a small error in its scale.
+test "a chart by itself is true of the real times, however its scale is known" {
+  telling = each(Telling.all)
+  rounding = each(Rounding.all)
+  printing = each(Printing.no_count, :some_counts(0b00001), :some_counts(0b10100))
+  for per_mark in [5, 10, 14, 15, 24, 25, 34, 60, 125] {
+    check_report([busy_server(per_mark, rounding, telling, printing)], per_mark, [3, 7, 11, 15])
+  }
+}
+
+test "a wrong bar changes no number in the report, and its line is named" (
+  server: Server,
+  pick: u8,
+) {
+  plain = Server { ..server, telling: :stated, printing: :every_count, has_legend_below: true }
+  var rows = draw_rows(plain)
+  honest = merge([Message { source: none, text: draw(plain, rows) }], Settings {}).text
+
+  at = Int(pick) % rows.size
+  rows[at].marks += if rows[at].marks >= 2 and pick > 127 { -2 } else { 2 }
+  report = merge([Message { source: none, text: draw(plain, rows) }], Settings {}).text
+  expect report.lines()[1].starts_with("  line {at + 2} disagrees")
+  expect report.replace(report.lines()[1] + "\n", "") == honest
 }
 
 test "a report with exact rows can be pasted again" {

@@ -32,6 +32,19 @@ pub fn Scale.judge(self, sample: Sample) -> Verdict {
     (result == :agrees) == draws(sample.count, @low, sample.marks)
   }
 
+  // At any scale, a bar that was drawn at a rate within it is never said to disagree.
+  claim every rate: Rate {
+    if @allows(rate) and draws(sample.count, rate, sample.marks) { result == :agrees }
+  }
+
+  prove every rate: Rate {
+    if @allows(rate) and draws(sample.count, rate, sample.marks) {
+      @is_near(sample.count, sample.marks)
+    }
+  } by {
+    drawn_is_near(self, rate, sample.count, sample.marks)
+  }
+
   if sample.count == 0 {
     return if sample.marks == 0 { :agrees } else { :too_long }
   }
@@ -46,11 +59,22 @@ pub fn Scale.judge(self, sample: Sample) -> Verdict {
 }
 
 pub fn Scale.possible_counts(self, marks: Size) -> Count {
-  // A count that draws this bar, however it's rounded, is never ruled out.
-  claim if succeeds and @high == @low {
-    every count: Requests {
-      if draws(count, @low, marks) { result.least <= count <= result.most }
+  // A count that draws this bar, at any rate within the scale and however it's rounded, is never
+  // ruled out.
+  claim every rate: Rate, count: Requests {
+    if @allows(rate) and draws(count, rate, marks) {
+      if succeeds {
+        result.least <= count <= result.most
+      } else {
+        never (fails Uncountable.no_whole_count)
+      }
     }
+  }
+
+  prove every rate: Rate, count: Requests {
+    if @allows(rate) and draws(count, rate, marks) { @is_near(count, marks) }
+  } by {
+    drawn_is_near(self, rate, count, marks)
   }
 
   high = @high else fail Uncountable.no_upper_bound
@@ -63,10 +87,30 @@ pub fn Scale.possible_counts(self, marks: Size) -> Count {
 
 // Whether rounding down or rounding up gives this many marks. Rounding to the nearest is one of
 // those.
-spec fn draws(count: Int, rate: Rate, marks: Int) -> Bool {
+pub spec fn draws(count: Int, rate: Rate, marks: Int) -> Bool {
   rate.requests > 0
     and (marks == (count * rate.marks) / rate.requests
       or marks == (count * rate.marks + rate.requests - 1) / rate.requests)
+}
+
+// Whether a mark may be worth this rate.
+pub spec fn Scale.allows(self, rate: Rate) -> Bool {
+  is_at_most(@low, rate) and if @high is some(high) { is_at_most(rate, high) } else { true }
+}
+
+spec fn is_at_most(rate: Rate, limit: Rate) -> Bool {
+  rate.requests * limit.marks <= limit.requests * rate.marks
+}
+
+// Whether the count is less than one mark from the bar, allowing for both ends of the scale.
+spec fn Scale.is_near(self, count: Int, marks: Int) -> Bool {
+  (marks == 0 or (count > 0 and count * @low.marks > (marks - 1) * @low.requests))
+    and if @high is some(high) { count * high.marks < (marks + 1) * high.requests } else { true }
+}
+
+proof fn drawn_is_near(scale: Scale, rate: Rate, count: Requests, marks: Size) {
+  require scale.allows(rate), draws(count, rate, marks)
+  claim scale.is_near(count, marks)
 }
 
 // A sample agrees with the rates that are strictly between these two.
@@ -79,15 +123,28 @@ fn Sample.highest_rate(self) -> Rate? {
 // Works out the scale of a chart that doesn't state one: the range of rates that the most samples
 // agree with.
 pub fn infer_scale(samples: [Sample]) -> Scale {
+  // If the bars were all drawn at one rate, it's within the scale.
+  claim every rate: Rate {
+    if draws_all(samples, rate) { result.allows(rate) }
+  }
+
   // A count of zero agrees with every rate or with none, so it tells nothing.
   telling = samples.filter(sample => sample.count > 0)
   var lows = telling.map(sample => sample.lowest_rate())
   var highs = telling.filter_map(sample => sample.highest_rate())
+  prove every sample in telling { samples.has(sample) }
+  prove every low in lows { is_floor(low, samples) }
+  prove every high in highs { is_ceiling(high, samples) }
   lows.sort_with((a, b) => a.is_below(b))
   highs.sort_with((a, b) => a.is_below(b))
 
+  prove every low in lows { is_floor(low, samples) }
+  prove every high in highs { is_ceiling(high, samples) }
   var best = Scale { low: Rate { requests: 0, marks: 1 }, high: none }, best_votes = 0
   for index, low in lows {
+    invariant is_floor(best.low, samples)
+    invariant if best.high is some(high) { is_ceiling(high, samples) }
+
     passed = highs.partition_point(high => not low.is_below(high))
     votes = index + 1 - passed
     if votes > best_votes {
@@ -97,4 +154,20 @@ pub fn infer_scale(samples: [Sample]) -> Scale {
   }
 
   best
+}
+
+pub spec fn draws_all(samples: [Sample], rate: Rate) -> Bool {
+  every sample in samples { draws(sample.count, rate, sample.marks) }
+}
+
+spec fn is_floor(low: Rate, samples: [Sample]) -> Bool {
+  every rate: Rate {
+    if draws_all(samples, rate) { is_at_most(low, rate) }
+  }
+}
+
+spec fn is_ceiling(high: Rate, samples: [Sample]) -> Bool {
+  every rate: Rate {
+    if draws_all(samples, rate) { is_at_most(rate, high) }
+  }
 }

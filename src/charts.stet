@@ -1,5 +1,5 @@
 // Turns the rows of one chart into buckets, and checks its bars against its counts.
-import ./bars { Requests, Sample, Scale, Verdict, infer_scale }
+import ./bars { Rate, Requests, Sample, Scale, Verdict, draws, infer_scale }
 import ./buckets { Bucket, Count, Span }
 import ./ladders { fill_lower_ends }
 import ./problems { Problem, Reason }
@@ -27,11 +27,70 @@ pub type Counted { pub readonly printed: Requests?, pub readonly bucket: Bucket 
 
 pub data Disagreement { line: Int, sample: Sample, verdict: Verdict }
 
-pub data Chart { rows: List<Counted>, basis: Basis, disagreements: List<Disagreement> }
+// The bars were read and checked by `scale`.
+pub data Chart {
+  rows: List<Counted>,
+  scale: Scale,
+  basis: Basis,
+  disagreements: List<Disagreement>,
+}
 
 data Entry { line: Int, span: Span, marks: Size, printed: Requests? }
 
 pub fn read_chart(draft: Draft, fallbacks: Fallbacks) -> Chart {
+  // Every row is kept, with the count that it printed.
+  claim if succeeds { result.keeps(draft.rows) }
+
+  // A chart that prints all of its counts is never refused for its bars or its scale.
+  claim if draft.rows.all(numbered => numbered.row.count is not none) {
+    never fails Problem { reason: :no_bars | :no_scale | :two_scales | :no_whole_count, .. }
+  }
+
+  // Every row whose bar disagrees with its count is listed, and no other.
+  claim if succeeds {
+    every numbered in draft.rows {
+      if numbered.sample() is some(sample) and result.scale.judge(sample) != :agrees {
+        result.disagreements.any(item => item.line == numbered.line and item.sample == sample)
+      }
+    }
+  }
+
+  claim if succeeds {
+    every item in result.disagreements {
+      item.verdict != :agrees
+        and item.verdict == result.scale.judge(item.sample)
+        and draft.rows.any(
+          numbered => numbered.line == item.line and numbered.sample() == item.sample
+        )
+    }
+  }
+
+  // A scale that the chart states is the one that's used.
+  claim if succeeds
+      and draft.legends.first() is some(first)
+      and draft.legends.all(legend => legend.scale == first.scale) {
+    result.scale == first.scale
+  }
+
+  // Whether the scale is stated, inferred or given, the rate that really drew the bars is within
+  // it.
+  claim if succeeds {
+    every rate: Rate {
+      if draft.may_be_drawn_at(rate) and (result.basis != :fallback or fallbacks.allows(rate)) {
+        result.scale.allows(rate)
+      }
+    }
+  }
+
+  // A bar with no count stands for every count that could have drawn it.
+  claim if succeeds {
+    every i in 0..draft.rows.size {
+      if draft.rows[i].row.count is none {
+        result.rows[i].covers(draft.rows[i].row.marks, result.scale)
+      }
+    }
+  }
+
   entries = read_entries(draft, fallbacks.unit)
 
   // Bars of dots or dashes look like padding, and mustn't be counted as empty.
@@ -43,6 +102,7 @@ pub fn read_chart(draft: Draft, fallbacks: Fallbacks) -> Chart {
   (scale, basis) = choose_scale(entries, draft.legends, fallbacks.scale)
   Chart {
     rows: entries.map(entry => count(entry, scale)),
+    scale,
     basis,
     disagreements: entries.filter_map(entry => disagreement(entry, scale)),
   }
@@ -51,6 +111,13 @@ pub fn read_chart(draft: Draft, fallbacks: Fallbacks) -> Chart {
 pub fn Chart.buckets(self) -> List<Bucket> { @rows.map(row => row.bucket) }
 
 fn read_entries(draft: Draft, fallback_unit: Unit?) -> List<Entry> {
+  claim if succeeds {
+    result.size == draft.rows.size
+      and every i in 0..result.size { result[i].is_from(draft.rows[i]) }
+  }
+
+  claim never fails Problem { reason: :no_bars | :no_scale | :two_scales | :no_whole_count, .. }
+
   filled = fill_lower_ends(draft.rows.map(numbered => numbered.row))
   labels =
     List.filled_by(filled.size, at => Label { line: draft.rows[at].line, range: filled[at].range })
@@ -58,6 +125,8 @@ fn read_entries(draft: Draft, fallback_unit: Unit?) -> List<Entry> {
 
   var entries = List<Entry>()
   for at, numbered in draft.rows {
+    invariant entries.size == at and every i in 0..at { entries[i].is_from(draft.rows[i]) }
+
     NumberedRow { line, row } = numbered
     var printed: Requests? = none
     if row.count is some(number) {
@@ -98,6 +167,8 @@ fn count(entry: Entry, scale: Scale) -> Counted {
     result.printed == entry.printed and result.bucket.span == entry.span
   }
 
+  claim if succeeds and entry.printed is none { result.covers(entry.marks, scale) }
+
   if entry.printed is some(printed) {
     return Counted { printed, bucket: Bucket { span: entry.span, count: Count.exactly(printed) } }
   }
@@ -119,4 +190,41 @@ fn disagreement(entry: Entry, scale: Scale) -> Disagreement? {
   sample = try entry.sample()
   verdict = scale.judge(sample)
   if verdict == :agrees { none } else { Disagreement { line: entry.line, sample, verdict } }
+}
+
+// The claims above use these terms.
+
+spec fn NumberedRow.printed(self) -> Requests? { Requests.of(try (try @row.count).times(1)) }
+
+spec fn NumberedRow.sample(self) -> Sample? { Sample { marks: @row.marks, count: try @printed() } }
+
+spec fn Entry.is_from(self, numbered: NumberedRow) -> Bool {
+  @line == numbered.line
+    and @marks == numbered.row.marks
+    and @printed == numbered.printed()
+    and (@printed is none) == (numbered.row.count is none)
+}
+
+pub spec fn Chart.keeps(self, rows: [NumberedRow]) -> Bool {
+  @rows.size == rows.size and every i in 0..rows.size {
+    @rows[i].printed == rows[i].printed()
+      and (@rows[i].printed is none) == (rows[i].row.count is none)
+  }
+}
+
+// Whether the rate fits all that the chart says: its stated scales, and the bars that have counts.
+spec fn Draft.may_be_drawn_at(self, rate: Rate) -> Bool {
+  every legend in @legends { legend.scale.allows(rate) } and every numbered in @rows {
+    if numbered.sample() is some(sample) { draws(sample.count, rate, sample.marks) }
+  }
+}
+
+spec fn Fallbacks.allows(self, rate: Rate) -> Bool { @scale is some(scale) and scale.allows(rate) }
+
+spec fn Counted.covers(self, marks: Size, scale: Scale) -> Bool {
+  every rate: Rate, real: Requests {
+    if scale.allows(rate) and draws(real, rate, marks) {
+      @bucket.count.least <= real <= @bucket.count.most
+    }
+  }
 }

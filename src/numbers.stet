@@ -34,6 +34,10 @@ fn digits_after(scanner: Scanner, sign: Str) -> Text {
 
 // The exact product, or none if it isn't a whole number or doesn't fit in an Int.
 pub fn Number.times(self, factor: Int) -> Int? {
+  claim if result is some(product) and @places == 0 {
+    parsed_int(@digits) is some(written) and product == written * factor
+  }
+
   product = i128(try @digits.to_int()) * factor
   divisor = try 10.checked_pow(@places)
   if product % divisor != 0 { return none }

@@ -59,6 +59,11 @@ pub fn count_in(buckets: [Bucket], span: Span) -> Count {
   claim result.least == buckets.sum(bucket => bucket.share_of(span).least)
   claim result.most == buckets.sum(bucket => bucket.share_of(span).most)
 
+  // There's room for all of any bucket that reaches into the span.
+  claim every bucket in buckets {
+    if bucket.span.overlaps(span) { result.most >= bucket.count.most }
+  }
+
   Count {
     least: buckets.sum(bucket => bucket.share_of(span).least),
     most: buckets.sum(bucket => bucket.share_of(span).most),
@@ -68,7 +73,7 @@ pub fn count_in(buckets: [Bucket], span: Span) -> Count {
 // The claims below are about the real requests, which the program never sees. `times[i]` lists how
 // long each request in `buckets[i]` really took.
 
-spec fn holds(span: Span, time: Int) -> Bool {
+pub spec fn holds(span: Span, time: Int) -> Bool {
   span.low <= time and if span.high is some(end) { time < end } else { true }
 }
 
@@ -81,7 +86,7 @@ pub spec fn could_be_behind(times: [List<Int>], buckets: [Bucket]) -> Bool {
   times.size == buckets.size and every i in 0..buckets.size { could_fill(times[i], buckets[i]) }
 }
 
-spec fn really_in(times: [List<Int>], span: Span) -> Int {
+pub spec fn really_in(times: [List<Int>], span: Span) -> Int {
   times.sum(group => group.count(time => holds(span, time)))
 }
 

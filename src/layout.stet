@@ -1,6 +1,6 @@
 // Chooses the rows of the new histogram. Any choice gives true bounds, so this is only about how
 // much they tell.
-import ./buckets { Bucket, Nanos, Span }
+import ./buckets { Bucket, Nanos, Span, holds }
 
 // Returns at most `max_edges` of the buckets' own edges, in order. It leaves out those that would
 // make a row too narrow to hold any whole bucket, since such a row could only say "maybe none".
@@ -41,8 +41,18 @@ fn filled_edges(spans: [Span]) -> List<Nanos> {
 
 // Splits all times, from zero up, at the edges. They may come in any order.
 pub fn spans_between(edges: [Nanos]) -> List<Span> {
+  claim every time: Nanos { result.any(span => holds(span, time)) }
+  claim every i in 1..result.size { result[i - 1].high == result[i].low }
+
   var spans = List<Span>(), low: Nanos = 0
   for edge in edges.sorted() {
+    invariant every time: Nanos {
+      if time < low { spans.any(span => holds(span, time)) }
+    }
+
+    invariant every i in 1..spans.size { spans[i - 1].high == spans[i].low }
+    invariant if spans.last() is some(last) { last.high == low }
+
     if edge == low { continue }
     spans.push(Span { low, high: edge })
     low = edge

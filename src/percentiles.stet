@@ -96,7 +96,7 @@ spec fn really_after(times: [List<Int>], limit: Int) -> Int {
   times.sum(group => group.size) - really_by(times, limit)
 }
 
-spec fn covers_share(times: [List<Int>], share: Int, limit: Int) -> Bool {
+pub spec fn covers_share(times: [List<Int>], share: Int, limit: Int) -> Bool {
   really_by(times, limit) * whole >= times.sum(group => group.size) * share
 }
 

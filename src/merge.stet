@@ -25,6 +25,24 @@ pub fn merge(pasted: [Message], settings: Settings) -> Report {
   findings = pasted.flat_map(item => read_message(item.text, item.source, settings.fallbacks))
   if findings.is_empty() { fail MergeError.no_charts }
 
+  write_report(findings, settings)
+}
+
+fn write_report(findings: [Finding], settings: Settings) -> Report {
+  // The rows of every chart that was read are combined, once each, and that's what is described.
+  claim before combine(rows, edges, shares) {
+    rows == findings.filter_map(finding => finding.chart()).flat_map(chart => chart.rows)
+      and edges == settings.edges
+      and shares == settings.shares
+  }
+
+  claim before describe_combined(shown, _, _) { combine returned shown }
+
+  // Every other chart is counted as left out.
+  claim if succeeds {
+    result.charts_left_out == findings.count(finding => finding.outcome is :left_out(_))
+  }
+
   read = findings.filter_map(finding => finding.chart())
   result = combine(read.flat_map(chart => chart.rows), settings.edges, settings.shares) catch _ {
     fail MergeError.too_many_requests

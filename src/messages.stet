@@ -64,8 +64,15 @@ fn read_thread(thread: Thread, source: Str?, fallbacks: Fallbacks) -> List<Findi
 
 // A chart is read whole or not at all, since the row that's missing may be the slowest.
 fn read_block(lines: [Line], context: Draft, fallbacks: Fallbacks) -> Outcome {
+  claim if result is :read(chart) {
+    lines.all(line => line.kind is :row(_) | :blank)
+      and chart.keeps(lines.filter_map(line => row_on(line)))
+  }
+
   var rows = List<NumberedRow>()
-  for line in lines {
+  for at, line in lines {
+    invariant rows == lines[..at].filter_map(each => row_on(each))
+
     match line.kind {
       :row(row) => rows.push(NumberedRow { line: line.number, row })
       :blank => {}
@@ -78,4 +85,8 @@ fn read_block(lines: [Line], context: Draft, fallbacks: Fallbacks) -> Outcome {
   }
 
   :read(chart)
+}
+
+spec fn row_on(line: Line) -> NumberedRow? {
+  if line.kind is :row(row) { NumberedRow { line: line.number, row } } else { none }
 }

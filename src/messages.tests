@@ -118,3 +118,45 @@ test "a count below a chart is never passed over in silence" (words: List<Word>,
     expect outcomes(message) != "40" or doubts(message) == [3]
   }
 }
+
+type Part = row(low: Step) | worded_row | odd_bar | legend | chat | ruled_line | blank
+type Step = Int where 0 <= it <= 5
+type Voice = nobody | ann | bo | quoted
+type Jumble = List<(Voice, Part)> where it.size <= 12
+
+// Each row's count is its line's number, so that it can be traced.
+fn write_part(voice: Voice, part: Part, number: Int) -> Text {
+  prefix = match voice {
+    :nobody => ""
+    :ann | :bo => "<{voice.name}> "
+    :quoted => "> "
+  }
+
+  prefix + match part {
+    :row(low) => "{low}-{low + 1}ms ## {number}"
+    :worded_row => "timed out | {number}"
+    :odd_bar => "7-8ms ++ {number}"
+    :legend => "each # = 5"
+    :chat => "here you go"
+    :ruled_line => "-----"
+    :blank => ""
+  }
+}
+
+test "however lines are jumbled, each row is counted once or is in a chart that's left out" (
+  jumble: Jumble,
+) {
+  written = List.filled_by(jumble.size, at => write_part(jumble[at].0, jumble[at].1, at + 1))
+  findings = read_message(written.join("\n"), none, Fallbacks {})
+  counted = findings.filter_map(finding => finding.chart()).flat_map(chart => chart.rows)
+  left_out = findings.filter(finding => finding.chart() is none)
+  for at, (_, part) in jumble {
+    times_counted = counted.count(row => row.printed == at + 1)
+    is_reported = left_out.any(finding => finding.first_line <= at + 1 <= finding.last_line)
+    match part {
+      :row(_) => expect times_counted == 1 or (times_counted == 0 and is_reported)
+      :worded_row | :odd_bar => expect times_counted == 0 and is_reported
+      :legend | :chat | :ruled_line | :blank => expect times_counted == 0
+    }
+  }
+}

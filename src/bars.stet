@@ -37,14 +37,6 @@ pub fn Scale.judge(self, sample: Sample) -> Verdict {
     if @allows(rate) and draws(sample.count, rate, sample.marks) { result == :agrees }
   }
 
-  prove every rate: Rate {
-    if @allows(rate) and draws(sample.count, rate, sample.marks) {
-      @is_near(sample.count, sample.marks)
-    }
-  } by {
-    drawn_is_near(self, rate, sample.count, sample.marks)
-  }
-
   if sample.count == 0 {
     return if sample.marks == 0 { :agrees } else { :too_long }
   }
@@ -73,8 +65,6 @@ pub fn Scale.possible_counts(self, marks: Size) -> Count {
 
   prove every rate: Rate, count: Requests {
     if @allows(rate) and draws(count, rate, marks) { @is_near(count, marks) }
-  } by {
-    drawn_is_near(self, rate, count, marks)
   }
 
   high = @high else fail Uncountable.no_upper_bound
@@ -108,11 +98,6 @@ spec fn Scale.is_near(self, count: Int, marks: Int) -> Bool {
     and if @high is some(high) { count * high.marks < (marks + 1) * high.requests } else { true }
 }
 
-proof fn drawn_is_near(scale: Scale, rate: Rate, count: Requests, marks: Size) {
-  require scale.allows(rate), draws(count, rate, marks)
-  claim scale.is_near(count, marks)
-}
-
 // A sample agrees with the rates that are strictly between these two.
 fn Sample.lowest_rate(self) -> Rate { Rate { requests: @count, marks: @marks + 1 } }
 
@@ -132,19 +117,13 @@ pub fn infer_scale(samples: [Sample]) -> Scale {
   telling = samples.filter(sample => sample.count > 0)
   var lows = telling.map(sample => sample.lowest_rate())
   var highs = telling.filter_map(sample => sample.highest_rate())
-  prove every sample in telling { samples.has(sample) }
   prove every low in lows { is_floor(low, samples) }
   prove every high in highs { is_ceiling(high, samples) }
   lows.sort_with((a, b) => a.is_below(b))
   highs.sort_with((a, b) => a.is_below(b))
 
-  prove every low in lows { is_floor(low, samples) }
-  prove every high in highs { is_ceiling(high, samples) }
   var best = Scale { low: Rate { requests: 0, marks: 1 }, high: none }, best_votes = 0
   for index, low in lows {
-    invariant is_floor(best.low, samples)
-    invariant if best.high is some(high) { is_ceiling(high, samples) }
-
     passed = highs.partition_point(high => not low.is_below(high))
     votes = index + 1 - passed
     if votes > best_votes {

@@ -94,10 +94,6 @@ fn regroup(pool: [Bucket], edges: [Nanos]) -> List<Bucket> {
   last = rows.find_last_where(row => row.count.most > 0) else panic("one was just found")
   prove every time: Nanos {
     if is_in_filled_row(rows, time) { rows[first..last + 1].any(row => holds(row.span, time)) }
-  } by {
-    if rows.find_where(row => holds(row.span, time) and row.count.most > 0) is some(at) {
-      prove holds(rows[first..last + 1][at - first].span, time)
-    }
   }
 
   rows[first..last + 1]

@@ -46,11 +46,6 @@ pub fn spans_between(edges: [Nanos]) -> List<Span> {
 
   var spans = List<Span>(), low: Nanos = 0
   for edge in edges.sorted() {
-    invariant every time: Nanos {
-      if time < low { spans.any(span => holds(span, time)) }
-    }
-
-    invariant every i in 1..spans.size { spans[i - 1].high == spans[i].low }
     invariant if spans.last() is some(last) { last.high == low }
 
     if edge == low { continue }

@@ -12,6 +12,12 @@ SPEC.md leaves these open. Each says what the program does for now.
 - **Is a chart that appears twice one chart?** It may be a quotation, or another server's. Both are
   counted, and the report points out the repeat.
 - **Does a disagreement discredit a stated scale?** No. Rows with no count are still read by it.
+- **Is `no reply 2` below a chart a row?** It can't be told from a heading such as `server 2`. The
+  chart is counted without it, the report names the line, and the exit code stays 0. If it was a
+  row, the bounds are wrong.
+- **Can rule 6 hold for any text at all?** No. A row with no time, count, bar or word about speed,
+  such as `no reply` alone, is taken for chat in silence. So is a list with no ranges, known marks
+  or such words, such as `le=10 40`, and a label like `<timeout>` is taken for a speaker's name.
 
 ## Rules that must always hold
 1. The real median, and every other real percentile, is never outside the bounds that I'm shown.
@@ -46,9 +52,9 @@ SPEC.md leaves these open. Each says what the program does for now.
 - A line that touches a chart and looks like a row leaves the chart out. That's one with a range,
   a bar, or a label made of times and words about speed, such as `20ms and slower` or `timed out`.
   Below a chart, it's also the wrapped end of a bar, or any label with a `|` and a count.
-- `no reply 2` below a chart can't be told from `server 2`. The chart is counted without such a
-  line, and the report points it out, with no effect on the exit code. So it does above a chart
-  whose first row doesn't start at zero, and for a line that looks like a row but is set apart.
+- The report points out the nearest line below a chart if it has a count or a range and was taken
+  for chat, or if it looks like a row but is set apart by a blank line. It does the same above a
+  chart whose first row doesn't start at zero.
 - A label alone, such as `too slow`, is only a row if the row above it has no count.
 - A chart whose bars are of an unknown mark, such as `+` or `▒`, is left out even if it has counts.
 - A summary beside a chart, such as `total | 40` or `p99: 18ms`, is ignored unless it has a bar.

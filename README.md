@@ -63,26 +63,51 @@ lost output 3.
 - **Surroundings:** chat, code fences, tables, quoted replies and IRC logs (`[12:01] <ann> `).
 
 A chart is left out, with the line and the reason, if it's cumulative, has rounded counts such as
-`1.2k`, labels rows with one time and not a range (as hey does), or has any other row that can't be
-read. NOTES.md has the finer rules.
+`1.2k`, labels rows with one time and not a range (as hey does), has bars of another mark, or has any
+other row that can't be read, such as `timed out | 2`. A line beside a chart that could as well be
+chat, such as `no reply 2`, isn't counted, and the report points it out. NOTES.md has the finer
+rules.
 
 ## What's proved
-These hold for whatever buckets were read, for any times that the requests in them really took.
-- Each real percentile is within the bounds that are worked out for it.
-- The real number of requests in any range is within the counts that are worked out for it. A
-  straddling bucket is never shared out.
-- A row that was read with a printed count gets exactly that count. If every row has one, the total
-  is exactly their sum.
-- At an exact scale, a bar that's turned into counts allows every count that rounds to it, up or
-  down, and a bar is judged to disagree just when its printed count doesn't round to it.
+The proofs start from a chart's rows as they were read from the text, and stop at the numbers that
+are handed over to be printed. They cover the runs that finish, and don't rule out a crash.
+
+**Counting a chart**
+- Of the lines that were found to be one chart, every row is kept with exactly the count that it
+  printed, or else the chart is left out whole. If every row has a count, it's never left out for
+  its scale or the length of a bar.
+- A bar with no count allows every count that rounds to it, up or down, at any rate within the
+  chart's scale.
+- That scale holds the rate that really drew the bars, whether it's stated, inferred from printed
+  counts or given by `--scale`. This supposes that the bars are linear, that those with counts were
+  drawn correctly, and that a stated or given scale, as it was read, is right.
+- Every row whose bar is judged to disagree with its count is listed, and no other. At an exact
+  scale, that's just when the count doesn't round to the bar. At any scale, a bar that was drawn at
+  a rate within it is never judged to disagree.
+
+**Combining charts**
+- The rows of every chart that was read are combined, once each. Every other chart that was found
+  is counted as left out.
+- If every row has a printed count, the total is exactly their sum.
+- Whatever times the requests in those rows really took, the real total, each real percentile and
+  the real count of each new row are within their bounds. Every percentile that you ask for is
+  there, unless no request is certain.
+- A straddling bucket is never shared out, and every time that a request may have taken is in one
+  of the new rows.
 
 ## What's only tested
-- Reading the text: finding the charts, their ranges, units, counts and scales, and noticing a row
-  that can't be read.
-- Scales that are rough or inferred from printed counts.
-- That the percentile bounds are as tight as the buckets allow.
-- Choosing the new rows, and printing the report with its disagreements. One test draws charts from
-  known times, and checks the printed total, rows and percentiles against those times.
+- Reading the text: finding the charts and their rows, and each row's range, unit, bar and digits,
+  and finding a chart's scale, including how far off a rough one may be.
+- Telling rows and headings from chat. These are guesses, and NOTES.md says where they stop.
+- That a wrong bar is noticed at a rough or inferred scale.
+- That the percentile bounds are as tight as the buckets allow, and that a bar's counts are no wider
+  than an exact scale allows.
+- Where the new boundaries go, printing the report, and the exit codes.
 
-Arithmetic is checked at run time, and never wraps. A million rows take about five seconds and
-700 MB.
+Two tests draw charts from known times, at exact, rough, inferred and given scales, with all, some
+or none of their counts. They check the printed total, rows and percentiles against those times.
+Another jumbles rows with chat, and checks that each is counted once or reported.
+
+## What's checked at run time
+Arithmetic never wraps, and a total that's too large is refused. A million rows take about five
+seconds and up to 700 MB.

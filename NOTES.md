@@ -15,9 +15,9 @@ SPEC.md leaves these open. Each says what the program does for now.
 - **Is `no reply 2` below a chart a row?** It can't be told from a heading such as `server 2`. The
   chart is counted without it, the report names the line, and the exit code stays 0. If it was a
   row, the bounds are wrong.
-- **Can rule 6 hold for any text at all?** No. A row with no time, count, bar or word about speed,
-  such as `no reply` alone, is taken for chat in silence. So is a list with no ranges, known marks
-  or such words, such as `le=10 40`, and a label like `<timeout>` is taken for a speaker's name.
+- **Can rule 6 hold for any text at all?** No. A row with no count, range, `|` or known mark is taken
+  for chat in silence if its label has ordinary words, as `no reply` does. So is a whole list with
+  no ranges and no known marks, such as `le=10 40`. A label like `<timeout>` is taken for a speaker.
 
 ## Rules that must always hold
 1. The real median, and every other real percentile, is never outside the bounds that I'm shown.
@@ -49,14 +49,15 @@ SPEC.md leaves these open. Each says what the program does for now.
   the only one in its paragraph, then to the only one that has no scale, and then to the only one
   that needs it. If that doesn't settle it, neither gets it.
 - A blank line ends a chart, unless every row is double-spaced. So do times that start again.
-- A line that touches a chart and looks like a row leaves the chart out. That's one with a range,
-  a bar, or a label made of times and words about speed, such as `20ms and slower` or `timed out`.
-  Below a chart, it's also the wrapped end of a bar, or any label with a `|` and a count.
+- A line that touches a chart and looks like a row leaves the chart out. That's one with a bar of
+  known marks, or whose label is only a range, or times and words about speed, as `timed out` is.
+  Below a chart, it's also a wrapped bar or count, or any label with a `|` and a count.
 - The report points out the nearest line below a chart if it has a count or a range and was taken
   for chat, or if it looks like a row but is set apart by a blank line. It does the same above a
   chart whose first row doesn't start at zero.
 - A label alone, such as `too slow`, is only a row if the row above it has no count.
 - A chart whose bars are of an unknown mark, such as `+` or `▒`, is left out even if it has counts.
+  Any sign after a range may be such a mark, so `under 50ms 🎉` is reported as a chart left out.
 - A summary beside a chart, such as `total | 40` or `p99: 18ms`, is ignored unless it has a bar.
 - The new histogram has at most 30 rows unless `-e` is given, and omits empty rows at its ends.
 - There are no percentiles unless at least one request is certain.

@@ -160,3 +160,5 @@ test "however lines are jumbled, each row is counted once or is in a chart that'
     }
   }
 }
+
+expect outcomes("**# = 10**;0-10ms ####;10-20ms ##") == "42-78"

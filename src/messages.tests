@@ -162,3 +162,21 @@ test "however lines are jumbled, each row is counted once or is in a chart that'
 }
 
 expect outcomes("**# = 10**;0-10ms ####;10-20ms ##") == "42-78"
+
+test "emphasis on any words of a line doesn't change what's counted" {
+  stars = each("*", "**", "***")
+  mark = each("#", "@", "█")
+  legend = each("# = 10", "each # is 10", "2 # = 20 requests", "10 requests per #")
+  written = [legend, "0-10ms ####", "10-20ms ## 25"].map(line => line.replace("#", mark))
+  for at, line in written {
+    words = line.words().list()
+    for start in 0..words.size {
+      for end in start + 1..=words.size {
+        var marked = copy written
+        marked[at] = "{words[..start].join(" ")} {stars}{words[start..end].join(" ")}{stars}"
+          + " {words[end..].join(" ")}"
+        expect outcomes(marked.join(";")) == "56-74"
+      }
+    }
+  }
+}

@@ -36,6 +36,7 @@ SPEC.md leaves these open. Each says what the program does for now.
   digit, but never into the next row. So does a single value such as `[1]`.
 - `<10`, `<50`, `<100` are read as consecutive rows only if a count or a bar falls somewhere among
   them. Otherwise the chart may be cumulative, and is left out.
+- Stars that pair up as Markdown's emphasis does, as in `**# = 10**`, aren't marks.
 - In brackets, K, M and G are powers of 1,024, as bpftrace has them.
 - A row's unit comes from the row, then the paragraph above the chart, then the other rows if they
   agree, and last from `--unit`.

@@ -34,11 +34,10 @@ fn tokenize(line: Str) -> List<Token> {
   loop {
     scanner.skip_while(ignored)
     word = scanner.eat_while(letters)
-    marks = scanner.eat_while("#").size
     if not word.is_empty() {
-      tokens.push(:word(word.lower_ascii()))  // Marks just after it close Markdown's emphasis.
-    } else if marks > 0 {
-      tokens.push(:marks(marks))
+      tokens.push(:word(word.lower_ascii()))
+    } else if scanner.peek() == '#' {
+      tokens.push(:marks(scanner.eat_while("#").size))
     } else if read_number(edit scanner) is some(number) {
       tokens.push(:number(number))
     } else {
@@ -112,7 +111,7 @@ fn bare_scale(tokens: [Token], at: Int) -> Scale? {
 // An amount that ends its phrase, unlike those in "2%", "5 ms", "5-10" or "10 requests/s".
 fn closed_amount(tokens: [Token], at: Int, marks: Int) -> Scale? {
   (scale, next) = try read_amount(tokens, at, marks)
-  is_last = next == tokens.size or (next + 1 == tokens.size and tokens[next] is :marks(_))
+  is_last = next == tokens.size
   goes_on = is_number(tokens, next - 1) and is_number(tokens, next + 1)  // As in "1,5" or "1:10".
   if is_last or (is_one_of(tokens, next, endings) and not goes_on) { scale } else { none }
 }

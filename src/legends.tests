@@ -36,3 +36,8 @@ test scale_in {
   "**Total** = 500"                            => "none"
   "log scale: 10"                              => "none"
 }
+
+expect scale_in("1/2 request per #") == "none"
+expect scale_in("every two # = 10") == "none"
+expect scale_in("build # = 4521") == "none"
+expect scale_in("approximately 12 requests per #") == "23/2 to 25/2"

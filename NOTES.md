@@ -45,7 +45,10 @@ SPEC.md leaves these open. Each says what the program does for now.
   mentions another unit, the report points that line out.
 - Bars are taken to be linear. With no stated scale, they're checked against the scale that most of
   the chart's printed counts agree with. That scale stands in for a missing count only if all agree.
-- A rough scale such as `# = about 12` may be off by half of its last digit.
+- A rough scale such as `# = about 12` may be off by half of its last digit. `roughly` or `approx`
+  anywhere on its line makes it rough.
+- A scale has to start its phrase, or follow a word such as `each` or `with`. So `Alpha: # = 10` is
+  one, but `build # = 10`, `two # = 10` and `at least 10 per #` aren't.
 - A scale serves one chart. Between two, it goes to the lower if its line ends with a colon, then to
   the only one in its paragraph, then to the only one that has no scale, and then to the only one
   that needs it. If that doesn't settle it, neither gets it.

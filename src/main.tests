@@ -114,6 +114,17 @@ test "chat doesn't set a chart's unit" with scenarios {
   })
 }
 
+test "a stated scale that --scale stands in for is pointed out" with scenarios {
+  with_tool(() => {
+    result = run_command("--scale 3", input: "each # is fifty requests\n0-10ms ####\n10-20ms ##")
+    expect result.exit_code == 0
+    expect result.stdout.starts_with(
+      "Chart 1 (lines 2-3): 14 to 22 requests by --scale, in rows from 0 to 20 ms\n"
+        + "  line 1 was taken for chat, but may belong to this chart.\n"
+    )
+  })
+}
+
 test "empty charts have no percentiles" with scenarios {
   with_tool(() => {
     expect run_command("", input: "0-5ms | 0").stdout

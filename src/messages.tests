@@ -1,3 +1,4 @@
+import ./bars { Rate, Scale }
 import ./buckets { total }
 
 // Returns each chart's total, or its problem. Semicolons end the lines.
@@ -82,7 +83,8 @@ test "a remark is only taken for a row if the row above it has no count" {
 expect outcomes("0-10ms #### 40;10-20ms ####;   45") == "unreadable_row on 3"
 
 fn doubts(message: Str) -> List<Int> {
-  findings = read_message(message.replace(";", "\n"), none, Fallbacks { unit: :ms })
+  fallbacks = Fallbacks { unit: :ms, scale: Scale.exactly(Rate { requests: 3, marks: 1 }) }
+  findings = read_message(message.replace(";", "\n"), none, fallbacks)
   findings.flat_map(finding => finding.doubtful_lines)
 }
 
@@ -105,6 +107,31 @@ test doubts {
   "0-1ms 4;1-2ms 2;total: 6"             => []
   "0-1ms 4;1-2ms 2;thanks;see you at 5"  => []
   "0-1ms ##;1-2ms #;each # = 5"          => []
+}
+
+test "a scale that no chart is read by is pointed out to those that fall back on --scale" {
+  bars = "0-10ms ####;10-20ms ##"
+  unreadable = each(
+    "each # is fifty requests",
+    "# = 1 million",
+    "one hash represents 2%",
+    "Alpha # = 50",
+    "1/2 request per #",
+    "5-10 req/*",
+    "scale 1:50",
+    "# = 10, * = 5",
+  )
+
+  expect doubts("{unreadable};{bars}") == [1]
+  expect doubts("{unreadable};;here it is;{bars}") == [1]
+  expect doubts("{bars};;{unreadable}") == [4]
+  expect doubts("{unreadable};0-10ms #### 40;10-20ms ##") == []
+
+  // These can be read, but may be either chart's.
+  expect doubts("{bars};# = 50;{bars}") == [3, 3]
+  expect doubts("{bars};;# = 50;;{bars}") == [4, 4]
+  expect doubts("{bars};;# = 50;{bars}") == []
+  expect doubts("see #12 in #ops;{bars}") == []
 }
 
 type Word = no | reply | dropped | server | slower | than | out | n | ms | requests | longer

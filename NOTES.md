@@ -52,6 +52,8 @@ SPEC.md leaves these open. Each says what the program does for now.
 - A scale serves one chart. Between two, it goes to the lower if its line ends with a colon, then to
   the only one in its paragraph, then to the only one that has no scale, and then to the only one
   that needs it. If that doesn't settle it, neither gets it.
+- If a chart is read by `--scale`, the report points out any line near it that seems to give a scale
+  and wasn't used, because it can't be read or may be another chart's.
 - A blank line ends a chart, unless every row is double-spaced. So do times that start again.
 - A line that touches a chart and looks like a row leaves the chart out. That's one with a bar of
   known marks, or whose label is only a range, or times and words about speed, as `timed out` is.

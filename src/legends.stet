@@ -41,6 +41,17 @@ pub fn read_legend(line: Str) -> Scale? {
   if scales.all(scale => scale == first) { first } else { none }
 }
 
+// Whether the line seems to say what a mark is worth, even if that can't be read.
+pub fn speaks_of_scale(line: Str) -> Bool {
+  tokens = tokenize(line)
+  tokens.size.any_below(at => {
+    is_defined = is_one_of(tokens, at + 1, verbs) or is_one_of(tokens, at + 1, ["=", "~", ":"])
+    is_divisor = is_one_of(tokens, at - 1, ["per", "/"])
+    is_one_of(tokens, at, ["scale"])
+      or (marks_at(tokens, at) is not none and (is_defined or is_divisor))
+  })
+}
+
 fn tokenize(line: Str) -> List<Token> {
   var tokens = List<Token>(), scanner = scan.new(line)
   loop {

@@ -3,7 +3,7 @@ import ./blocks { find_blocks }
 import ./charts { Chart, Draft, Fallbacks, NumberedRow, read_chart }
 import ./headings { heading_unit }
 import ./lines { Line, read_line }
-import ./neighbors { doubtful_neighbors, doubtful_units }
+import ./neighbors { doubtful_neighbors, doubtful_scales, doubtful_units }
 import ./ownership { assign_legends }
 import ./problems { Problem }
 import ./quotes { unquote }
@@ -35,28 +35,32 @@ fn read_thread(thread: Thread, source: Str?, fallbacks: Fallbacks) -> List<Findi
   lines = unquote(thread.lines).map(line => read_line(line.number, line.text))
   found = find_blocks(lines)
   legends = assign_legends(lines, found)
+  owned = Set.of(legends.flat_map(given => given.map(legend => legend.line)))
   List.filled_by(found.size, at => {
     block = found[at]
     above = lines[if at == 0 { 0 } else { found[at - 1].end }..block.start]
     below = lines[block.end..found.get(at + 1)?.start else lines.size]
     own = lines[block.start..block.end]
     context = Draft { rows: [], unit: heading_unit(above), legends: legends[at] }
+    outcome = read_block(own, context, fallbacks)
 
     var doubtful_lines = doubtful_neighbors(above, own, below)
     if context.unit is none and fallbacks.unit is some(assumed) {
-      for number in doubtful_units(above, own, below, assumed) {
-        doubtful_lines.push_unique(number)
-      }
-
-      doubtful_lines.sort()
+      doubtful_lines += doubtful_units(above, own, below, assumed)
     }
 
+    if outcome is :read(chart) and chart.basis == :fallback {
+      doubtful_lines += doubtful_scales(above, below, owned)
+    }
+
+    doubtful_lines.sort()
+    doubtful_lines.dedup()
     Finding {
       source,
       speaker: thread.speaker,
       first_line: lines[block.start].number,
       last_line: lines[block.end - 1].number,
-      outcome: read_block(own, context, fallbacks),
+      outcome,
       doubtful_lines,
     }
   })

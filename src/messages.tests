@@ -116,8 +116,7 @@ test "a scale that no chart is read by is pointed out to those that fall back on
     "# = 1 million",
     "one hash represents 2%",
     "Alpha # = 50",
-    "1/2 request per #",
-    "5-10 req/*",
+    "fifty requests per hash",
     "scale 1:50",
     "# = 10, * = 5",
   )
@@ -126,6 +125,9 @@ test "a scale that no chart is read by is pointed out to those that fall back on
   expect doubts("{unreadable};;here it is;{bars}") == [1]
   expect doubts("{bars};;{unreadable}") == [4]
   expect doubts("{unreadable};0-10ms #### 40;10-20ms ##") == []
+
+  // These look like rows, so the chart is left out before it comes to --scale.
+  expect outcomes("{each("1/2 request per #", "5-10 req/*")};{bars}") == "unreadable_row on 1"
 
   // These can be read, but may be either chart's.
   expect doubts("{bars};# = 50;{bars}") == [3, 3]

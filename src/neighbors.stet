@@ -1,6 +1,7 @@
 // Finds the lines beside a chart that weren't read as part of it, but might be. Nothing tells
 // "no reply 2" from "server 2", so the reader is left to judge.
 import ./headings { mentions_other_unit }
+import ./legends { speaks_of_scale }
 import ./lines { Line }
 import ./lookalikes { likeness }
 import ./numbers { digits, letters }
@@ -30,6 +31,18 @@ pub fn doubtful_units(above: [Line], chart: [Line], below: [Line], assumed: Unit
 
   if footer.first_where(line => mentions_other_unit(line, assumed)) is some(line) {
     found.push(line.number)
+  }
+
+  found
+}
+
+// For a chart that's read by --scale, finds the lines that may have meant to give its own scale.
+// `owned` has the numbers of those that were given to some chart.
+pub fn doubtful_scales(above: [Line], below: [Line], owned: Set<Int>) -> List<Int> {
+  var found = List<Int>()
+  for side in [above.reversed(), copy below] {
+    nearest = side.first_where(line => not owned.has(line.number) and speaks_of_scale(line.text))
+    if nearest is some(line) { found.push(line.number) }
   }
 
   found

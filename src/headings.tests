@@ -33,3 +33,5 @@ test unit_in {
   "ms or seconds"                         => none
   "Ms Lee's second server(s) (US), for us, in us-east, last 60 seconds" => none
 }
+
+expect unit_in("Response time (ms);Test duration (s): 60") == :ms

@@ -136,6 +136,8 @@ test "a scale that no chart is read by is pointed out to those that fall back on
   expect doubts("see #12 in #ops;{bars}") == []
 }
 
+expect outcomes("0-1s 3;1-2s 1;times in seconds;;0-10 30;10-20 10") == "4, no_unit on 5"
+
 type Word = no | reply | dropped | server | slower | than | out | n | ms | requests | longer
 
 test "a count below a chart is never passed over in silence" (words: List<Word>, count: u16) {

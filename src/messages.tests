@@ -100,6 +100,8 @@ test doubts {
   "0-1 4;1-2 2;(seconds)"                => [3]
   "Latency (s);;from Ann;0-1 4;1-2 2"    => [1]
   "Latency (s);0-1 4;1-2 2"              => []
+  "(ms);0-1 4;1-2 2;(s);0-5 3;5-9 1"     => []
+  "0-1s 4;1-2s 2;In seconds:;;0-5 3"     => []
   "a few ms;0-1 4;1-2 2;;(s);0-5 3"      => []
   "a few seconds;0-1ms 4;1-2 2"          => []
   "server 2;0-1ms 4;1-2ms 2"             => []
@@ -137,6 +139,29 @@ test "a scale that no chart is read by is pointed out to those that fall back on
 }
 
 expect outcomes("0-1s 3;1-2s 1;times in seconds;;0-10 30;10-20 10") == "4, no_unit on 5"
+
+// Whether the last chart, which ends at 20 ms, is read so or has some line pointed out.
+fn is_in_millis_or_doubted(message: Str) -> Bool {
+  findings = read_message(message.replace(";", "\n"), none, Fallbacks { unit: :ms })
+  last = findings.last() else return false
+  chart = last.chart() else return false
+  chart.buckets().last()?.span.high == 20_000_000 or not last.doubtful_lines.is_empty()
+}
+
+test "another unit nearby never changes a chart's times in silence" {
+  rival = each("Test duration (s): 60", "uptime_seconds 5000", "Window (s)", "times in seconds")
+  rows = "0-10 30;10-20 10"
+  expect is_in_millis_or_doubted(
+    each(
+      "Latency (ms);{rival};{rows}",
+      "{rival};Latency (ms);{rows}",
+      "Latency (ms);{rival};;{rows}",
+      "0-1 3;1-2 1;{rival};;{rows}",
+      "0-1 3;1-2 1;{rival};;```;{rows}",
+      "0-1 3;1-2 1;{rival};;Latency (ms);{rows}",
+    )
+  )
+}
 
 type Word = no | reply | dropped | server | slower | than | out | n | ms | requests | longer
 

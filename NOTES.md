@@ -42,7 +42,10 @@ SPEC.md leaves these open. Each says what the program does for now.
   agree, and last from `--unit`.
 - The paragraph only gives a unit as a heading would: `(ms)`, `times in seconds`, `usecs : count`.
   `a few seconds` and `back in seconds` are chat. If a chart is read by `--unit` and a line near it
-  mentions another unit, the report points that line out.
+  mentions another unit, the report points that line out. `duration (s): 60` is no heading either.
+- If the paragraph gives two units, the nearer is used, and the report points out the other.
+- A paragraph that touches the chart above, and is set apart from the one below, is no heading of
+  the lower one, unless it ends with a colon.
 - Bars are taken to be linear. With no stated scale, they're checked against the scale that most of
   the chart's printed counts agree with. That scale stands in for a missing count only if all agree.
 - A rough scale such as `# = about 12` may be off by half of its last digit. `roughly` or `approx`

@@ -1,24 +1,45 @@
 // Finds the unit that a chart's heading gives its times, as in "latency (ms)" or "@usecs:".
 import scan
 import ./lines { Line }
-import ./numbers { letters }
+import ./numbers { letters, read_number }
 import ./rows { count_words }
 import ./times { Unit, unit_named }
 
-// `above` is the lines between the chart and the one before it. Only the last paragraph of prose
-// counts, and in that the nearest line that names a unit.
-pub fn heading_unit(above: [Line]) -> Unit? {
-  var has_seen_prose = false
-  for line in reverse above {
-    if line.kind is :blank and has_seen_prose { return none }
-    if line.kind is :prose and line.text.find_in(letters) is not none { has_seen_prose = true }
+// `above` is the lines between the chart and the one before it. The heading starts with their last
+// paragraph of prose, unless that belongs to the other chart.
+pub fn heading_of(above: [Line], follows_chart: Bool) -> [Line] {
+  start = if follows_chart { footer_of(above, is_last: false).size } else { 0 }
+  lines = above[start..]
+  prose = lines.find_last_where(line => has_prose(line)) else return lines
+  lines[(lines[..prose].find_last_where(line => line.kind is :blank) else 0)..]
+}
 
-    units = mentions(line.text).filter(mention => mention.is_heading).map(mention => mention.unit)
+fn has_prose(line: Line) -> Bool {
+  line.kind is :prose and line.text.find_in(letters) is not none
+}
+
+// `below` is the lines between the chart and the next. The footer is those in the chart's own
+// paragraph, unless they lead into the next chart.
+pub fn footer_of(below: [Line], is_last: Bool) -> [Line] {
+  end = below.find_where(line => line.kind is :blank) else return if is_last { below } else { [] }
+  introduces = below[..end].last() is some(line) and line.text.trim_end().ends_with(":")
+  if introduces { [] } else { below[..end] }
+}
+
+// The nearest line that gives a unit decides.
+pub fn heading_unit(heading: [Line]) -> Unit? {
+  for line in reverse heading {
+    units = units_given(line)
     first = units.first() else continue
     return if units.all(unit => unit == first) { first } else { none }
   }
 
   none
+}
+
+// The units that the line gives as a heading would.
+pub fn units_given(line: Line) -> List<Unit> {
+  mentions(line.text).filter(mention => mention.is_heading).map(mention => mention.unit)
 }
 
 // Whether the line speaks of some other unit, even in passing.
@@ -79,7 +100,7 @@ const closings = ascii_set(")]|:,.=-#(")
 
 // Tells "times in seconds" and "seconds | count" from "a few seconds" and "it was back in seconds".
 fn is_heading(before: Str, word: Str, after: Str) -> Bool {
-  if after.trim_end().ends_with("?") { return false }
+  if after.trim_end().ends_with("?") or is_one_value(after) { return false }
   if before.ends_with("_") { return true }
 
   has_in = last_word(before) == "in"
@@ -92,6 +113,15 @@ fn is_heading(before: Str, word: Str, after: Str) -> Bool {
   is_first = openings.has(lead.trim_end().bytes.last() else ':')
   is_last = closings.has(after.trim_start().get(0) else ':')
   is_first and (is_last or subjects.has(next) or count_words.has(next) or next == "distribution")
+}
+
+const before_value = ascii_set(" )]:=")
+
+// In "duration (s): 60" the unit is that number's.
+fn is_one_value(after: Str) -> Bool {
+  var scanner = scan.new(after)
+  scanner.skip_while(before_value)
+  read_number(edit scanner) is not none and scanner.rest.is_blank()
 }
 
 fn last_word(text: Str) -> Text {

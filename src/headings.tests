@@ -1,7 +1,8 @@
 import ./lines { read_line }
 
 fn unit_in(heading: Str) -> Unit? {
-  heading_unit(heading.split(';').map(text => read_line(0, text)))
+  lines = heading.split(';').map(text => read_line(0, text))
+  heading_unit(heading_of(lines, follows_chart: false))
 }
 
 test unit_in {

@@ -1,9 +1,9 @@
 // Reads every chart in a pasted message.
 import ./blocks { find_blocks }
 import ./charts { Chart, Draft, Fallbacks, NumberedRow, read_chart }
-import ./headings { heading_unit }
+import ./headings { heading_of, heading_unit }
 import ./lines { Line, read_line }
-import ./neighbors { doubtful_neighbors, doubtful_scales, doubtful_units }
+import ./neighbors { doubtful_neighbors, doubtful_scales, doubtful_units, rival_headings }
 import ./ownership { assign_legends }
 import ./problems { Problem }
 import ./quotes { unquote }
@@ -41,11 +41,14 @@ fn read_thread(thread: Thread, source: Str?, fallbacks: Fallbacks) -> List<Findi
     above = lines[if at == 0 { 0 } else { found[at - 1].end }..block.start]
     below = lines[block.end..found.get(at + 1)?.start else lines.size]
     own = lines[block.start..block.end]
-    context = Draft { rows: [], unit: heading_unit(above), legends: legends[at] }
+    heading = heading_of(above, follows_chart: at > 0)
+    context = Draft { rows: [], unit: heading_unit(heading), legends: legends[at] }
     outcome = read_block(own, context, fallbacks)
 
     var doubtful_lines = doubtful_neighbors(above, own, below)
-    if context.unit is none and fallbacks.unit is some(assumed) {
+    if context.unit is some(unit) {
+      doubtful_lines += rival_headings(heading, own, unit)
+    } else if fallbacks.unit is some(assumed) {
       doubtful_lines += doubtful_units(above, own, below, assumed)
     }
 

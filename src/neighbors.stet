@@ -1,6 +1,6 @@
 // Finds the lines beside a chart that weren't read as part of it, but might be. Nothing tells
 // "no reply 2" from "server 2", so the reader is left to judge.
-import ./headings { mentions_other_unit }
+import ./headings { mentions_other_unit, units_given }
 import ./legends { speaks_of_scale }
 import ./lines { Line }
 import ./lookalikes { likeness }
@@ -34,6 +34,13 @@ pub fn doubtful_units(above: [Line], chart: [Line], below: [Line], assumed: Unit
   }
 
   found
+}
+
+// For a chart that takes `unit` from its heading, finds the lines there that give another.
+pub fn rival_headings(heading: [Line], chart: [Line], unit: Unit) -> List<Int> {
+  if not chart.any(line => line.kind is :row(row) and row.range.unit() is none) { return [] }
+
+  heading.filter(line => units_given(line).any(given => given != unit)).map(line => line.number)
 }
 
 // For a chart that's read by --scale, finds the lines that may have meant to give its own scale.

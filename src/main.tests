@@ -125,6 +125,14 @@ test "a stated scale that --scale stands in for is pointed out" with scenarios {
   })
 }
 
+test "a table with a line under each row is one chart, in its heading's unit" with scenarios {
+  input = "Latency (s)\n+-----+---+\n| 0-1 | 5 |\n+-----+---+\n| 1-2 | 3 |\n+-----+---+"
+  with_tool(() => {
+    expect run_command("--unit ms", input: input).stdout.lines()[..2]
+      == ["Chart 1 (lines 3-5): 8 requests as printed, in rows from 0 to 2 s", ""]
+  })
+}
+
 test "empty charts have no percentiles" with scenarios {
   with_tool(() => {
     expect run_command("", input: "0-5ms | 0").stdout

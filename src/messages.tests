@@ -1,5 +1,5 @@
 import ./bars { Rate, Scale }
-import ./buckets { total }
+import ./buckets { Bucket, total }
 
 // Returns each chart's total, or its problem. Semicolons end the lines.
 fn outcomes(message: Str) -> Text {
@@ -161,6 +161,40 @@ test "another unit nearby never changes a chart's times in silence" {
       "0-1 3;1-2 1;{rival};;Latency (ms);{rows}",
     )
   )
+}
+
+fn charts_in(message: Str) -> List<List<Bucket>?> {
+  findings = read_message(message.replace(";", "\n"), none, Fallbacks { unit: :ns })
+  findings.map(finding => finding.chart().map(chart => chart.buckets()))
+}
+
+test "how a chart's rows are ruled, and which of them name a unit, changes nothing" {
+  rule = each("", "-----;", "+---+---+;", "=====;", "|---|---|;", "├───┼───┤;", "...;", "…;", "~;")
+  ranges = [
+    each("0-0.1", "0-100ms"),
+    each("0.1-0.5", "100-500ms"),
+    each("0.5-1", "500ms-1s"),
+    "1-2",
+  ]
+
+  rows = List.filled_by(ranges.size, at => "{ranges[at]} {"#".repeat(at)};{rule}").join("")
+  expect charts_in("Latency (s);# = 10;{rule}{rows}")
+    == charts_in("# = 10;0-0.1s;0.1-0.5s #;0.5-1s ##;1-2s ###")
+}
+
+test "a ruled line still parts two charts" {
+  rule = each("-----", "...")
+  expect outcomes("0-1ms 4;1-2ms 2;{rule};0-5ms 3") == "6, 3"
+  expect outcomes("<1ms 4;<2ms 2;{rule};<5ms 2;<9ms 1") == "6, 3"
+  expect outcomes("0-1ms 4;1-2ms 2k;{rule};0-5ms 3") == "unreadable_row on 2, 3"
+}
+
+test "dots that may stand for rows are pointed out" {
+  dots = each("...", "…", "[...]", ". . .")
+  expect doubts("0-1ms 4;{dots};8-9ms 2") == [2]
+  expect doubts("0-1ms 4;1-2ms 2;{dots}") == [3]
+  expect doubts("{dots};7-8ms 4;8-9ms 2") == [1]
+  expect doubts("{dots};0-1ms 4;1-2ms 2;;{dots}") == []
 }
 
 type Word = no | reply | dropped | server | slower | than | out | n | ms | requests | longer

@@ -58,6 +58,8 @@ SPEC.md leaves these open. Each says what the program does for now.
 - If a chart is read by `--scale`, the report points out any line near it that seems to give a scale
   and wasn't used, because it can't be read or may be another chart's.
 - A blank line ends a chart, unless every row is double-spaced. So do times that start again.
+  A ruled line or `...` doesn't, if the times go on past it. The report points out `...` in or beside
+  a chart, since it may stand for rows.
 - A line that touches a chart and looks like a row leaves the chart out. That's one with a bar of
   known marks, or whose label is only a range, or times and words about speed, as `timed out` is.
   Below a chart, it's also a wrapped bar or count, or any label with a `|` and a count.

@@ -10,6 +10,7 @@ import ./symbols { simplify }
 
 pub type Kind =
   | blank
+  | ruled  // a line such as "+---+" or "..."
   | row(Row)
   | broken_row  // Taking this for prose could lose a chart's slowest requests.
   | stray  // After a row, this may be the rest of its bar, or one more row. Above, it's a heading.
@@ -27,6 +28,7 @@ pub fn read_line(number: Int, written: Str) -> Line {
 
 fn classify(text: Str) -> Kind {
   if read_row(text) is some(row) { return :row(row) }
+  if not text.is_blank() and text.chars.all(symbol => may_rule(symbol)) { return :ruled }
   if starts_like_row(text) { return :broken_row }
   if read_legend(text) is some(scale) { return :legend(scale) }
 
@@ -39,6 +41,10 @@ fn classify(text: Str) -> Kind {
 
   if looks == :last_row or (tally_in(text) is some(tally) and tally.marks > 0) { return :stray }
   if looks == :label { :label } else { :prose }
+}
+
+fn may_rule(symbol: Char) -> Bool {
+  symbol is ' ' | '-' | '=' | '_' | '+' | '|' | ':' | '~' | '.' | '[' | ']' | '─'..='╿'
 }
 
 fn has_digit(text: Str) -> Bool { text.find_in(digits) is not none }
@@ -84,8 +90,11 @@ pub fn Line.stands_alone(self) -> Bool {
     :broken_row => {
       starts_like_row(@text) or (@text.has('#') and has_digit(@text)) or likeness(@text) == :chart
     }
-    :blank | :stray | :label | :legend(_) | :prose => false
+    :blank | :ruled | :stray | :label | :legend(_) | :prose => false
   }
 }
+
+// Dots may stand for rows that were cut out.
+pub fn Line.is_ellipsis(self) -> Bool { @kind is :ruled and @text.has('.') }
 
 pub fn Line.has_count(self) -> Bool { @kind is :row(row) and row.count is not none }

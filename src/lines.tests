@@ -1,6 +1,7 @@
 fn kind_of(text: Str) -> Text {
   match read_line(1, text).kind {
     :blank => "blank"
+    :ruled => "ruled"
     :row(_) => "row"
     :broken_row => "broken"
     :stray => "stray"
@@ -12,6 +13,7 @@ fn kind_of(text: Str) -> Text {
 
 test kind_of {
   " \t"                      => "blank"
+  "+---+"                    => "ruled"
   "`0-10ms ### 4`"           => "row"
   "0-10ms 1.2k"              => "broken"
   "0-10 KB ###"              => "broken"

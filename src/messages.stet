@@ -72,7 +72,7 @@ fn read_thread(thread: Thread, source: Str?, fallbacks: Fallbacks) -> List<Findi
 // A chart is read whole or not at all, since the row that's missing may be the slowest.
 fn read_block(lines: [Line], context: Draft, fallbacks: Fallbacks) -> Outcome {
   claim if result is :read(chart) {
-    lines.all(line => line.kind is :row(_) | :blank)
+    lines.all(line => line.kind is :row(_) | :blank | :ruled)
       and chart.keeps(lines.filter_map(line => row_on(line)))
   }
 
@@ -82,7 +82,7 @@ fn read_block(lines: [Line], context: Draft, fallbacks: Fallbacks) -> Outcome {
 
     match line.kind {
       :row(row) => rows.push(NumberedRow { line: line.number, row })
-      :blank => {}
+      :blank | :ruled => {}
       else => return :left_out(Problem { line: line.number, reason: :unreadable_row })
     }
   }

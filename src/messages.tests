@@ -93,7 +93,7 @@ test doubts {
   "0-1ms 4;1-2ms 2;-------;no reply 3"   => [4]
   "0-1ms 4;1-2ms 2;;timeouts: 3"         => [4]
   "0-1ms 4;1-2ms 2;too slow"             => [3]
-  "# = 5;0-1ms ##;1-2ms #;...;90-100ms"  => [5]
+  "# = 5;0-1ms ##;1-2ms #;...;90-100ms"  => [4]
   "<a> 0-1ms 4;<b> 7 here;<a> dropped 3" => [3]
   "instant 3;1-2ms 4;2-3ms 2"            => [1]
   "no reply 3;1-2ms 4;0-1ms 2"           => [1]
@@ -184,7 +184,7 @@ test "how a chart's rows are ruled, and which of them name a unit, changes nothi
 
 test "a ruled line still parts two charts" {
   rule = each("-----", "...")
-  expect outcomes("0-1ms 4;1-2ms 2;{rule};0-5ms 3") == "6, 3"
+  expect outcomes("0-1ms 4;1-2ms 2;{rule};{each(0, 1)}-5ms 3") == "6, 3"
   expect outcomes("<1ms 4;<2ms 2;{rule};<5ms 2;<9ms 1") == "6, 3"
   expect outcomes("0-1ms 4;1-2ms 2k;{rule};0-5ms 3") == "unreadable_row on 2, 3"
 }

@@ -9,7 +9,7 @@ import ./times { Unit }
 
 // `above` and `below` are the lines between the chart and the ones before and after it.
 pub fn doubtful_neighbors(above: [Line], chart: [Line], below: [Line]) -> List<Int> {
-  var found = List<Int>()
+  var found = chart.filter(line => line.is_ellipsis()).map(line => line.number)
   if not starts_at_zero(chart[0]) and nearest_doubt(above.reversed()) is some(number) {
     found.push(number)
   }
@@ -64,11 +64,11 @@ fn starts_at_zero(line: Line) -> Bool {
 
 // The lines come nearest first. Past a blank line, it takes more than a number to raise a doubt.
 fn nearest_doubt(lines: [Line]) -> Int? {
-  at = try lines.find_where(line => has_text(line))
+  at = try lines.find_where(line => has_text(line) or line.is_ellipsis())
   is_apart = lines[..at].any(line => line.kind is :blank)
   is_doubtful = match lines[at].kind {
     :row(_) | :broken_row | :stray => true
-    :label => not is_apart
+    :label | :ruled => not is_apart
     :prose => not is_apart and likeness(lines[at].text) == :doubtful
     :blank | :legend(_) => false
   }
@@ -76,7 +76,7 @@ fn nearest_doubt(lines: [Line]) -> Int? {
   if is_doubtful { lines[at].number } else { none }
 }
 
-// A ruled line, a code fence or "..." has none.
+// A ruled line or a code fence has none.
 fn has_text(line: Line) -> Bool {
   line.text.find_in(letters) is not none or line.text.find_in(digits) is not none
 }

@@ -197,6 +197,8 @@ test "dots that may stand for rows are pointed out" {
   expect doubts("{dots};0-1ms 4;1-2ms 2;;{dots}") == []
 }
 
+expect outcomes("Cumulative (ms);0-10 ### 30;10-20 #### 40") == "cumulative on 1"
+
 type Word = no | reply | dropped | server | slower | than | out | n | ms | requests | longer
 
 test "a count below a chart is never passed over in silence" (words: List<Word>, count: u16) {

@@ -199,6 +199,39 @@ test "dots that may stand for rows are pointed out" {
 
 expect outcomes("Cumulative (ms);0-10 ### 30;10-20 #### 40") == "cumulative on 1"
 
+test "a chart that says its numbers aren't plain counts is left out, wherever it says so" {
+  (words, reason) = each(
+    ("cumulative", "cumulative"),
+    ("Running total", "cumulative"),
+    ("CDF", "cumulative"),
+    ("log scale", "log_scale"),
+    ("logarithmic bars", "log_scale"),
+    ("counts in thousands", "rounded_counts"),
+    ("thousands", "rounded_counts"),
+    ("x1000", "rounded_counts"),
+  )
+
+  bars = "0-10ms ###;10-20ms ####"
+  expect outcomes("Latency ({words});# = 10;{bars}") == "{reason} on 1"
+  expect outcomes("# = 10 ({words});;Here's mine;{bars}") == "{reason} on 1"
+  expect outcomes("# = 10;{bars};({words})") == "{reason} on 4"
+  expect outcomes("# = 10;{bars};({words});;0-5ms 3") == "{reason} on 4, 3"
+  expect outcomes("0-5ms 3;5-9ms 1;Mine ({words}):;# = 10;{bars}") == "4, {reason} on 3"
+}
+
+test "a chart isn't left out for words that don't change its counts" {
+  text = each(
+    "non-cumulative",
+    "These are not cumulative",
+    "is yours cumulative?",
+    "from the log",
+    "we have thousands of users",
+    "log scale",
+  )
+
+  expect outcomes("{text};0-10ms ### 30;10-20ms #### 40") == "70"
+}
+
 type Word = no | reply | dropped | server | slower | than | out | n | ms | requests | longer
 
 test "a count below a chart is never passed over in silence" (words: List<Word>, count: u16) {

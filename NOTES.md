@@ -46,8 +46,11 @@ SPEC.md leaves these open. Each says what the program does for now.
 - If the paragraph gives two units, the nearer is used, and the report points out the other.
 - A paragraph that touches the chart above, and is set apart from the one below, is no heading of
   the lower one, unless it ends with a colon.
-- Bars are taken to be linear. With no stated scale, they're checked against the scale that most of
-  the chart's printed counts agree with. That scale stands in for a missing count only if all agree.
+- A chart is left out if the paragraph above it, the lines that touch it below or its scale's line
+  say `cumulative`, `in thousands` or the like. So it is for `log scale`, if a row has no count. A
+  denial or a question doesn't count.
+- Other bars are taken to be linear. With no stated scale, they're checked against the scale that
+  most of the printed counts agree with. That scale stands in for a missing count only if all agree.
 - A rough scale such as `# = about 12` may be off by half of its last digit. `roughly` or `approx`
   anywhere on its line makes it rough.
 - A scale has to start its phrase, or follow a word such as `each` or `with`. So `Alpha: # = 10` is

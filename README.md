@@ -62,11 +62,11 @@ lost output 3.
 - **Scales,** above or below the chart: `each # = 10`, `5 # = 100`, `10 requests per #`, `scale: 10`.
 - **Surroundings:** chat, code fences, tables, quoted replies and IRC logs (`[12:01] <ann> `).
 
-A chart is left out, with the line and the reason, if it's cumulative, has rounded counts such as
-`1.2k`, labels rows with one time and not a range (as hey does), has bars of another mark, or has any
-other row that can't be read, such as `timed out | 2`. A line beside a chart that could as well be
-chat, such as `no reply 2`, isn't counted, and the report points it out. NOTES.md has the finer
-rules.
+A chart is left out, with the line and the reason, if its ranges overlap or it says that it's
+cumulative, if it has rounded counts such as `1.2k` or only logarithmic bars, labels rows with one
+time and not a range (as hey does), has bars of another mark, or has any other row that can't be
+read, such as `timed out | 2`. A line beside a chart that could as well be chat, such as
+`no reply 2`, isn't counted, and the report points it out. NOTES.md has the finer rules.
 
 ## What's proved
 The proofs start from a chart's rows as they were read from the text, and stop at the numbers that

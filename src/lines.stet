@@ -98,3 +98,7 @@ pub fn Line.stands_alone(self) -> Bool {
 pub fn Line.is_ellipsis(self) -> Bool { @kind is :ruled and @text.has('.') }
 
 pub fn Line.has_count(self) -> Bool { @kind is :row(row) and row.count is not none }
+
+pub fn lacks_counts(lines: [Line]) -> Bool {
+  lines.any(line => line.kind is :row(row) and row.count is none)
+}

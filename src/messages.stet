@@ -1,8 +1,9 @@
 // Reads every chart in a pasted message.
 import ./blocks { find_blocks }
-import ./charts { Chart, Draft, Fallbacks, NumberedRow, read_chart }
-import ./headings { heading_of, heading_unit }
-import ./lines { Line, read_line }
+import ./caveats { find_caveat }
+import ./charts { Chart, Draft, Fallbacks, Legend, NumberedRow, read_chart }
+import ./headings { footer_of, heading_of, heading_unit }
+import ./lines { Line, lacks_counts, read_line }
 import ./neighbors { doubtful_neighbors, doubtful_scales, doubtful_units, rival_headings }
 import ./ownership { assign_legends }
 import ./problems { Problem }
@@ -43,7 +44,14 @@ fn read_thread(thread: Thread, source: Str?, fallbacks: Fallbacks) -> List<Findi
     own = lines[block.start..block.end]
     heading = heading_of(above, follows_chart: at > 0)
     context = Draft { rows: [], unit: heading_unit(heading), legends: legends[at] }
-    outcome = read_block(own, context, fallbacks)
+    around = heading
+      + footer_of(below, is_last: at == found.size - 1)
+      + lines_of(legends[at], above + below)
+    outcome: Outcome = if find_caveat(around, needs_bars: lacks_counts(own)) is some(problem) {
+      :left_out(problem)
+    } else {
+      read_block(own, context, fallbacks)
+    }
 
     var doubtful_lines = doubtful_neighbors(above, own, below)
     if context.unit is some(unit) {
@@ -67,6 +75,11 @@ fn read_thread(thread: Thread, source: Str?, fallbacks: Fallbacks) -> List<Findi
       doubtful_lines,
     }
   })
+}
+
+fn lines_of(legends: [Legend], lines: [Line]) -> List<Line> {
+  numbers = Set.of(legends.map(legend => legend.line))
+  lines.filter(line => numbers.has(line.number))
 }
 
 // A chart is read whole or not at all, since the row that's missing may be the slowest.

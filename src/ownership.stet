@@ -2,7 +2,7 @@
 // one that's between two charts may be either's. A chart never borrows another's scale.
 import ./blocks { Block }
 import ./charts { Legend }
-import ./lines { Line }
+import ./lines { Line, lacks_counts }
 
 // `disputed[i]` is a legend between charts i - 1 and i that the layout doesn't settle.
 data Claims { owned: List<List<Legend>>, disputed: List<Legend?> }
@@ -38,10 +38,6 @@ fn legend_of(line: Line) -> Legend? {
 }
 
 fn legends_in(lines: [Line]) -> List<Legend> { lines.filter_map(line => legend_of(line)) }
-
-fn lacks_counts(lines: [Line]) -> Bool {
-  lines.any(line => line.kind is :row(row) and row.count is none)
-}
 
 // A legend goes with the chart that it introduces, or else the only one in its paragraph.
 fn Claims.share_gap(edit self, below: Int, gap: [Line]) {

@@ -232,6 +232,10 @@ test "a chart isn't left out for words that don't change its counts" {
   expect outcomes("{text};0-10ms ### 30;10-20ms #### 40") == "70"
 }
 
+expect outcomes("0-10ms ### 30;10-20ms # 10;<timeout> ## 20") == "unreadable_row on 3"
+expect outcomes("0-10ms | 30;10-20ms | 10;> max | 2") == "unreadable_row on 3"
+expect doubts("# = 10;0-10ms ####;10-20ms ##;no reply") == [4]
+
 type Word = no | reply | dropped | server | slower | than | out | n | ms | requests | longer
 
 test "a count below a chart is never passed over in silence" (words: List<Word>, count: u16) {

@@ -108,6 +108,10 @@ test doubts {
   "0-1ms 4;1-2ms 2;;server 2;0-5ms 3"    => []
   "0-1ms 4;1-2ms 2;total: 6"             => []
   "0-1ms 4;1-2ms 2;thanks;see you at 5"  => []
+  "0-1ms ##;1-2ms #;p99: 2ms"            => []
+  "0-1ms ##;1-2ms #;how is that for you" => []
+  "0-1ms ##;1-2ms #;<bo> wow"            => []
+  "0-1ms 4;1-2ms 2;Total requests: 6"    => []
   "0-1ms ##;1-2ms #;each # = 5"          => []
 }
 
@@ -235,6 +239,56 @@ test "a chart isn't left out for words that don't change its counts" {
 expect outcomes("0-10ms ### 30;10-20ms # 10;<timeout> ## 20") == "unreadable_row on 3"
 expect outcomes("0-10ms | 30;10-20ms | 10;> max | 2") == "unreadable_row on 3"
 expect doubts("# = 10;0-10ms ####;10-20ms ##;no reply") == [4]
+
+// Whether the line is in a chart that's left out, or is pointed out.
+fn is_reported(message: Str, number: Int) -> Bool {
+  findings = read_message(message.replace(";", "\n"), none, Fallbacks {})
+  findings.any(finding => {
+    finding.doubtful_lines.has(number)
+      or (finding.chart() is none and finding.first_line <= number <= finding.last_line)
+  })
+}
+
+test "a last row that's laid out like the others is reported, whatever its label" {
+  label = each(
+    "no reply",
+    "dropped",
+    "<timeout>",
+    "<none>",
+    "[lost]",
+    "n/a",
+    "max+",
+    "> max",
+    ">p99",
+    "max exceeded",
+    "**no reply**",
+    "超时",
+  )
+
+  layout = each(
+    "L ## 2",
+    "L:## 2",
+    "L |## 2",
+    "L | 2",
+    "L 2",
+    "L ##",
+    "L:##",
+    "L:#",
+    "L |",
+    "L",
+    "## L",
+    "## L 2",
+  )
+
+  rows = ["0-10ms", "10-20ms", label].map(text => layout.replace("L", text))
+  prefix = each("", "<ann> ")
+  first = if layout.has('#') or layout.has('2') { rows[0] } else { "{rows[0]}###" }
+  expect is_reported("{prefix}# = 1;{prefix}{first};{prefix}{rows[1]};{prefix}{rows[2]}", 4)
+}
+
+test "the rest of a wrapped bar is reported, even past a blank line" {
+  expect is_reported("# = 10;0-10ms ##;;10-20ms ####;;###", 6)
+}
 
 type Word = no | reply | dropped | server | slower | than | out | n | ms | requests | longer
 

@@ -15,9 +15,9 @@ SPEC.md leaves these open. Each says what the program does for now.
 - **Is `no reply 2` below a chart a row?** It can't be told from a heading such as `server 2`. The
   chart is counted without it, the report names the line, and the exit code stays 0. If it was a
   row, the bounds are wrong.
-- **Can rule 6 hold for any text at all?** No. A row with no count, range, `|` or known mark is taken
-  for chat in silence if its label has ordinary words, as `no reply` does. So is a whole list with
-  no ranges and no known marks, such as `le=10 40`. A label like `<timeout>` is taken for a speaker.
+- **Can rule 6 hold for any text at all?** No. A row that's only ordinary words is taken for chat in
+  silence if it has more than three, or if the row above it has a count. So is a whole list with no
+  ranges and no known marks, such as `le=10 40`.
 
 ## Rules that must always hold
 1. The real median, and every other real percentile, is never outside the bounds that I'm shown.
@@ -69,10 +69,13 @@ SPEC.md leaves these open. Each says what the program does for now.
 - The report points out the nearest line below a chart if it has a count or a range and was taken
   for chat, or if it looks like a row but is set apart by a blank line. It does the same above a
   chart whose first row doesn't start at zero.
-- A label alone, such as `too slow`, is only a row if the row above it has no count.
+- A label alone, such as `too slow`, is only a row if the row above it has no count. There, a line of
+  up to three other words, or words after a bar, is pointed out.
+- After a row with no speaker, `<timeout> ## 2` is a row and not a speaker's line.
 - A chart whose bars are of an unknown mark, such as `+` or `▒`, is left out even if it has counts.
   Any sign after a range may be such a mark, so `under 50ms 🎉` is reported as a chart left out.
 - A summary beside a chart, such as `total | 40` or `p99: 18ms`, is ignored unless it has a bar.
+  `> max` and `p99+` aren't summaries.
 - The new histogram has at most 30 rows unless `-e` is given, and omits empty rows at its ends.
 - There are no percentiles unless at least one request is certain.
 - Times are whole nanoseconds, up to 292 years, and counts and their total are below 2^63.

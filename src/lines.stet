@@ -47,9 +47,9 @@ fn may_rule(symbol: Char) -> Bool {
   symbol is ' ' | '-' | '=' | '_' | '+' | '|' | ':' | '~' | '.' | '[' | ']' | '─'..='╿'
 }
 
-fn has_digit(text: Str) -> Bool { text.find_in(digits) is not none }
+pub fn has_digit(text: Str) -> Bool { text.find_in(digits) is not none }
 
-fn tally_in(text: Str) -> Tally? {
+pub fn tally_in(text: Str) -> Tally? {
   var scanner = scan.new(text)
   read_tally(edit scanner, Tally {})
 }
@@ -68,11 +68,11 @@ fn starts_like_row(text: Str) -> Bool {
   rest.has('#') or rest.has('|') or rest.contains("==") or scanner.peek_byte() is some('0'..='9')
 }
 
-// A bar after something that isn't a range. Markdown, "#12" and "#channel" aren't bars.
+// A bar after something that isn't a range. Markdown, "#12", "#channel" and "C#" aren't bars.
 fn has_labeled_bar(text: Str) -> Bool {
   start = text.find('#') else return false
   end = text.skip(start, "#")
-  if text[..start].is_blank() or text[start - 1] is not ' ' | '|' | '[' { return false }
+  if text[..start].is_blank() or text[start - 1].is_letter() { return false }
   if text.get(end) is some(next) and (next.is_letter() or next.is_digit()) { return false }
   end - start > 1 or (not text.has('=') and tally_in(text[start..]) is not none)
 }

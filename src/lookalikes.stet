@@ -29,10 +29,10 @@ type Piece =
 
 // A label that has no time in it needs one of these.
 const speed_words: List<Str> = [
-  "above", "below", "beyond", "bigger", "fast", "faster", "greater", "higher", "inf", "infinity",
-  "larger", "less", "longer", "lower", "more", "other", "others", "outliers", "over", "overflow",
-  "quicker", "remaining", "rest", "shorter", "slow", "slower", "timed", "timeout", "timeouts",
-  "under", "underflow", "worse",
+  "above", "below", "beyond", "bigger", "exceeded", "fast", "faster", "greater", "higher", "inf",
+  "infinity", "larger", "less", "longer", "lower", "more", "other", "others", "outliers", "over",
+  "overflow", "quicker", "remaining", "rest", "shorter", "slow", "slower", "timed", "timeout",
+  "timeouts", "under", "underflow", "worse",
 ]
 
 const fillers: List<Str> = [
@@ -50,7 +50,10 @@ const summary_words: List<Str> = [
 pub fn likeness(line: Str) -> Likeness {
   pieces = split(line)
   if pieces == [:count] { return :last_row }  // It may have been wrapped off the row above.
-  if pieces.first_where(piece => piece is not :divider | :bar) == :summary_word { return :chat }
+  if pieces.first_where(piece => piece is not :divider | :bar) == :summary_word {
+    if not goes_beyond(line, pieces) { return :chat }
+    return if is_table_row(pieces) { :last_row } else { :doubtful }
+  }
 
   has_range = pieces.has(:range)
   has_count = pieces.has(:count)
@@ -71,6 +74,16 @@ pub fn likeness(line: Str) -> Likeness {
   if has_range or has_count or has_bar or has_divider { return :row }
   if pieces.has(:bar) { :last_row } else { :label }
 }
+
+// "> max", "p99+" and "max exceeded" aren't summaries. They may label the slowest requests.
+fn goes_beyond(line: Str, pieces: [Piece]) -> Bool {
+  label = line.trim_start_chars(margin)
+  label.starts_with(">")
+    or label.cut(' ').0.ends_with("+")
+    or pieces[..pieces.find(:count) else pieces.size].has(:speed_word)
+}
+
+const margin = ascii_set(" |#")
 
 // In "## 24h" and "=== 24h ===" the signs may only set off a heading.
 fn has_bar_after_label(pieces: [Piece]) -> Bool { pieces.has(:bar) and pieces.first() != :bar }

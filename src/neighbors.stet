@@ -1,10 +1,11 @@
 // Finds the lines beside a chart that weren't read as part of it, but might be. Nothing tells
 // "no reply 2" from "server 2", so the reader is left to judge.
+import unicode
 import ./headings { mentions_other_unit, units_given }
 import ./legends { speaks_of_scale }
-import ./lines { Line }
+import ./lines { Line, has_digit }
 import ./lookalikes { likeness }
-import ./numbers { digits, letters }
+import ./numbers { letters }
 import ./times { Unit }
 
 // `above` and `below` are the lines between the chart and the ones before and after it.
@@ -15,7 +16,19 @@ pub fn doubtful_neighbors(above: [Line], chart: [Line], below: [Line]) -> List<I
   }
 
   if nearest_doubt(below) is some(number) { found.push(number) }
+  if not chart[chart.size - 1].has_count() and below.first() is some(next) and may_be_label(next) {
+    found.push(next.number)
+  }
+
   found
+}
+
+// Where rows have no counts, one may be just a few words, or a bar and then some words.
+fn may_be_label(line: Line) -> Bool {
+  line.kind is :prose
+    and not has_digit(line.text)
+    and line.text.chars.any(symbol => unicode.is_letter(symbol))
+    and (line.text.words().count() <= 3 or line.text.trim_start().starts_with("#"))
 }
 
 // For a chart that's read in the `assumed` unit, finds the lines that may have meant to give
@@ -78,5 +91,5 @@ fn nearest_doubt(lines: [Line]) -> Int? {
 
 // A ruled line or a code fence has none.
 fn has_text(line: Line) -> Bool {
-  line.text.find_in(letters) is not none or line.text.find_in(digits) is not none
+  line.text.find_in(letters) is not none or has_digit(line.text) or line.text.has('#')
 }

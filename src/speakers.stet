@@ -1,5 +1,6 @@
 // Splits a chat log by who is speaking, so that one person's remark doesn't cut another's chart in
 // two. Its lines begin as in "[12:01] <ann> ".
+import ./lines { read_line, tally_in }
 import ./numbers { digits }
 
 pub data Pasted { number: Int, text: Str }
@@ -11,9 +12,12 @@ data Said { speaker: Str?, text: Str }
 // until there's a blank one.
 pub fn split_threads(message: Str) -> List<Thread> {
   var threads = List<Thread>(), positions = Map<Text, Size>(), current: Str? = none
+  var previous = Said { speaker: none, text: "" }
   for at, line in message.lines() {
-    said = split_speaker(line)
+    var said = split_speaker(line)
+    if is_row_label(said, previous) { said = Said { speaker: none, text: line } }
     if said.speaker is not none { current = said.speaker }
+    if not line.is_blank() { previous = said }
 
     position = positions.get_or_insert(current else "", threads.size)
     if position == threads.size { threads.push(Thread { speaker: current, lines: [] }) }
@@ -22,6 +26,15 @@ pub fn split_threads(message: Str) -> List<Thread> {
   }
 
   threads
+}
+
+// After a row that has no speaker, "<timeout> ## 2" is one more row.
+fn is_row_label(said: Said, previous: Said) -> Bool {
+  if said.speaker is none or previous.speaker is not none { return false }
+  line = read_line(0, said.text)
+  read_line(0, previous.text).kind is :row(_)
+    and line.kind is not :legend(_)
+    and tally_in(line.text) is not none
 }
 
 const stamp_characters = ascii_set("0123456789:-.TZ+ ")

@@ -290,6 +290,9 @@ test "the rest of a wrapped bar is reported, even past a blank line" {
   expect is_reported("# = 10;0-10ms ##;;10-20ms ####;;###", 6)
 }
 
+expect outcomes("[12:01] ann: 0-10ms 30;[12:01] ann: 10-20ms 10") == "unreadable_row on 1"
+expect outcomes("### 10ms;# 20ms") == "unreadable_row on 1"
+
 type Word = no | reply | dropped | server | slower | than | out | n | ms | requests | longer
 
 test "a count below a chart is never passed over in silence" (words: List<Word>, count: u16) {

@@ -293,6 +293,38 @@ test "the rest of a wrapped bar is reported, even past a blank line" {
 expect outcomes("[12:01] ann: 0-10ms 30;[12:01] ann: 10-20ms 10") == "unreadable_row on 1"
 expect outcomes("### 10ms;# 20ms") == "unreadable_row on 1"
 
+test "a chart is read or reported, whatever stands in front of its rows" {
+  prefix = each(
+    "",
+    "ann: ",
+    "[12:01] ann: ",
+    "Ann Lee, 12:01 PM ",
+    "latency bucket ",
+    "// ",
+    "> <ann> ",
+    "Jan 08 12:01:33 alpha stats[412]: ",
+  )
+
+  (first, second) = each(
+    ("0-10ms 30", "10-20ms 10"),
+    ("0-10 | 30", "10-20 | 10"),
+    ("[0, 10) 30 (75%)", "[10, 20) 10 (25%)"),
+    ("<10ms: 30 requests", "10ms+: 10 requests"),
+    ("0-10ms:###", "10-20ms:#"),
+    ("### 10ms", "# 20ms"),
+    ("### 10", "# 20"),
+    ("0.1:###", "0.2:#"),
+  )
+
+  message = "0-5ms 3;5-9ms 1;;thanks;;{prefix}{first};{prefix}{second}"
+  expect outcomes(message) == "4, 40" or is_reported(message, 6)
+}
+
+test "two lines of chat with ranges in them are no chart" {
+  expect outcomes("I see 10-20ms on server 2;and I see 30-40ms on server 3") == ""
+  expect outcomes("# Week 2;## Server 3;0-5ms 3;5-9ms 1") == "4"
+}
+
 type Word = no | reply | dropped | server | slower | than | out | n | ms | requests | longer
 
 test "a count below a chart is never passed over in silence" (words: List<Word>, count: u16) {

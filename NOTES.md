@@ -69,6 +69,8 @@ SPEC.md leaves these open. Each says what the program does for now.
 - The report points out the nearest line below a chart if it has a count or a range and was taken
   for chat, or if it looks like a row but is set apart by a blank line. It does the same above a
   chart whose first row doesn't start at zero.
+- Two lines in a row that each end with a range and a count, or that each have a bar before a
+  number, are reported as a chart left out, whatever else is on them.
 - A label alone, such as `too slow`, is only a row if the row above it has no count. There, a line of
   up to three other words, or words after a bar, is pointed out.
 - After a row with no speaker, `<timeout> ## 2` is a row and not a speaker's line.

@@ -2,7 +2,7 @@
 import scan
 import ./bars { Scale }
 import ./legends { read_legend }
-import ./lookalikes { likeness }
+import ./lookalikes { ends_like_row, likeness }
 import ./numbers { digits }
 import ./ranges { read_range }
 import ./rows { Row, Tally, read_leading_marks, read_row, read_tally }
@@ -24,6 +24,20 @@ pub data Line { number: Int, text: Text, kind: Kind }
 pub fn read_line(number: Int, written: Str) -> Line {
   text = simplify(written)
   Line { number, text, kind: if written.is_blank() { :blank } else { classify(text) } }
+}
+
+// One line that's somewhat like a row may be chat or a heading, but two together are a chart.
+pub fn mark_row_pairs(edit lines: [Line]) {
+  suspects = lines.map(line => line.may_be_row())
+  for at, edit line in lines {
+    has_partner = suspects.get(at - 1) == true or suspects.get(at + 1) == true
+    if suspects[at] and has_partner { line.kind = :broken_row }
+  }
+}
+
+fn Line.may_be_row(self) -> Bool {
+  if @kind is not :prose | :stray or not has_digit(@text) { return false }
+  (@kind is :stray and @text.has('#')) or ends_like_row(@text)
 }
 
 fn classify(text: Str) -> Kind {

@@ -75,6 +75,13 @@ pub fn likeness(line: Str) -> Likeness {
   if pieces.has(:bar) { :last_row } else { :label }
 }
 
+// Whether the line ends with a range and its count, whatever comes before them.
+pub fn ends_like_row(line: Str) -> Bool {
+  pieces = split(line)
+  range = pieces.find_last_where(piece => piece == :range) else return false
+  pieces[range..].has(:count) and not pieces[range..].has(:other_word)
+}
+
 // "> max", "p99+" and "max exceeded" aren't summaries. They may label the slowest requests.
 fn goes_beyond(line: Str, pieces: [Piece]) -> Bool {
   label = line.trim_start_chars(margin)

@@ -3,7 +3,7 @@ import ./blocks { find_blocks }
 import ./caveats { find_caveat }
 import ./charts { Chart, Draft, Fallbacks, Legend, NumberedRow, read_chart }
 import ./headings { footer_of, heading_of, heading_unit }
-import ./lines { Line, lacks_counts, read_line }
+import ./lines { Line, lacks_counts, mark_row_pairs, read_line }
 import ./neighbors { doubtful_neighbors, doubtful_scales, doubtful_units, rival_headings }
 import ./ownership { assign_legends }
 import ./problems { Problem }
@@ -33,7 +33,8 @@ pub fn read_message(message: Str, source: Str?, fallbacks: Fallbacks) -> List<Fi
 }
 
 fn read_thread(thread: Thread, source: Str?, fallbacks: Fallbacks) -> List<Finding> {
-  lines = unquote(thread.lines).map(line => read_line(line.number, line.text))
+  var lines = unquote(thread.lines).map(line => read_line(line.number, line.text))
+  mark_row_pairs(edit lines)
   found = find_blocks(lines)
   legends = assign_legends(lines, found)
   owned = Set.of(legends.flat_map(given => given.map(legend => legend.line)))

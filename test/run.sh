@@ -26,6 +26,11 @@ printf '0-10ms ###\n' > bars
 expect_exit 1 "$PROGRAM" in bars
 expect_text out 'Chart 2 (bars, line 1): LEFT OUT'
 
+# This is "0-1s 3" in UTF-16.
+printf '\377\3760\000-\0001\000s\000 \0003\000' > wide
+expect_exit 1 "$PROGRAM" in wide
+expect_text out 'No chart was found in wide.'
+
 expect_exit 2 "$PROGRAM" missing
 expect_text err 'no such file or folder'
 

@@ -133,6 +133,15 @@ test "a table with a line under each row is one chart, in its heading's unit" wi
   })
 }
 
+test "every file is named in the report, whatever it holds" with scenarios {
+  input = each("", "hello", "le=10 40\nle=20 50", "\u{0}\u{0}", "0-5ms ###", "0-5ms 3")
+  with_tool(() => {
+    result = run_command(each("alpha -", "- alpha", "alpha - beta"), input: input)
+    expect result.stdout.contains("(-, line") or result.stdout.contains("found in -.\n")
+    expect result.exit_code == if input == "0-5ms 3" { 0 } else { 1 }
+  })
+}
+
 test "empty charts have no percentiles" with scenarios {
   with_tool(() => {
     expect run_command("", input: "0-5ms | 0").stdout

@@ -51,8 +51,8 @@ needn't add up to the total.
 | `--unit ms` | Gives the unit, for charts that name none |
 
 It exits with 0 if every chart was combined, even with disagreements, and with 1 if one was left
-out, none was found or the total is too large. A wrong option or an unreadable file gives 2, and
-lost output 3.
+out, none was found in some file or the total is too large. A wrong option or an unreadable file
+gives 2, and lost output 3.
 
 ## What it reads
 - **Ranges:** `10-20ms`, `500ms to 1s`, `[10, 20)`, `4 -> 7`, `<10ms`, `>= 1s`, `500+`. These cover

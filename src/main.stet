@@ -1,6 +1,6 @@
 // histmerge [FILE...]
 //
-// Exits with 1 if a chart was left out or there was nothing to combine, with 2 for a wrong option
+// Exits with 1 if a chart was left out or a message had none, with 2 for a wrong option
 // or input that can't be read, and with 3 if output was lost.
 import cli
 import io
@@ -56,6 +56,10 @@ fn main() -> u8 {
     return report_error(3, "the output is incomplete: {e.text()}")
   }
 
-  if report.charts_left_out == 0 { return 0 }
-  report_error(1, "left out {report.charts_left_out.with_noun("chart")}")
+  if report.charts_left_out > 0 {
+    return report_error(1, "left out {report.charts_left_out.with_noun("chart")}")
+  }
+
+  if report.messages_without_chart == 0 { return 0 }
+  report_error(1, "found no chart in {report.messages_without_chart.with_noun("file")}")
 }

@@ -4,7 +4,7 @@ import ./charts { Fallbacks }
 import ./combined { combine }
 import ./messages { Finding, read_message }
 import ./percentiles { Share }
-import ./report { describe_combined, describe_findings }
+import ./report { describe_combined, describe_findings, describe_chartless }
 
 pub data Message { source: Text?, text: Text }
 
@@ -14,7 +14,7 @@ pub data Settings {
   shares: List<Share> = [500_000, 900_000, 950_000, 990_000, 1_000_000],
 }
 
-pub data Report { text: Text, charts_left_out: Int }
+pub data Report { text: Text, charts_left_out: Int, messages_without_chart: Int = 0 }
 
 pub table MergeError | message: Str {
   no_charts          | "no chart was found (a row looks like \"10-20ms ##### 52\")"
@@ -22,10 +22,20 @@ pub table MergeError | message: Str {
 }
 
 pub fn merge(pasted: [Message], settings: Settings) -> Report {
-  findings = pasted.flat_map(item => read_message(item.text, item.source, settings.fallbacks))
+  var findings = List<Finding>(), notices = List<Text>()
+  for item in pasted {
+    found = read_message(item.text, item.source, settings.fallbacks)
+    if found.is_empty() {
+      notices.push(describe_chartless(item.source else "the message"))
+    }
+
+    findings.append(found)
+  }
+
   if findings.is_empty() { fail MergeError.no_charts }
 
-  write_report(findings, settings)
+  report = write_report(findings, settings)
+  Report { ..report, text: notices.join("") + report.text, messages_without_chart: notices.size }
 }
 
 fn write_report(findings: [Finding], settings: Settings) -> Report {

@@ -35,6 +35,10 @@ pub fn describe_findings(findings: [Finding]) -> Text {
   text
 }
 
+pub fn describe_chartless(source: Str) -> Text {
+  "No chart was found in {printf.replace_control_chars(source)}.\n"
+}
+
 fn place(finding: Finding) -> Text {
   lines = if finding.first_line == finding.last_line {
     "line {finding.first_line}"

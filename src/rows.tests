@@ -27,3 +27,5 @@ test summary {
   "10-20ms is typical for us"          => "not a row"
   "2027-01-08"                         => "not a row"
 }
+
+expect summary("10-20ms ## <- 500 requests") == "2 marks, count 500"

@@ -29,3 +29,16 @@ test summary {
 }
 
 expect summary("10-20ms ## <- 500 requests") == "2 marks, count 500"
+
+test "a printed count is never dropped from a row, whatever signs set it off" (count: u16) {
+  for sign in ["", "|", ":", "=", "-", "--", "...", "<-", "<--", "->", "←", "~", "x", "n ="] {
+    for noun in ["", " requests", " (5%)"] {
+      for found in [
+        summary("0-1s ## {sign} {count}{noun}"),
+        summary("## 0-1s {sign} {count}{noun}"),
+      ] {
+        expect found == "2 marks, count {count}" or found == "not a row"
+      }
+    }
+  }
+}

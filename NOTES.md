@@ -37,6 +37,7 @@ SPEC.md leaves these open. Each says what the program does for now.
 - `<10`, `<50`, `<100` are read as consecutive rows only if a count or a bar falls somewhere among
   them. Otherwise the chart may be cumulative, and is left out.
 - Stars that pair up as Markdown's emphasis does, as in `**# = 10**`, aren't marks.
+- A remark after `<-` on a row is ignored, unless it's only a count and the row has no other.
 - In brackets, K, M and G are powers of 1,024, as bpftrace has them.
 - A row's unit comes from the row, then the paragraph above the chart, then the other rows if they
   agree, and last from `--unit`.

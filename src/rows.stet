@@ -23,7 +23,13 @@ pub fn read_row(line: Str) -> Row? {
   leading_marks = read_leading_marks(edit scanner)
   range = try read_range(edit scanner)
   tally = try read_tally(edit scanner, Tally { marks: leading_marks })
-  Row { range, marks: tally.marks, count: tally.count }
+  Row { range, marks: tally.marks, count: tally.count else read_remarked_count(edit scanner) }
+}
+
+// A remark that's only a count, as in "<- 52 requests", may be the row's.
+fn read_remarked_count(edit scanner: Scanner) -> Number? {
+  remark = try read_tally(edit scanner, Tally {})
+  if remark.marks == 0 { remark.count } else { none }
 }
 
 // Some charts put the bar before the range.
@@ -35,8 +41,8 @@ pub fn read_leading_marks(edit scanner: Scanner) -> Size {
   marks
 }
 
-// Reads to the end of the line. There may be one bar and one count, in either order, and any
-// percentages, which are ignored, as is a remark after "<-".
+// Reads to the end of the line, or to a remark after "<-". There may be one bar and one count, in
+// either order, and any percentages, which are ignored.
 pub fn read_tally(edit scanner: Scanner, take so_far: Tally) -> Tally? {
   var tally = so_far
   loop {

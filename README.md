@@ -92,6 +92,7 @@ are handed over to be printed. They cover the runs that finish, and don't rule o
 - Whatever times the requests in those rows really took, the real total, each real percentile and
   the real count of each new row are within their bounds. Every percentile that you ask for is
   there, unless no request is certain.
+- Each percentile's bounds are just those of the fastest and the slowest case that the rows allow.
 - A straddling bucket is never shared out, and every time that a request may have taken is in one
   of the new rows.
 
@@ -100,8 +101,8 @@ are handed over to be printed. They cover the runs that finish, and don't rule o
   and finding a chart's scale, including how far off a rough one may be.
 - Telling rows and headings from chat. These are guesses, and NOTES.md says where they stop.
 - That a wrong bar is noticed at a rough or inferred scale.
-- That the percentile bounds are as tight as the buckets allow, and that a bar's counts are no wider
-  than an exact scale allows.
+- That those fastest and slowest cases can really happen, and that a bar's counts are no wider than
+  an exact scale allows.
 - Where the new boundaries go, printing the report, and the exit codes.
 
 Two tests draw charts from known times, at exact, rough, inferred and given scales, with all, some

@@ -71,6 +71,14 @@ pub fn bounds(buckets: [Bucket], share: Share) -> Bounds {
   claim result.low == 0 or not fastest_case_reaches(buckets, share, result.low - 1)
   claim if result.high is some(high) { slowest_case_reaches(buckets, share, high) }
 
+  // Neither bound is looser than its case needs.
+  claim fastest_case_reaches(buckets, share, result.low)
+  claim if result.high is some(high) {
+    high == 0 or not slowest_case_reaches(buckets, share, high - 1)
+  } else {
+    not slowest_case_reaches(buckets, share, Int.max_value())
+  }
+
   low = first_time(time => is_possibly_by(buckets, share, time))
     else panic("every bucket has begun by the last time")
   Bounds { low, high: first_time(time => is_surely_by(buckets, share, time)) }

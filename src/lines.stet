@@ -1,7 +1,7 @@
 // Sorts the lines of a message into rows and the text around them.
 import scan
 import ./bars { Scale }
-import ./legends { read_legend }
+import ./legends { read_legend, speaks_of_scale }
 import ./lookalikes { ends_like_row, likeness }
 import ./numbers { digits }
 import ./ranges { read_range }
@@ -88,7 +88,8 @@ fn has_labeled_bar(text: Str) -> Bool {
   end = text.skip(start, "#")
   if text[..start].is_blank() or text[start - 1].is_letter() { return false }
   if text.get(end) is some(next) and (next.is_letter() or next.is_digit()) { return false }
-  end - start > 1 or (not text.has('=') and tally_in(text[start..]) is not none)
+  end - start > 1
+    or (not speaks_of_scale(text) and not text.has('=') and tally_in(text[start..]) is not none)
 }
 
 // A row with a word in front of it.

@@ -123,6 +123,9 @@ test "a scale that no chart is read by is pointed out to those that fall back on
     "one hash represents 2%",
     "Alpha # = 50",
     "fifty requests per hash",
+    "1/2 request per #",
+    "Alpha 10 requests per #",
+    "Alpha 10 req/#",
     "scale 1:50",
     "# = 10, * = 5",
   )
@@ -132,8 +135,8 @@ test "a scale that no chart is read by is pointed out to those that fall back on
   expect doubts("{bars};;{unreadable}") == [4]
   expect doubts("{unreadable};0-10ms #### 40;10-20ms ##") == []
 
-  // These look like rows, so the chart is left out before it comes to --scale.
-  expect outcomes("{each("1/2 request per #", "5-10 req/*")};{bars}") == "unreadable_row on 1"
+  // This looks like a row, so the chart is left out before it comes to --scale.
+  expect outcomes("5-10 req/*;{bars}") == "unreadable_row on 1"
 
   // These can be read, but may be either chart's.
   expect doubts("{bars};# = 50;{bars}") == [3, 3]
@@ -324,6 +327,8 @@ test "two lines of chat with ranges in them are no chart" {
   expect outcomes("I see 10-20ms on server 2;and I see 30-40ms on server 3") == ""
   expect outcomes("# Week 2;## Server 3;0-5ms 3;5-9ms 1") == "4"
 }
+
+expect outcomes("Alpha 10 requests per #;0-10ms ### 30;10-20ms # 10") == "40"
 
 type Word = no | reply | dropped | server | slower | than | out | n | ms | requests | longer
 

@@ -281,11 +281,12 @@ test "a last row that's laid out like the others is reported, whatever its label
     "L",
     "## L",
     "## L 2",
+    "L 5%",
   )
 
   rows = ["0-10ms", "10-20ms", label].map(text => layout.replace("L", text))
   prefix = each("", "<ann> ")
-  first = if layout.has('#') or layout.has('2') { rows[0] } else { "{rows[0]}###" }
+  first = if layout.has('#') or layout.has('2') { rows[0] } else { "{rows[0]} ###" }
   expect is_reported("{prefix}# = 1;{prefix}{first};{prefix}{rows[1]};{prefix}{rows[2]}", 4)
 }
 

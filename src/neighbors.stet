@@ -23,10 +23,10 @@ pub fn doubtful_neighbors(above: [Line], chart: [Line], below: [Line]) -> List<I
   found
 }
 
-// Where rows have no counts, one may be just a few words, or a bar and then some words.
+// Where rows have no counts, one may be a few words and a percentage, or a bar and some words.
 fn may_be_label(line: Line) -> Bool {
   line.kind is :prose
-    and not has_digit(line.text)
+    and (not has_digit(line.text) or line.text.trim_end().ends_with("%"))
     and line.text.chars.any(symbol => unicode.is_letter(symbol))
     and (line.text.words().count() <= 3 or line.text.trim_start().starts_with("#"))
 }

@@ -4,20 +4,32 @@
 SPEC.md leaves these open. Each says what the program does for now.
 
 - **How was a bar rounded?** Tools differ and seldom say, so no rounding is assumed. A bar stands
-  for every count that is less than one mark away from it.
+  for every count that is less than one mark away from it. Nor must one chart round every row the
+  same way, so at 10 for each mark, `#### 31` beside `### 39` is no disagreement.
 - **Which percentile is meant?** The nearest rank: p90 is the time of the fastest request that at
   least 90% of the requests are no slower than. Nothing is interpolated.
 - **Should one unreadable chart stop the rest?** No. It is left out whole, the report says so, and
   the command exits with 1.
 - **Is a chart that appears twice one chart?** It may be a quotation, or another server's. Both are
-  counted, and the report points out the repeat.
+  counted, and the report points out the repeat. A reply that quotes only some of the rows is
+  counted as another chart, and isn't pointed out.
 - **Does a disagreement discredit a stated scale?** No. Rows with no count are still read by it.
 - **Is `no reply 2` below a chart a row?** It can't be told from a heading such as `server 2`. The
   chart is counted without it, the report names the line, and the exit code stays 0. If it was a
   row, the bounds are wrong.
-- **Can rule 6 hold for any text at all?** No. A row that's only ordinary words is taken for chat in
-  silence if it has more than three, or if the row above it has a count. So is a whole list with no
-  ranges and no known marks, such as `le=10 40`.
+- **Is `5-10 min` just below a chart a row?** It may be chat, but it's read as a row with an empty
+  bar. The bounds stay true, but they widen, and the total is no longer exact.
+- **Whose is a scale that's set apart from the charts on both sides?** If the lower one prints its
+  counts, the upper one gets it, even from `Beta, each # = 20`. The report names the scale's line.
+  If it was the lower one's, the bounds are wrong.
+- **Does a heading reach past its paragraph?** No. Rows after a blank line or a remark are another
+  chart, so `--unit` can apply to them in place of the heading's unit. A title such as `Cumulative`
+  is missed if another paragraph comes before the rows. Either makes the bounds wrong.
+- **Does `0-9`, `20-29` end at 29 or 30?** With `10-19` omitted, nothing shows that the rows go on,
+  so it ends at 29. A request that took 29.5 is then above its bound.
+- **Can rule 6 hold for any text at all?** No. A row with no count, range, `|` or known mark is taken
+  for chat in silence if it has more than three ordinary words, or if the row above it has a count.
+  So is a whole list with no ranges and no known marks, such as `le=10 40`.
 
 ## Rules that must always hold
 1. The real median, and every other real percentile, is never outside the bounds that I'm shown.
@@ -43,7 +55,8 @@ SPEC.md leaves these open. Each says what the program does for now.
   agree, and last from `--unit`.
 - The paragraph only gives a unit as a heading would: `(ms)`, `times in seconds`, `usecs : count`.
   `a few seconds` and `back in seconds` are chat. If a chart is read by `--unit` and a line near it
-  mentions another unit, the report points that line out. `duration (s): 60` is no heading either.
+  mentions another unit, the report points that line out. In `duration (s): 60`, the unit is only
+  that number's.
 - If the paragraph gives two units, the nearer is used, and the report points out the other.
 - A paragraph that touches the chart above, and is set apart from the one below, is no heading of
   the lower one, unless it ends with a colon.
@@ -70,8 +83,8 @@ SPEC.md leaves these open. Each says what the program does for now.
 - The report points out the nearest line below a chart if it has a count or a range and was taken
   for chat, or if it looks like a row but is set apart by a blank line. It does the same above a
   chart whose first row doesn't start at zero.
-- Two lines in a row that each end with a range and a count, or that each have a bar before a
-  number, are reported as a chart left out, whatever else is on them.
+- Two lines together that can't be read as rows are reported as a chart left out if each ends with a
+  range and a count, or has a bar before a number.
 - A label alone, such as `too slow`, is only a row if the row above it has no count. There, a line of
   up to three other words, or words after a bar, is pointed out.
 - After a row with no speaker, `<timeout> ## 2` is a row and not a speaker's line.

@@ -75,7 +75,7 @@ are handed over to be printed. They cover the runs that finish, and don't rule o
 **Counting a chart**
 - Of the lines that were found to be one chart, every row is kept with exactly the count that it
   printed, or else the chart is left out whole. If every row has a count, it's never left out for
-  its scale or the length of a bar.
+  lack of a scale or for the length of a bar.
 - A bar with no count allows every count that rounds to it, up or down, at any rate within the
   chart's scale.
 - That scale holds the rate that really drew the bars, whether it's stated, inferred from printed
@@ -89,9 +89,9 @@ are handed over to be printed. They cover the runs that finish, and don't rule o
 - The rows of every chart that was read are combined, once each. Every other chart that was found
   is counted as left out.
 - If every row has a printed count, the total is exactly their sum.
-- Whatever times the requests in those rows really took, the real total, each real percentile and
-  the real count of each new row are within their bounds. Every percentile that you ask for is
-  there, unless no request is certain.
+- Wherever the requests really fell inside their rows' ranges, the real total, each real percentile
+  and the real count of each new row are within their bounds. A range includes its start and not its
+  end. Every percentile that you ask for is there, unless no request is certain.
 - Each percentile's bounds are just those of the fastest and the slowest case that the rows allow.
 - A straddling bucket is never shared out, and every time that a request may have taken is in one
   of the new rows.
@@ -99,7 +99,8 @@ are handed over to be printed. They cover the runs that finish, and don't rule o
 ## What's only tested
 - Reading the text: finding the charts and their rows, and each row's range, unit, bar and digits,
   and finding a chart's scale, including how far off a rough one may be.
-- Telling rows and headings from chat. These are guesses, and NOTES.md says where they stop.
+- Telling rows and headings from chat, and noticing that a chart is cumulative or logarithmic. These
+  are guesses, and NOTES.md says where they stop.
 - That a wrong bar is noticed at a rough or inferred scale.
 - That those fastest and slowest cases can really happen, and that a bar's counts are no wider than
   an exact scale allows.
@@ -110,5 +111,5 @@ or none of their counts. They check the printed total, rows and percentiles agai
 Another jumbles rows with chat, and checks that each is counted once or reported.
 
 ## What's checked at run time
-Arithmetic never wraps, and a total that's too large is refused. A million rows take about five
-seconds and up to 700 MB.
+Arithmetic never wraps, and a total that's too large is refused. A million rows take up to 20
+seconds on a busy machine, and about 900 MB.

@@ -176,3 +176,63 @@ test "a reader that goes away ends the tool with 141" with scenarios {
     expect process.wait_for_exit(1m) == 141
   })
 }
+
+test "a chart in two pieces keeps its heading" with scenarios {
+  input = """
+    Response time (s)
+    0-1 ### 30
+    1-2 # 10
+
+    2-3 # 10
+    3-4 # 10
+    """
+  expected = """
+    Chart 1 (lines 2-6): 60 requests as printed, in rows from 0 to 4 s
+
+    Combined: exactly 60 requests from 1 chart
+
+      0 to 1 s  30  |##############################
+    1 s to 2 s  10  |##########
+    2 s to 3 s  10  |##########
+    3 s to 4 s  10  |##########
+    Each # is 1 request, rounded up.
+
+    median   at least 0    at most 1 s
+    slowest  at least 3 s  at most 4 s
+
+    """
+  with_tool(() => {
+    expect run_command("--unit ms -p 50,100", input: input) == CommandResult { stdout: expected }
+  })
+}
+
+test "a chart that may be the rest of another is pointed out" with scenarios {
+  input = """
+    Response time (s)
+    0-1 ### 30
+    1-2 # 10
+    and here are all the slow ones
+    2-3 # 10
+    3-4 # 10
+    """
+  expected = """
+    Chart 1 (lines 2-3): 40 requests as printed, in rows from 0 to 2 s
+    Chart 2 (lines 5-6): 20 requests as printed, in rows from 2 ms to 4 ms
+      This may be the rest of chart 1.
+
+    Combined: exactly 60 requests from 2 charts
+
+       0 to 3 ms  10 to 40  |##########??????????????????????????????
+    3 ms to 4 ms  10 to 40  |##########??????????????????????????????
+     4 ms to 1 s   0 to 30  |??????????????????????????????
+      1 s to 2 s        10  |##########
+    Each # is 1 request, rounded up. A ? is the same, for requests that may be in that row.
+
+    median   at least 0    at most 1 s
+    slowest  at least 1 s  at most 2 s
+
+    """
+  with_tool(() => {
+    expect run_command("--unit ms -p 50,100", input: input) == CommandResult { stdout: expected }
+  })
+}

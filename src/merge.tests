@@ -240,3 +240,74 @@ test "a report with exact rows can be pasted again" {
   expect second.text.cut_text("\n\n").1 == first.text.cut_text("\n\n").1
   expect not second.text.contains("disagrees")
 }
+
+type Spelling = dashed | bracketed | stepped | in_millis | in_seconds
+type Carrier = plain | quoted | logged | named_once
+type Blanks = Int where 0 <= it <= 2
+data SpacedRow { spelling: Spelling, blanks_above: Blanks }
+type SpacedRows = List<SpacedRow> where 2 <= it.size <= 5
+
+// A chart of one-second rows, whose unit and scale are only in its heading.
+data Paste {
+  rows: SpacedRows,
+  carrier: Carrier,
+  is_slowest_first: Bool,
+  has_counts: Bool,
+  has_neighbors: Bool,  // a chart of one row on each side
+}
+
+fn Paste.row(self, at: Int) -> Text {
+  low = if @is_slowest_first { @rows.size - 1 - at } else { at }
+  label = match @rows[at].spelling {
+    :dashed => "{low}-{low + 1}"
+    :bracketed => "[{low}, {low + 1})"
+    :stepped => "{low}.0-{low}.9"
+    :in_millis => "{low * 1000}-{low * 1000 + 1000}ms"
+    :in_seconds => "{low}s to {low + 1}s"
+  }
+
+  "{label} ## {if @has_counts { "20" } else { "" }}"
+}
+
+// `parting` comes between the rows, once for each blank line.
+fn Paste.text(self, parting: Str) -> Text {
+  prefix = match @carrier {
+    :plain | :named_once => ""
+    :quoted => "> "
+    :logged => "<ann> "
+  }
+
+  var text = if @has_neighbors { "0-7ms 3\n\n" } else { "" }
+  text.add(if @carrier == :named_once { "<ann> " } else { prefix })
+  text.add("Latency (s), each # = 10:\n")
+  for at, row in @rows {
+    if at > 0 { text.add(parting.repeat(row.blanks_above)) }
+    text.add("{prefix}{@row(at)}\n")
+  }
+
+  // One blank line after a double-spaced chart is only more of its spacing.
+  if @rows[1..].all(row => row.blanks_above > 0) { text.add("\n") }
+  if @has_neighbors { text + "\n0-7ms 4\n" } else { text }
+}
+
+fn report_on(text: Str) -> Report {
+  merge([Message { source: none, text }], Settings { fallbacks: Fallbacks { unit: :ms } })
+}
+
+test "blank lines between rows that meet change no total and no bound" (paste: Paste) {
+  whole = report_on(paste.text(""))
+  expect whole.charts_left_out == 0
+  for blank in if paste.carrier == :quoted { ["\n", ">\n"] } else { ["\n", " \t\n"] } {
+    expect report_on(paste.text(blank)).text.cut_text("\n\n").1 == whole.text.cut_text("\n\n").1
+  }
+}
+
+test "each piece of a chart that words have cut up names the piece above it" (paste: Paste) {
+  plain = Paste { ..paste, carrier: :plain, has_counts: true, has_neighbors: false }
+  cuts = plain.rows[1..].count(row => row.blanks_above > 0)
+  for words in ["and here are some more\n", "\nthe slow ones\n\n", "```\n"] {
+    notes = report_on(plain.text(words)).text.lines().filter(line => line.contains("the rest of"))
+    expect notes.join("")
+      == List.filled_by(cuts, at => "  This may be the rest of chart {at + 1}.").join("")
+  }
+}

@@ -22,9 +22,14 @@ SPEC.md leaves these open. Each says what the program does for now.
 - **Whose is a scale that's set apart from the charts on both sides?** If the lower one prints its
   counts, the upper one gets it, even from `Beta, each # = 20`. The report names the scale's line.
   If it was the lower one's, the bounds are wrong.
-- **Does a heading reach past its paragraph?** No. Rows after a blank line or a remark are another
-  chart, so `--unit` can apply to them in place of the heading's unit. A title such as `Cumulative`
-  is missed if another paragraph comes before the rows. Either makes the bounds wrong.
+- **Does rule 7 outrank double spacing?** Not for now. `0-10`, `10-20`, a blank line and `30-40` are
+  two charts. With a blank line after `0-10` too, every row is double-spaced, and they're one, so
+  `30-40` gains the heading and the scale. Parting them would cut up every double-spaced chart that
+  omits a row, and break rule 1.
+- **Does rule 7 hold where the times turn back?** No. `0-10`, `10-20`, a blank line and `0-10` are
+  still two charts, though the last two rows meet. With no blank line they overlap, and are left out.
+- **Does a heading reach past its paragraph?** No. A title such as `Cumulative` is missed if another
+  paragraph comes before the rows, which makes the bounds wrong.
 - **Does `0-9`, `20-29` end at 29 or 30?** With `10-19` omitted, nothing shows that the rows go on,
   so it ends at 29. A request that took 29.5 is then above its bound.
 - **Can rule 6 hold for any text at all?** No. A row with no count, range, `|` or known mark is taken
@@ -40,6 +45,7 @@ SPEC.md leaves these open. Each says what the program does for now.
    either side.
 5. A bar with no count stands for every count that could have drawn it.
 6. A chart is never left out, or counted with a row missing, without my being told.
+7. A blank line between two rows that meet never changes my total or my bounds.
 
 ## Other rules
 - A request that took exactly a boundary's time is taken to be in the slower row.
@@ -74,9 +80,10 @@ SPEC.md leaves these open. Each says what the program does for now.
   that needs it. If that doesn't settle it, neither gets it.
 - If a chart is read by `--scale`, the report points out any line near it that seems to give a scale
   and wasn't used, because it can't be read or may be another chart's.
-- A blank line ends a chart, unless every row is double-spaced. So do times that start again.
-  A ruled line or `...` doesn't, if the times go on past it. The report points out `...` in or beside
-  a chart, since it may stand for rows.
+- A blank line ends a chart, unless the rows on its two sides meet, or every row is double-spaced.
+  So do times that start again. A ruled line or `...` doesn't, if the times go on past it. The report
+  points out `...` in or beside a chart, since it may stand for rows.
+- A row with no speaker that meets the row above it is that speaker's, even past a blank line.
 - A line that touches a chart and looks like a row leaves the chart out. That's one with a bar of
   known marks, or whose label is only a range, or times and words about speed, as `timed out` is.
   Below a chart, it's also a wrapped bar or count, or any label with a `|` and a count.

@@ -68,6 +68,16 @@ time and not a range (as hey does), has bars of another mark, or has any other r
 read, such as `timed out | 2`. A line beside a chart that could as well be chat, such as
 `no reply 2`, isn't counted, and the report points it out. NOTES.md has the finer rules.
 
+## Where the text can't settle it
+Each of these goes by one simple rule. Past its limit, the bounds can be wrong with no warning.
+
+- **A chart in pieces.** Blank lines don't end a chart between rows of one speaker that meet, as
+  `20-30` meets `10-20` or `10-19`. If words come between them, they're two charts, and the lower
+  gets the note `This may be the rest of chart 1.` A faster row only goes on from a slower one if
+  neither piece has its times going up. *Limit:* rows that don't meet, because an empty row was
+  omitted or they're written `<10`, `<50`, are two charts with no note, and the lower has no heading.
+  Two charts that happen to meet are one, and for this a range with no unit may be in any.
+
 ## What's proved
 The proofs start from a chart's rows as they were read from the text, and stop at the numbers that
 are handed over to be printed. They cover the runs that finish, and don't rule out a crash.

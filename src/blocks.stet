@@ -7,9 +7,36 @@ import ./times { Time, Unit }
 pub data Block { start: Size, end: Size } where start < end
 
 pub fn find_blocks(lines: [Line]) -> List<Block> {
-  join_runs(lines, find_runs(lines))
+  // Rows that meet are joined first, so that the later rules see the same charts with or without a
+  // blank line there. Only whole pieces show whether a chart has its slowest row first.
+  rising = join_where(find_runs(lines), (above, below) => {
+    is_blank_between(lines, above, below) and lines[above.end - 1].leads_to(lines[below.start])
+  })
+
+  pieces = join_where(rising, (above, below) => {
+    is_blank_between(lines, above, below) and meet(lines, above, below)
+  })
+
+  join_where(pieces, (above, below) => {
+    are_spaced_rows(lines, above, below) or are_ruled_rows(lines, above, below)
+  })
     .filter(block => block.end - block.start > 1 or lines[block.start].stands_alone())
     .flat_map(block => split_at_restarts(lines, block))
+}
+
+// Whether the last row of `above` meets the first of `below`. If the lower row is the faster, the
+// times may just be starting again, so neither block may have its times going up.
+pub fn meet(lines: [Line], above: Block, below: Block) -> Bool {
+  last =
+    lines[above.start..above.end].last_where(line => line.range() is not none) else return false
+  next = lines[below.start]
+  last.leads_to(next)
+    or (next.leads_to(last) and not rises(lines, above) and not rises(lines, below))
+}
+
+fn rises(lines: [Line], block: Block) -> Bool {
+  ranges = lines[block.start..block.end].filter_map(line => line.range())
+  ranges.size.any_below(at => at > 0 and starts_again(ranges[at], ranges[at - 1]))
 }
 
 fn find_runs(lines: [Line]) -> List<Block> {
@@ -26,32 +53,44 @@ fn find_runs(lines: [Line]) -> List<Block> {
   runs
 }
 
-fn join_runs(lines: [Line], runs: [Block]) -> List<Block> {
+fn join_where(blocks: [Block], are_one: fn(Block, Block) -> Bool) -> List<Block> {
   var joined = List<Block>()
-  for at, run in runs {
-    if runs.get(at - 1) is some(above)
-        and (are_spaced_rows(lines, above, run) or are_ruled_rows(lines, above, run)) {
-      joined[joined.size - 1].end = run.end
+  for at, block in blocks {
+    if blocks.get(at - 1) is some(above) and are_one(above, block) {
+      joined[joined.size - 1].end = block.end
     } else {
-      joined.push(run)
+      joined.push(block)
     }
   }
 
   joined
 }
 
-// Some mail programs put a blank line after every line.
-fn are_spaced_rows(lines: [Line], above: Block, below: Block) -> Bool {
-  below.end - above.start == 3 and lines[above.end].kind is :blank
+fn is_blank_between(lines: [Line], above: Block, below: Block) -> Bool {
+  lines[above.end..below.start].all(line => line.kind is :blank)
 }
 
-// A ruled line is inside a chart if the times go on past it.
+// Some mail programs put a blank line after every line.
+fn are_spaced_rows(lines: [Line], above: Block, below: Block) -> Bool {
+  both = lines[above.start..below.end]
+  below.start == above.end + 1
+    and lines[above.end].kind is :blank
+    and not (both.size - 1).any_below(
+      at => both[at].kind is not :blank and both[at + 1].kind is not :blank
+    )
+}
+
+// A ruled line is inside a chart if the times go on past it. With a blank line too, they must meet.
 fn are_ruled_rows(lines: [Line], above: Block, below: Block) -> Bool {
   :row(last) = lines[above.end - 1].kind else return false
   :row(next) = lines[below.start].kind else return false
   end = last.range.high else return false
-  lines[above.end..below.start].all(line => line.kind is :ruled)
-    and not starts_before(next.range, end, last.range.unit())
+  gap = lines[above.end..below.start]
+  if gap.all(line => line.kind is :ruled) {
+    return not starts_before(next.range, end, last.range.unit())
+  }
+
+  gap.all(line => line.kind is :ruled | :blank) and last.range.leads_to(next.range)
 }
 
 // Two charts with nothing between them show where the times start again. If that would leave a row

@@ -8,7 +8,16 @@ fn extents(message: Str) -> List<(Int, Int)> {
 
 test extents {
   "hi;0-1 #;1-2;and mine;0-5 ##;bye"       => [(2, 3), (5, 5)]
-  "0-1 #;1-2 #;;2-3 #;3-4 #"               => [(1, 2), (4, 5)]
+  "0-1 #;1-2 #;;2-3 #;3-4 #"               => [(1, 5)]
+  "0-1 #;1-2 #;;5-6 #;6-7 #"               => [(1, 2), (4, 5)]
+  "0-1 #;1-2 #;;---;;2-3 #"                => [(1, 6)]
+  "0-1 #;1-2 #;;---;;5-6 #"                => [(1, 2), (6, 6)]
+  "0-1 #;1-2 1.2k;;2-3 #;3-4 #"            => [(1, 5)]
+  "3-4 #;2-3 #;;1-2 #;0-1 #"               => [(1, 5)]
+  "0-1 #;1-2 #;;0-1 #"                     => [(1, 2), (4, 4)]
+  "1-2 #;;;0-1 #;;;1-2 #"                  => [(1, 1), (4, 7)]
+  "0-1 #;1-2 #;;2-3 #;;0-5 #"              => [(1, 4), (6, 6)]
+  "0-1 #;;1-2 #;;5-6 #"                    => [(1, 5)]
   "0-1 #;;1-2 #;;2-3 #"                    => [(1, 5)]
   "0-1 #;1-2 #;0-5 #;5-9 #"                => [(1, 2), (3, 4)]
   "2-3 #;1-2 #;0-1 #"                      => [(1, 3)]

@@ -4,7 +4,7 @@ import ./bars { Scale }
 import ./legends { read_legend, speaks_of_scale }
 import ./lookalikes { ends_like_row, likeness }
 import ./numbers { digits }
-import ./ranges { read_range }
+import ./ranges { Range, read_range }
 import ./rows { Row, Tally, read_leading_marks, read_row, read_tally }
 import ./symbols { simplify }
 
@@ -107,6 +107,25 @@ pub fn Line.stands_alone(self) -> Bool {
     }
     :blank | :ruled | :stray | :label | :legend(_) | :prose => false
   }
+}
+
+// A row that can't be read may still begin with its range.
+pub fn Line.range(self) -> Range? {
+  match @kind {
+    :row(row) => row.range
+    :broken_row => leading_range(@text)
+    :blank | :ruled | :stray | :label | :legend(_) | :prose => none
+  }
+}
+
+pub fn leading_range(text: Str) -> Range? {
+  var scanner = scan.new(text)
+  _ = read_leading_marks(edit scanner)
+  read_range(edit scanner)
+}
+
+pub fn Line.leads_to(self, next: Line) -> Bool {
+  @range() is some(range) and next.range() is some(later) and range.leads_to(later)
 }
 
 // Dots may stand for rows that were cut out.

@@ -287,7 +287,7 @@ fn Paste.text(self, parting: Str) -> Text {
 
   // One blank line after a double-spaced chart is only more of its spacing.
   if @rows[1..].all(row => row.blanks_above > 0) { text.add("\n") }
-  if @has_neighbors { text + "\n0-7ms 4\n" } else { text }
+  if @has_neighbors { text + "\n20-27ms 4\n" } else { text }
 }
 
 fn report_on(text: Str) -> Report {
@@ -306,8 +306,21 @@ test "each piece of a chart that words have cut up names the piece above it" (pa
   plain = Paste { ..paste, carrier: :plain, has_counts: true, has_neighbors: false }
   cuts = plain.rows[1..].count(row => row.blanks_above > 0)
   for words in ["and here are some more\n", "\nthe slow ones\n\n", "```\n"] {
-    notes = report_on(plain.text(words)).text.lines().filter(line => line.contains("the rest of"))
-    expect notes.join("")
-      == List.filled_by(cuts, at => "  This may be the rest of chart {at + 1}.").join("")
+    entries = report_on(plain.text(words)).text.cut_text("\n\n").0.split_text("\nChart ").list()
+
+    // In mixed units, times that fall may also seem to start again, which makes one more piece.
+    expect entries.size == cuts + 1 or (plain.is_slowest_first and entries.size == cuts + 2)
+    for at, entry in entries {
+      // Without the heading, a piece in mixed units may be left out.
+      expect entry.contains("\n  This may be the rest of chart {at}.")
+        == (at > 0 and not entry.contains("LEFT OUT"))
+    }
   }
+}
+
+test "the chart that may have been cut is named by its number in the whole report" {
+  text = "<ann> 0-1ms 3\n<bo> 1-2ms 4\n<ann> hold on a moment\n<ann> 1-2ms 5"
+  report = merge([Message { source: none, text }, Message { source: none, text }], Settings {})
+  expect report.text.lines().filter(line => line.contains("the rest of"))
+    == ["  This may be the rest of chart 1.", "  This may be the rest of chart 4."]
 }

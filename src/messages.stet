@@ -1,5 +1,5 @@
 // Reads every chart in a pasted message.
-import ./blocks { find_blocks }
+import ./blocks { find_blocks, meet }
 import ./caveats { find_caveat }
 import ./charts { Chart, Draft, Fallbacks, Legend, NumberedRow, read_chart }
 import ./headings { footer_of, heading_of, heading_unit }
@@ -20,6 +20,7 @@ pub data Finding {
   last_line: Int,
   outcome: Outcome,
   doubtful_lines: List<Int>,  // These were taken for chat, but may belong to the chart.
+  may_continue: Int?,         // the first line of the chart above, if this one's rows go on from it
 }
 
 pub fn Finding.chart(self) -> Chart? {
@@ -74,6 +75,11 @@ fn read_thread(thread: Thread, source: Str?, fallbacks: Fallbacks) -> List<Findi
       last_line: lines[block.end - 1].number,
       outcome,
       doubtful_lines,
+      may_continue: if at > 0 and meet(lines, found[at - 1], block) {
+        lines[found[at - 1].start].number
+      } else {
+        none
+      },
     }
   })
 }

@@ -18,20 +18,24 @@ fn describe(outcome: Outcome) -> Text {
 }
 
 test outcomes {
-  "hello"                                   => ""
+  "hello"                                       => ""
   "mine:\r;0-1ms ## 4\r;1-2ms # 2\r;and hers:;0-5s 3" => "6, 3"
-  "0-1ms ## 4;;1-2ms # 2"                   => "6"
-  "0-1ms ## 4;1-2ms # 2k;2-3ms # 2;;0-5s 3" => "unreadable_row on 2, 3"
-  "0-1ms ##;###;1-2ms #"                    => "unreadable_row on 2"
-  "# = 10;0-1ms ###;1-2ms;;0-5ms ##"        => "21-48, no_scale on 5"
-  "0-1ms ##;1-2ms #;0-5ms ##;5-9ms #;# = 1" => "no_scale on 1, 3"
-  "scale: 10;0-1ms .....;1-2ms .."          => "no_bars on 2"
-  "in ms;0-1 ## 4;1-2 # 2;;0-5 ## 3"        => "6, no_unit on 5"
+  "0-1ms ## 4;;1-2ms # 2"                       => "6"
+  "0-1ms ## 4;1-2ms # 2k;2-3ms # 2;;0-5s 3"     => "unreadable_row on 2, 3"
+  "0-1ms ##;###;1-2ms #"                        => "unreadable_row on 2"
+  "# = 10;0-1ms ###;1-2ms;;0-5ms ##"            => "21-48, no_scale on 5"
+  "0-1ms ##;1-2ms #;0-5ms ##;5-9ms #;# = 1"     => "no_scale on 1, 3"
+  "scale: 10;0-1ms .....;1-2ms .."              => "no_bars on 2"
+  "in ms;0-1 ## 4;1-2 # 2;;0-5 ## 3"            => "6, no_unit on 5"
   "<a> # = 10;<b> 0-5ms 7;<a> 0-1ms ##;<b> wow;<a> 1-2ms #" => "7, 12-48"
-  "<a> # = 10;<a> 0-1ms ##;###;<a> 1-2ms #" => "unreadable_row on 3"
-  "> 1 # = 10;> 0-1ms ##;> > 1ms #;I agree" => "12-48"
-  "0-1ms 4;> 1ms 2;> a quote"               => "unreadable_row on 2"
-  "<1ms ## 4;<2ms ### 6"                    => "overlap on 2"
+  "<a> # = 10;<a> 0-1ms ##;###;<a> 1-2ms #"     => "unreadable_row on 3"
+  "> 1 # = 10;> 0-1ms ##;> > 1ms #;I agree"     => "12-48"
+  "0-1ms 4;> 1ms 2;> a quote"                   => "unreadable_row on 2"
+  "<a> 0-1ms 4;<a> 1-2ms 2;;<b> 2-3ms 1"        => "6, 1"
+  "<a> 0-1ms 4;1-2ms 2;;2-3ms 1;;0-5ms 3"       => "7, 3"
+  "<a> 0-1ms 4;1-2ms 2;;0-1ms 1"                => "6, 1"
+  "0-7ms 3;;<a> 0-1s 1;;;<a> 1-2s 1;;20-27ms 4" => "7, 2"
+  "<1ms ## 4;<2ms ### 6"                        => "overlap on 2"
 }
 
 test "a slowest row that's labeled with words is never lost, even with an empty bar" {

@@ -1,17 +1,43 @@
 // Takes the "> " off the lines of a quoted reply.
+import ./lines { leading_range }
 import ./speakers { Pasted }
+import ./symbols { simplify }
 
 // A row may itself begin with "> 500ms", so a ">" only quotes if a line beside it is quoted as
-// deep.
+// deep. Rows that meet are beside each other even with blank lines between them.
 pub fn unquote(lines: [Pasted]) -> List<Pasted> {
   ends = lines.map(line => quote_ends(line.text))
+  var depths = List.filled(lines.size, 0), previous: Int? = none
+  for at, line in lines {
+    if line.text.is_blank() { continue }
+    if previous is some(above) {
+      depth = min(ends[above].size, ends[at].size)
+      upper = lines[above].text
+      if depth > 0
+          and (above == at - 1 or leads_to(upper, line.text) or leads_to(line.text, upper)) {
+        depths[above] = max(depths[above], depth)
+        depths[at] = depth
+      }
+    }
+
+    previous = at
+  }
+
   List.filled_by(lines.size, at => {
-    beside = max(ends.get(at - 1)?.size else 0, ends.get(at + 1)?.size else 0)
-    depth = min(ends[at].size, beside)
-    start = if depth == 0 { 0 } else { ends[at][depth - 1] }
-    Pasted { number: lines[at].number, text: lines[at].text[start..] }
+    Pasted { number: lines[at].number, text: past_quotes(lines[at].text, ends[at][..depths[at]]) }
   })
 }
+
+// Whether `next` starts where `text` ends, once the quotation marks that they share are off.
+pub fn leads_to(text: Str, next: Str) -> Bool {
+  (ends, next_ends) = (quote_ends(text), quote_ends(next))
+  upper = past_quotes(text, ends.first_items(next_ends.size))
+  lower = past_quotes(next, next_ends.first_items(ends.size))
+  range = leading_range(simplify(upper)) else return false
+  leading_range(simplify(lower)) is some(later) and range.leads_to(later)
+}
+
+fn past_quotes(text: Str, ends: [Int]) -> Str { text[(ends.last() else 0)..] }
 
 // The offset after each ">" that may be a quotation mark.
 fn quote_ends(text: Str) -> List<Int> {

@@ -31,6 +31,19 @@ pub fn read_range(edit scanner: Scanner) -> Range? {
 // The unit that's written on the range itself.
 pub fn Range.unit(self) -> Unit? { @high?.unit else @low?.unit }
 
+// Whether `next` starts where this range ends, as "20-30" does after "10-20" or "10-19". The
+// heading isn't known yet, so a range with no unit may be in any.
+pub fn Range.leads_to(self, next: Range) -> Bool {
+  high = @high else return false
+  low = next.low else return false
+  low != @low and Unit.all.any(assumed => {
+    unit = @unit() else assumed
+    end = high.nanos(unit) else return false
+    start = low.nanos(next.unit() else assumed) else return false
+    start == end or (@ending != :sharp and high.step().nanos(unit) == start - end)
+  })
+}
+
 fn read_bare(edit scanner: Scanner) -> Range? {
   if eat_any(edit scanner, ["<=", "up to"]) {
     return Range { low: none, high: try read_time(edit scanner) }

@@ -40,3 +40,25 @@ test ends {
   "[12:30]"        => "no range"
   "0,5-1,0 s"      => "no range"
 }
+
+fn leads(first: Str, second: Str) -> Bool {
+  var scanner = scan.new("{first} {second}")
+  range = read_range(edit scanner) else panic("the tests only have ranges")
+  range.leads_to(read_range(edit scanner) else panic("the tests only have ranges"))
+}
+
+test leads {
+  "10-20", "20-30"     => true
+  "10-19", "20-30"     => true
+  "0.0-0.4", "0.5+"    => true
+  "<10ms", "10-20ms"   => true
+  "500-1000ms", "1-2s" => true
+  "500-1000ms", "1-2"  => true
+  "[1]", "[2, 4)"      => true
+  "[1]", "[1]"         => false
+  "[10, 19)", "20-30"  => false
+  "10-18", "20-30"     => false
+  "10-20ms", "20-30s"  => false
+  "<10", "<20"         => false
+  "20-30", "10-20"     => false
+}

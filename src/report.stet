@@ -13,13 +13,22 @@ const bar_width = 40
 // One entry for each chart, with whatever is wrong with it.
 pub fn describe_findings(findings: [Finding]) -> Text {
   var text = "", first_seen = Map<List<Bucket>, Int>()
+
+  // Line numbers start again in each message, so this has the latest chart to start on each.
+  var chart_on_line = Map<Int, Int>()
   for at, finding in findings {
+    chart_on_line[finding.first_line] = at
     text.add("Chart {at + 1} ({place(finding)}): ")
     match finding.outcome {
       :read(chart) => {
         text.add(describe_chart(chart))
         for line in finding.doubtful_lines {
           text.add("  line {line} was taken for chat, but may belong to this chart.\n")
+        }
+
+        if finding.may_continue is some(line) {
+          above = chart_on_line.get(line) else panic("the chart above came earlier")
+          text.add("  This may be the rest of chart {above + 1}.\n")
         }
 
         // It may be quoted in a reply, but two servers may also happen to agree.

@@ -2,6 +2,7 @@
 // two. Its lines begin as in "[12:01] <ann> ".
 import ./lines { read_line, tally_in }
 import ./numbers { digits }
+import ./quotes { leads_to }
 
 pub data Pasted { number: Int, text: Str }
 pub data Thread { speaker: Str?, lines: List<Pasted> }
@@ -9,23 +10,37 @@ pub data Thread { speaker: Str?, lines: List<Pasted> }
 data Said { speaker: Str?, text: Str }
 
 // A line with no name may be the rest of one that was wrapped, so it goes with the line above it,
-// until there's a blank one.
+// until there's a blank one. Blank lines between rows that meet don't count.
 pub fn split_threads(message: Str) -> List<Thread> {
   var threads = List<Thread>(), positions = Map<Text, Size>(), current: Str? = none
-  var previous = Said { speaker: none, text: "" }
-  for at, line in message.lines() {
+  var previous = Said { speaker: none, text: "" }, earlier: Str = ""
+  lines = message.lines()
+  for at, line in lines {
     var said = split_speaker(line)
     if is_row_label(said, previous) { said = Said { speaker: none, text: line } }
     if said.speaker is not none { current = said.speaker }
-    if not line.is_blank() { previous = said }
+    if not line.is_blank() {
+      earlier = previous.text
+      previous = said
+    }
 
     position = positions.get_or_insert(current else "", threads.size)
     if position == threads.size { threads.push(Thread { speaker: current, lines: [] }) }
     threads[position].lines.push(Pasted { number: at + 1, text: said.text })
-    if line.is_blank() { current = none }
+    if line.is_blank() and current is some(speaker) and not lines[at - 1].is_blank() {
+      if not goes_on(speaker, earlier, previous.text, lines[at..]) { current = none }
+    }
   }
 
   threads
+}
+
+// Whether the next text in `rest` is a row that meets the speaker's `last`, and doesn't turn back
+// over the one before that.
+fn goes_on(speaker: Str, earlier: Str, last: Str, rest: [Str]) -> Bool {
+  next = split_speaker(rest.first_where(line => not line.is_blank()) else return false)
+  if (next.speaker else speaker) != speaker { return false }
+  leads_to(last, next.text) or (leads_to(next.text, last) and not leads_to(earlier, last))
 }
 
 // After a row that has no speaker, "<timeout> ## 2" is one more row.

@@ -236,3 +236,31 @@ test "a chart that may be the rest of another is pointed out" with scenarios {
     expect run_command("--unit ms -p 50,100", input: input) == CommandResult { stdout: expected }
   })
 }
+
+test "a title further up is pointed out" with scenarios {
+  input = """
+    Cumulative
+
+    from alpha
+
+    0-1ms ### 30
+    1-2ms #### 40
+    """
+  expected = """
+    Chart 1 (lines 5-6): 70 requests as printed, in rows from 0 to 2 ms
+      line 1 was taken for chat, but may belong to this chart.
+
+    Combined: exactly 70 requests from 1 chart
+
+       0 to 1 ms  30  |##############################
+    1 ms to 2 ms  40  |########################################
+    Each # is 1 request, rounded up.
+
+    median   at least 1 ms  at most 2 ms
+    slowest  at least 1 ms  at most 2 ms
+
+    """
+  with_tool(() => {
+    expect run_command("-p 50,100", input: input) == CommandResult { stdout: expected }
+  })
+}

@@ -408,3 +408,37 @@ test "emphasis on any words of a line doesn't change what's counted" {
     }
   }
 }
+
+type Filler = blank | chat | ruled_line | fence | someone_else
+type Fillers = List<Filler> where it.size <= 6
+
+fn write_fillers(prefix: Str, fillers: [Filler]) -> Text {
+  fillers
+    .map(filler => match filler {
+      :blank => ";"
+      :chat => "{prefix}this is from alpha;"
+      :ruled_line => "{prefix}-----;"
+      :fence => "{prefix}```;"
+      :someone_else => "<bo> nice;"
+    })
+    .join("")
+}
+
+test "words that would leave a chart out are reported however far above it they are" (
+  fillers: Fillers,
+  is_logged: Bool,
+  follows_chart: Bool,
+) {
+  prefix = if is_logged { "<ann> " } else { "" }
+  start = if follows_chart { "{prefix}0-5ms 3;{prefix}5-8ms 1;;" } else { "" }
+  number = if follows_chart { 4 } else { 1 }
+  rows = "{prefix}0-10ms ### 30;{prefix}10-20ms ####"
+  for title in ["Cumulative", "counts in thousands", "Log scale:"] {
+    message = "{start}{prefix}{title};{write_fillers(prefix, fillers)}{rows}"
+    findings = read_message(message.replace(";", "\n"), none, Fallbacks {})
+    expect match findings[findings.size - 1].outcome {
+      :read(_) => findings[findings.size - 1].doubtful_lines == [number]
+      :left_out(problem) => problem.line == number
+    }
+  }
+}

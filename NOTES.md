@@ -28,8 +28,6 @@ SPEC.md leaves these open. Each says what the program does for now.
   omits a row, and break rule 1.
 - **Does rule 7 hold where the times turn back?** No. `0-10`, `10-20`, a blank line and `0-10` are
   still two charts, though the last two rows meet. With no blank line they overlap, and are left out.
-- **Does a heading reach past its paragraph?** No. A title such as `Cumulative` is missed if another
-  paragraph comes before the rows, which makes the bounds wrong.
 - **Does `0-9`, `20-29` end at 29 or 30?** With `10-19` omitted, nothing shows that the rows go on,
   so it ends at 29. A request that took 29.5 is then above its bound.
 - **Can rule 6 hold for any text at all?** No. A row with no count, range, `|` or known mark is taken
@@ -69,6 +67,8 @@ SPEC.md leaves these open. Each says what the program does for now.
 - A chart is left out if the paragraph above it, the lines that touch it below or its scale's line
   say `cumulative`, `in thousands` or the like. So it is for `log scale`, if a row has no count. A
   denial or a question doesn't count.
+- Such words further up are pointed out to the next chart in the file, whoever wrote them, and to
+  their own speaker's next chart. Those in the footer or the scale's line of the chart before aren't.
 - Other bars are taken to be linear. With no stated scale, they're checked against the scale that
   most of the printed counts agree with. That scale stands in for a missing count only if all agree.
 - A rough scale such as `# = about 12` may be off by half of its last digit. `roughly` or `approx`

@@ -77,6 +77,9 @@ Each of these goes by one simple rule. Past its limit, the bounds can be wrong w
   neither piece has its times going up. *Limit:* rows that don't meet, because an empty row was
   omitted or they're written `<10`, `<50`, are two charts with no note, and the lower has no heading.
   Two charts that happen to meet are one, and for this a range with no unit may be in any.
+- **A title further up.** A line such as `Cumulative` only leaves out the chart that it heads. If
+  another paragraph comes between them, the chart is counted and the line is pointed out. *Limit:*
+  the search stops at the chart before, so one title over several charts only reaches the first.
 
 ## What's proved
 The proofs start from a chart's rows as they were read from the text, and stop at the numbers that

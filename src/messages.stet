@@ -1,5 +1,5 @@
 // Reads every chart in a pasted message.
-import ./blocks { find_blocks, meet }
+import ./blocks { Block, find_blocks, meet }
 import ./caveats { find_caveat }
 import ./charts { Chart, Draft, Fallbacks, Legend, NumberedRow, read_chart }
 import ./headings { footer_of, heading_of, heading_unit }
@@ -27,19 +27,51 @@ pub fn Finding.chart(self) -> Chart? {
   if @outcome is :read(chart) { chart } else { none }
 }
 
+// `titles` are the lines that would leave out a chart if they headed it, and that don't belong to
+// the chart above them.
+data Reading { findings: List<Finding>, titles: List<Line> }
+
 pub fn read_message(message: Str, source: Str?, fallbacks: Fallbacks) -> List<Finding> {
-  var findings = split_threads(message).flat_map(thread => read_thread(thread, source, fallbacks))
+  var findings = List<Finding>(), titles = List<Line>()
+  for thread in split_threads(message) {
+    Reading { findings: found, titles: seen } = read_thread(thread, source, fallbacks)
+    findings.append(found)
+    titles.append(seen)
+  }
+
   findings.sort_by(finding => finding.first_line)
+  titles.sort_by(title => title.number)
+
+  // A title has reached its own speaker's next chart. It may also be meant for anyone's.
+  var start = 0
+  for edit finding in findings {
+    end = titles.partition_point(title => title.number < finding.first_line)
+    finding.point_out(titles[start..end])
+    start = end
+  }
+
   findings
 }
 
-fn read_thread(thread: Thread, source: Str?, fallbacks: Fallbacks) -> List<Finding> {
+fn Finding.point_out(edit self, titles: [Line]) {
+  :read(chart) = @outcome else return
+  needs_bars = chart.rows.any(row => row.printed is none)
+  for title in titles {
+    if find_caveat([title], needs_bars) is not none { @doubtful_lines.push(title.number) }
+  }
+
+  @doubtful_lines.sort()
+  @doubtful_lines.dedup()
+}
+
+fn read_thread(thread: Thread, source: Str?, fallbacks: Fallbacks) -> Reading {
   var lines = unquote(thread.lines).map(line => read_line(line.number, line.text))
   mark_row_pairs(edit lines)
   found = find_blocks(lines)
   legends = assign_legends(lines, found)
   owned = Set.of(legends.flat_map(given => given.map(legend => legend.line)))
-  List.filled_by(found.size, at => {
+  titles = List.filled_by(found.size + 1, at => titles_above(at, lines, found, legends))
+  findings = List.filled_by(found.size, at => {
     block = found[at]
     above = lines[if at == 0 { 0 } else { found[at - 1].end }..block.start]
     below = lines[block.end..found.get(at + 1)?.start else lines.size]
@@ -66,9 +98,7 @@ fn read_thread(thread: Thread, source: Str?, fallbacks: Fallbacks) -> List<Findi
       doubtful_lines += doubtful_scales(above, below, owned)
     }
 
-    doubtful_lines.sort()
-    doubtful_lines.dedup()
-    Finding {
+    var finding = Finding {
       source,
       speaker: thread.speaker,
       first_line: lines[block.start].number,
@@ -81,7 +111,22 @@ fn read_thread(thread: Thread, source: Str?, fallbacks: Fallbacks) -> List<Findi
         none
       },
     }
+
+    finding.point_out(titles[at])
+    finding
   })
+
+  Reading { findings, titles: titles.join([]) }
+}
+
+// Finds the titles above the chart `at`, or below the last chart if there's no such one.
+fn titles_above(at: Int, lines: [Line], found: [Block], legends: [List<Legend>]) -> List<Line> {
+  gap = lines[(found.get(at - 1)?.end else 0)..(found.get(at)?.start else lines.size)]
+  footer = if at == 0 { 0 } else { footer_of(gap, is_last: at == found.size).size }
+  scales = Set.of(if at == 0 { List<Int>() } else { legends[at - 1].map(legend => legend.line) })
+  gap[footer..].filter(
+    line => not scales.has(line.number) and find_caveat([line], needs_bars: true) is not none
+  )
 }
 
 fn lines_of(legends: [Legend], lines: [Line]) -> List<Line> {

@@ -442,3 +442,14 @@ test "words that would leave a chart out are reported however far above it they 
     }
   }
 }
+
+test "a title is pointed out to the next chart, unless it belongs to the chart before" {
+  rows = "0-10ms ### 30;10-20ms #### 40"
+  expect doubts("CDF;;in thousands;;from alpha;{rows};;from beta;{rows}") == [1, 3]
+  expect doubts("log scale;;not cumulative;;from alpha;{rows}") == []
+  expect doubts("{rows};(cumulative);;from beta;{rows}") == []
+  expect doubts("{rows};Cumulative:;;from beta;{rows}") == [3]
+  expect doubts("{rows};;# = 10 (cumulative);;from beta;# = 10;{rows}") == []
+  expect doubts("<bo> 0-5ms 3;<bo> that is cumulative;<ann> 0-5ms 4") == []
+  expect doubts("<ann> CDF;<ann>;<ann> from alpha;<bo> 0-5ms 3;<ann> 0-5ms 4") == [1, 1]
+}

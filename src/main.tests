@@ -264,3 +264,35 @@ test "a title further up is pointed out" with scenarios {
     expect run_command("-p 50,100", input: input) == CommandResult { stdout: expected }
   })
 }
+
+test "a scale between two charts doesn't go to the one without counts" with scenarios {
+  input = """
+    Alpha
+    0-10ms ###
+    10-20ms #
+
+    Beta, each # = 20
+
+    0-10ms ### 60
+    10-20ms # 20
+    """
+  expected = """
+    Chart 1 (lines 2-3): LEFT OUT
+      line 2: there's no count and no scale (add "each # = N", or use --scale)
+    Chart 2 (lines 7-8): 80 requests as printed, in rows from 0 to 20 ms
+
+    Combined: exactly 80 requests from only 1 of 2 charts
+
+        0 to 10 ms  60  |##############################
+    10 ms to 20 ms  20  |##########
+    Each # is 2 requests, rounded up.
+
+    median   at least 0      at most 10 ms
+    slowest  at least 10 ms  at most 20 ms
+
+    """
+  with_tool(() => {
+    expect run_command("-p 50,100", input: input)
+      == CommandResult { exit_code: 1, stdout: expected, stderr: "histmerge: left out 1 chart\n" }
+  })
+}

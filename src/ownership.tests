@@ -38,3 +38,20 @@ test owners {
   "B1B"    => "[][]"
   "C1B2C"  => "[][12][]"
 }
+
+type Part = bars | counts | scale | introduction | blank
+type Sketch = List<Part> where it.size <= 9
+
+test "printing a chart's counts never changes whose a scale is" (parts: Sketch) {
+  sketch = List
+    .filled_by(parts.size, at => match parts[at] {
+      :bars => "B"
+      :counts => "C"
+      :scale => "{at + 1}"
+      :introduction => ":"
+      :blank => "."
+    })
+    .join("")
+
+  expect owners(sketch) == owners(sketch.replace("C", "B"))
+}

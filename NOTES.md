@@ -19,9 +19,6 @@ SPEC.md leaves these open. Each says what the program does for now.
   row, the bounds are wrong.
 - **Is `5-10 min` just below a chart a row?** It may be chat, but it's read as a row with an empty
   bar. The bounds stay true, but they widen, and the total is no longer exact.
-- **Whose is a scale that's set apart from the charts on both sides?** If the lower one prints its
-  counts, the upper one gets it, even from `Beta, each # = 20`. The report names the scale's line.
-  If it was the lower one's, the bounds are wrong.
 - **Does rule 7 outrank double spacing?** Not for now. `0-10`, `10-20`, a blank line and `30-40` are
   two charts. With a blank line after `0-10` too, every row is double-spaced, and they're one, so
   `30-40` gains the heading and the scale. Parting them would cut up every double-spaced chart that
@@ -44,6 +41,7 @@ SPEC.md leaves these open. Each says what the program does for now.
 5. A bar with no count stands for every count that could have drawn it.
 6. A chart is never left out, or counted with a row missing, without my being told.
 7. A blank line between two rows that meet never changes my total or my bounds.
+8. Printing my counts never hands my scale to another chart.
 
 ## Other rules
 - A request that took exactly a boundary's time is taken to be in the slower row.
@@ -76,8 +74,8 @@ SPEC.md leaves these open. Each says what the program does for now.
 - A scale has to start its phrase, or follow a word such as `each` or `with`. So `Alpha: # = 10` is
   one, but `build # = 10`, `two # = 10` and `at least 10 per #` aren't.
 - A scale serves one chart. Between two, it goes to the lower if its line ends with a colon, then to
-  the only one in its paragraph, then to the only one that has no scale, and then to the only one
-  that needs it. If that doesn't settle it, neither gets it.
+  the only one in its paragraph, and then to the only one that has no scale. If that doesn't settle
+  it, neither gets it.
 - If a chart is read by `--scale`, the report points out any line near it that seems to give a scale
   and wasn't used, because it can't be read or may be another chart's.
 - A blank line ends a chart, unless the rows on its two sides meet, or every row is double-spaced.

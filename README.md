@@ -80,6 +80,9 @@ Each of these goes by one simple rule. Past its limit, the bounds can be wrong w
 - **A title further up.** A line such as `Cumulative` only leaves out the chart that it heads. If
   another paragraph comes between them, the chart is counted and the line is pointed out. *Limit:*
   the search stops at the chart before, so one title over several charts only reaches the first.
+- **A scale between two charts.** It goes by the layout, and never by which chart prints its counts.
+  If the layout doesn't settle it, neither gets it. *Limit:* names aren't read, so
+  `Beta, each # = 20` is Alpha's if it touches only Alpha's chart, or if Beta's has another scale.
 
 ## What's proved
 The proofs start from a chart's rows as they were read from the text, and stop at the numbers that

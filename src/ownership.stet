@@ -2,7 +2,7 @@
 // one that's between two charts may be either's. A chart never borrows another's scale.
 import ./blocks { Block }
 import ./charts { Legend }
-import ./lines { Line, lacks_counts }
+import ./lines { Line }
 
 // `disputed[i]` is a legend between charts i - 1 and i that the layout doesn't settle.
 data Claims { owned: List<List<Legend>>, disputed: List<Legend?> }
@@ -23,13 +23,7 @@ pub fn assign_legends(lines: [Line], blocks: [Block]) -> List<List<Legend>> {
 
   claims.owned[blocks.size - 1].extend(legends_in(lines[last.end..]))
 
-  // A chart that has a scale doesn't want another, and after that, nor does one that has its
-  // counts.
-  claims.settle(claims.owned.map(legends => legends.is_empty()))
-  claims.settle(List.filled_by(blocks.size, i => {
-    claims.owned[i].is_empty() and lacks_counts(lines[blocks[i].start..blocks[i].end])
-  }))
-
+  claims.settle()
   claims.owned
 }
 
@@ -67,7 +61,9 @@ fn Claims.share_gap(edit self, below: Int, gap: [Line]) {
 
 // Gives a disputed legend to a chart that wants one, if the chart on its other side doesn't or has
 // been served. It goes down and then up, so a chart that could take either of two gets both.
-fn Claims.settle(edit self, wants: [Bool]) {
+fn Claims.settle(edit self) {
+  // A chart that prints its counts may state a scale too, so it wants one like any other.
+  wants = @owned.map(legends => legends.is_empty())
   var awards = List<(Int, Int)>(), is_served = false
   for chart in 0..wants.size {
     is_served = not wants[chart] or (is_served and @disputed[chart] is not none)
@@ -83,6 +79,4 @@ fn Claims.settle(edit self, wants: [Bool]) {
   for (chart, gap) in awards {
     @owned[chart].push(@disputed[gap] else panic("it was disputed"))
   }
-
-  for (_, gap) in awards { @disputed[gap] = none }
 }

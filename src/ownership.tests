@@ -22,21 +22,22 @@ fn expand(part: Char) -> Text {
 }
 
 test owners {
-  "1"      => ""
-  "1.B"    => "[1]"
-  "B.1"    => "[1]"
-  "1B.B"   => "[1][]"
-  "C1.B"   => "[1][]"
-  "B.1C"   => "[][1]"
-  "B:.B"   => "[][9]"
-  "B12B"   => "[1][2]"
-  "1B2B3B" => "[1][2][3]"
-  "B1B2B3" => "[1][2][3]"
-  "C1B"    => "[][1]"
-  "B1C"    => "[1][]"
-  "1C2B3C" => "[1][2][3]"
-  "B1B"    => "[][]"
-  "C1B2C"  => "[][12][]"
+  "1"       => ""
+  "1.B"     => "[1]"
+  "B.1"     => "[1]"
+  "1B.B"    => "[1][]"
+  "C1.B"    => "[1][]"
+  "B.1C"    => "[][1]"
+  "B:.B"    => "[][9]"
+  "B12B"    => "[1][2]"
+  "1B2B3B"  => "[1][2][3]"
+  "B1B2B3"  => "[1][2][3]"
+  "C1B"     => "[][]"
+  "B1C"     => "[][]"
+  "1C2B3C"  => "[1][2][3]"
+  "B1B"     => "[][]"
+  "C1B2C"   => "[][][]"
+  "1C2B3C4" => "[1][23][4]"
 }
 
 type Part = bars | counts | scale | introduction | blank

@@ -296,3 +296,33 @@ test "a scale between two charts doesn't go to the one without counts" with scen
       == CommandResult { exit_code: 1, stdout: expected, stderr: "histmerge: left out 1 chart\n" }
   })
 }
+
+test "a Prometheus list is left out as cumulative" with scenarios {
+  input = """
+    0-10ms ### 30
+    10-20ms # 10
+
+    http_seconds_bucket\{le="0.1"} 40
+    http_seconds_bucket\{le="0.5"} 50
+    http_seconds_bucket\{le="+Inf"} 51
+    """
+  expected = """
+    Chart 1 (lines 1-2): 40 requests as printed, in rows from 0 to 20 ms
+    Chart 2 (lines 4-6): LEFT OUT
+      line 4: this says that the chart is cumulative
+
+    Combined: exactly 40 requests from only 1 of 2 charts
+
+        0 to 10 ms  30  |##############################
+    10 ms to 20 ms  10  |##########
+    Each # is 1 request, rounded up.
+
+    median   at least 0      at most 10 ms
+    slowest  at least 10 ms  at most 20 ms
+
+    """
+  with_tool(() => {
+    expect run_command("-p 50,100", input: input)
+      == CommandResult { exit_code: 1, stdout: expected, stderr: "histmerge: left out 1 chart\n" }
+  })
+}

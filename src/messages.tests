@@ -453,3 +453,31 @@ test "a title is pointed out to the next chart, unless it belongs to the chart b
   expect doubts("<bo> 0-5ms 3;<bo> that is cumulative;<ann> 0-5ms 4") == []
   expect doubts("<ann> CDF;<ann>;<ann> from alpha;<bo> 0-5ms 3;<ann> 0-5ms 4") == [1, 1]
 }
+
+test "a list of le= buckets is left out by its first line, whatever is around it" {
+  entry = each(
+    "le=N 40",
+    "  le=N: 1,200  ",
+    "`le=N count=40`",
+    "le=N ### 40",
+    "> le=N 40",
+    `http_seconds_bucket{le="N"} 4e+06`,
+    `rpc_bucket{file="a",le="N",code="200"} 40.0 1799423940000`,
+    `rpc_bucket{le="N"} 40 # {trace="x"} 0.05`,
+  )
+
+  list = ["0.1", "10", "+Inf"][each(0, 1)..].map(edge => entry.replace("N", edge))
+  chart = "0-10ms 30;10-20ms 10"
+  for gap in [";", ";;", ";# TYPE rpc histogram;", ";rpc_sum 12.5;rpc_count 51;;"] {
+    expect outcomes("{chart}{gap}{list.join(";")}{gap}{chart}")
+      == "40, cumulative on {2 + gap.count(";")}, 40"
+  }
+
+  expect outcomes("Cumulative, in thousands;{list.join(";")}") == "cumulative on 2"
+}
+
+test "other labels, and one le= by itself, are no chart" {
+  text = each("scale=10 40", "file=10 40", "max_le=10 40", "rôle=10 40", "le=10", "le=10 on web2")
+  expect outcomes("{text};{text}") == ""
+  expect outcomes("le=10 40;{text};le=20 50") == ""
+}

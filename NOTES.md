@@ -29,7 +29,7 @@ SPEC.md leaves these open. Each says what the program does for now.
   so it ends at 29. A request that took 29.5 is then above its bound.
 - **Can rule 6 hold for any text at all?** No. A row with no count, range, `|` or known mark is taken
   for chat in silence if it has more than three ordinary words, or if the row above it has a count.
-  So is a whole list with no ranges and no known marks, such as `le=10 40`.
+  So is a whole list with no ranges and no known marks, such as `10 40`.
 
 ## Rules that must always hold
 1. The real median, and every other real percentile, is never outside the bounds that I'm shown.
@@ -90,6 +90,8 @@ SPEC.md leaves these open. Each says what the program does for now.
   chart whose first row doesn't start at zero.
 - Two lines together that can't be read as rows are reported as a chart left out if each ends with a
   range and a count, or has a bar before a number.
+- A list of `le=` buckets is a chart by itself, even where it touches another. A line of it needs a
+  number after the label's own value, so `le=10` alone isn't one.
 - A label alone, such as `too slow`, is only a row if the row above it has no count. There, a line of
   up to three other words, or words after a bar, is pointed out.
 - After a row with no speaker, `<timeout> ## 2` is a row and not a speaker's line.

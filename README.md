@@ -83,6 +83,9 @@ Each of these goes by one simple rule. Past its limit, the bounds can be wrong w
 - **A scale between two charts.** It goes by the layout, and never by which chart prints its counts.
   If the layout doesn't settle it, neither gets it. *Limit:* names aren't read, so
   `Beta, each # = 20` is Alpha's if it touches only Alpha's chart, or if Beta's has another scale.
+- **A Prometheus list.** Two or more lines together, each with the label `le=` and a number at its
+  end, as in `le=10 40`, are a chart, which is left out as cumulative. *Limit:* one such line by
+  itself is chat, and so is a list that's double-spaced or has anything after its numbers.
 
 ## What's proved
 The proofs start from a chart's rows as they were read from the text, and stop at the numbers that

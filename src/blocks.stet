@@ -24,12 +24,22 @@ pub fn find_blocks(lines: [Line]) -> List<Block> {
     .flat_map(block => split_at_restarts(lines, block))
 }
 
+// The nearest of the `earlier` blocks that has a range, if `block` goes on from it.
+pub fn continued_block(lines: [Line], earlier: [Block], block: Block) -> Block? {
+  if lines[block.start].range() is none { return none }
+  above = try earlier.last_where(other => last_range(lines, other) is not none)
+  if meet(lines, above, block) { above } else { none }
+}
+
+fn last_range(lines: [Line], block: Block) -> Range? {
+  (try lines[block.start..block.end].last_where(line => line.range() is not none)).range()
+}
+
 // Whether the last row of `above` meets the first of `below`. If the lower row is the faster, the
 // times may just be starting again, so neither block may have its times going up.
-pub fn meet(lines: [Line], above: Block, below: Block) -> Bool {
-  last =
-    lines[above.start..above.end].last_where(line => line.range() is not none) else return false
-  next = lines[below.start]
+fn meet(lines: [Line], above: Block, below: Block) -> Bool {
+  last = last_range(lines, above) else return false
+  next = lines[below.start].range() else return false
   last.leads_to(next)
     or (next.leads_to(last) and not rises(lines, above) and not rises(lines, below))
 }
@@ -43,7 +53,11 @@ fn find_runs(lines: [Line]) -> List<Block> {
   var runs = List<Block>()
   for at, line in lines {
     if line.kind is :blank | :ruled | :legend(_) | :prose { continue }
-    if edit runs.last() is some(run) and run.end == at {
+
+    // A list of buckets is a chart by itself, even where it touches another.
+    if edit runs.last() is some(run)
+        and run.end == at
+        and (line.kind is :bucket_entry) == (lines[at - 1].kind is :bucket_entry) {
       if line.kind is not :label or not lines[at - 1].has_count() { run.end = at + 1 }
     } else if line.kind is not :stray | :label {
       runs.push(Block { start: at, end: at + 1 })

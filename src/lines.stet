@@ -4,6 +4,7 @@ import ./bars { Scale }
 import ./legends { read_legend, speaks_of_scale }
 import ./lookalikes { ends_like_row, likeness }
 import ./numbers { digits }
+import ./prometheus { is_bucket_entry }
 import ./ranges { Range, read_range }
 import ./rows { Row, Tally, read_leading_marks, read_row, read_tally }
 import ./symbols { simplify }
@@ -13,6 +14,7 @@ pub type Kind =
   | ruled  // a line such as "+---+" or "..."
   | row(Row)
   | broken_row  // Taking this for prose could lose a chart's slowest requests.
+  | bucket_entry  // one of two or more lines together such as "le=10 40"
   | stray  // After a row, this may be the rest of its bar, or one more row. Above, it's a heading.
   | label  // This may be a row with no count and an empty bar, or a remark such as "too slow".
   | legend(Scale)
@@ -28,10 +30,19 @@ pub fn read_line(number: Int, written: Str) -> Line {
 
 // One line that's somewhat like a row may be chat or a heading, but two together are a chart.
 pub fn mark_row_pairs(edit lines: [Line]) {
-  suspects = lines.map(line => line.may_be_row())
+  mark_pairs(
+    edit lines,
+    :bucket_entry,
+    line => line.kind is not :row(_) and is_bucket_entry(line.text),
+  )
+  mark_pairs(edit lines, :broken_row, line => line.may_be_row())
+}
+
+fn mark_pairs(edit lines: [Line], kind: Kind, is_suspect: fn(Line) -> Bool) {
+  suspects = lines.map(line => is_suspect(line))
   for at, edit line in lines {
     has_partner = suspects.get(at - 1) == true or suspects.get(at + 1) == true
-    if suspects[at] and has_partner { line.kind = :broken_row }
+    if suspects[at] and has_partner { line.kind = kind }
   }
 }
 
@@ -105,7 +116,7 @@ pub fn Line.stands_alone(self) -> Bool {
     :broken_row => {
       starts_like_row(@text) or (@text.has('#') and has_digit(@text)) or likeness(@text) == :chart
     }
-    :blank | :ruled | :stray | :label | :legend(_) | :prose => false
+    :blank | :ruled | :bucket_entry | :stray | :label | :legend(_) | :prose => false
   }
 }
 
@@ -114,7 +125,7 @@ pub fn Line.range(self) -> Range? {
   match @kind {
     :row(row) => row.range
     :broken_row => leading_range(@text)
-    :blank | :ruled | :stray | :label | :legend(_) | :prose => none
+    :blank | :ruled | :bucket_entry | :stray | :label | :legend(_) | :prose => none
   }
 }
 

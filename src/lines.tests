@@ -4,6 +4,7 @@ fn kind_of(text: Str) -> Text {
     :ruled => "ruled"
     :row(_) => "row"
     :broken_row => "broken"
+    :bucket_entry => "bucket entry"
     :stray => "stray"
     :label => "label"
     :legend(_) => "legend"

@@ -324,3 +324,5 @@ test "the chart that may have been cut is named by its number in the whole repor
   expect report.text.lines().filter(line => line.contains("the rest of"))
     == ["  This may be the rest of chart 1.", "  This may be the rest of chart 4."]
 }
+
+expect report_on("0-1s 3\nle=10 40\nle=20 50\n1-2 5").text.contains("be the rest of chart 1.")

@@ -1,5 +1,5 @@
 // Reads every chart in a pasted message.
-import ./blocks { Block, find_blocks, meet }
+import ./blocks { Block, continued_block, find_blocks }
 import ./caveats { find_caveat }
 import ./charts { Chart, Draft, Fallbacks, Legend, NumberedRow, read_chart }
 import ./headings { footer_of, heading_of, heading_unit }
@@ -81,7 +81,9 @@ fn read_thread(thread: Thread, source: Str?, fallbacks: Fallbacks) -> Reading {
     around = heading
       + footer_of(below, is_last: at == found.size - 1)
       + lines_of(legends[at], above + below)
-    outcome: Outcome = if find_caveat(around, needs_bars: lacks_counts(own)) is some(problem) {
+    outcome: Outcome = if own[0].kind is :bucket_entry {
+      :left_out(Problem { line: own[0].number, reason: :cumulative })
+    } else if find_caveat(around, needs_bars: lacks_counts(own)) is some(problem) {
       :left_out(problem)
     } else {
       read_block(own, context, fallbacks)
@@ -105,11 +107,8 @@ fn read_thread(thread: Thread, source: Str?, fallbacks: Fallbacks) -> Reading {
       last_line: lines[block.end - 1].number,
       outcome,
       doubtful_lines,
-      may_continue: if at > 0 and meet(lines, found[at - 1], block) {
-        lines[found[at - 1].start].number
-      } else {
-        none
-      },
+      may_continue: continued_block(lines, found[..at], block)
+        .map(upper => lines[upper.start].number),
     }
 
     finding.point_out(titles[at])

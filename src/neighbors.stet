@@ -80,7 +80,7 @@ fn nearest_doubt(lines: [Line]) -> Int? {
   at = try lines.find_where(line => has_text(line) or line.is_ellipsis())
   is_apart = lines[..at].any(line => line.kind is :blank)
   is_doubtful = match lines[at].kind {
-    :row(_) | :broken_row | :stray => true
+    :row(_) | :broken_row | :bucket_entry | :stray => true
     :label | :ruled => not is_apart
     :prose => not is_apart and likeness(lines[at].text) == :doubtful
     :blank | :legend(_) => false

@@ -326,3 +326,35 @@ test "a Prometheus list is left out as cumulative" with scenarios {
       == CommandResult { exit_code: 1, stdout: expected, stderr: "histmerge: left out 1 chart\n" }
   })
 }
+
+test "a quotation of some of a chart's rows is counted, and pointed out" with scenarios {
+  input = """
+    0-10ms ### 30
+    10-20ms # 10
+    20-50ms # 10
+
+    ann wrote:
+    > 10-20ms # 10
+    > 20-50ms # 10
+    that looks slow
+    """
+  expected = """
+    Chart 1 (lines 1-3): 50 requests as printed, in rows from 0 to 50 ms
+    Chart 2 (lines 6-7): 20 requests as printed, in rows from 10 ms to 50 ms
+      This repeats part of chart 1. Both are counted.
+
+    Combined: exactly 70 requests from 2 charts
+
+        0 to 10 ms  30  |##############################
+    10 ms to 20 ms  20  |####################
+    20 ms to 50 ms  20  |####################
+    Each # is 1 request, rounded up.
+
+    median   at least 10 ms  at most 20 ms
+    slowest  at least 20 ms  at most 50 ms
+
+    """
+  with_tool(() => {
+    expect run_command("-p 50,100", input: input) == CommandResult { stdout: expected }
+  })
+}

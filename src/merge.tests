@@ -326,3 +326,44 @@ test "the chart that may have been cut is named by its number in the whole repor
 }
 
 expect report_on("0-1s 3\nle=10 40\nle=20 50\n1-2 5").text.contains("be the rest of chart 1.")
+
+// There are few kinds of row, so that charts often share some.
+type Slot = Int where 0 <= it <= 3
+type Slots = List<(Slot, Bool)> where 1 <= it.size <= 5
+data Quotable { slots: Slots, is_left_out: Bool }
+type Quotables = List<Quotable> where 1 <= it.size <= 12
+
+fn Quotable.rows(self) -> List<Text> {
+  var slots = @slots.sorted_by(slot => slot.0)
+  slots.dedup_by(slot => slot.0)
+  slots.map(((low, is_busy)) => "[{low}ms, {low + 1}ms) {if is_busy { 7 } else { 3 }}\n")
+}
+
+// Compares the chart with every run of rows in every earlier one.
+fn expected_repeat(earlier: [Quotable], chart: Quotable) -> Text? {
+  if chart.is_left_out { return none }
+  rows = chart.rows()
+  if earlier.find_where(other => not other.is_left_out and other.rows() == rows) is some(at) {
+    return "chart {at + 1}. Both are counted."
+  }
+
+  at = try earlier.find_where(
+    other => not other.is_left_out and other.rows().join("").contains(rows.join(""))
+  )
+
+  "part of chart {at + 1}. Both are counted."
+}
+
+test "a chart that repeats any run of rows names the earliest that has them" (charts: Quotables) {
+  text = charts
+    .map(
+      chart => (if chart.is_left_out { "Cumulative\n" } else { "Mine\n" }) + chart.rows().join("")
+    )
+    .join("\n")
+  entries = report_on(text).text.cut_text("\n\n").0.split_text("\nChart ").list()
+  expect entries.size == charts.size
+  for at, entry in entries {
+    note: Text? = entry.trim_end().cut_text("\n  This repeats ").1
+    expect note == expected_repeat(charts[..at], charts[at])
+  }
+}

@@ -11,8 +11,7 @@ SPEC.md leaves these open. Each says what the program does for now.
 - **Should one unreadable chart stop the rest?** No. It is left out whole, the report says so, and
   the command exits with 1.
 - **Is a chart that appears twice one chart?** It may be a quotation, or another server's. Both are
-  counted, and the report points out the repeat. A reply that quotes only some of the rows is
-  counted as another chart, and isn't pointed out.
+  counted, and the report points out the repeat, whether it's of the whole chart or a part.
 - **Does a disagreement discredit a stated scale?** No. Rows with no count are still read by it.
 - **Is `no reply 2` below a chart a row?** It can't be told from a heading such as `server 2`. The
   chart is counted without it, the report names the line, and the exit code stays 0. If it was a

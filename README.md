@@ -86,6 +86,11 @@ Each of these goes by one simple rule. Past its limit, the bounds can be wrong w
 - **A Prometheus list.** Two or more lines together, each with the label `le=` and a number at its
   end, as in `le=10 40`, are a chart, which is left out as cumulative. *Limit:* one such line by
   itself is chat, and so is a list that's double-spaced or has anything after its numbers.
+- **A quotation.** A chart whose rows all match, in range and count, a run of neighboring rows in an
+  earlier counted chart gets the note `This repeats part of chart 1. Both are counted.` It names the
+  earliest, and a whole repeat is called that instead. *Limit:* rows are compared as they were read.
+  There's no note if the quotation skips a row, adds one, or is read differently without the rest,
+  as when it loses its unit or its scale, or begins at `<50`.
 
 ## What's proved
 The proofs start from a chart's rows as they were read from the text, and stop at the numbers that

@@ -367,3 +367,13 @@ test "a chart that repeats any run of rows names the earliest that has them" (ch
     expect note == expected_repeat(charts[..at], charts[at])
   }
 }
+
+test "notes about lines come first, then the rest of a chart, and then a repeat" {
+  report =
+    report_on("0-1ms 3\n1-2ms 4\n\nmine\n0-1ms 5\nand here is what remains\n1-2ms 4\nno reply 2")
+  expect report.text.lines()[3..6] == [
+    "  line 8 was taken for chat, but may belong to this chart.",
+    "  This may be the rest of chart 2.",
+    "  This repeats part of chart 1. Both are counted.",
+  ]
+}

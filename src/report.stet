@@ -6,13 +6,15 @@ import ./charts { Basis, Chart, Disagreement }
 import ./combined { Combined, Percentile }
 import ./messages { Finding }
 import ./percentiles { Share, whole }
+import ./repeats { find_repeats }
 import ./times { show_span, show_time }
 
 const bar_width = 40
 
 // One entry for each chart, with whatever is wrong with it.
 pub fn describe_findings(findings: [Finding]) -> Text {
-  var text = "", first_seen = Map<List<Bucket>, Int>()
+  repeats = find_repeats(findings.map(finding => finding.chart()?.buckets() else []))
+  var text = ""
 
   // Line numbers start again in each message, so this has the latest chart to start on each.
   var chart_on_line = Map<Int, Int>()
@@ -32,9 +34,11 @@ pub fn describe_findings(findings: [Finding]) -> Text {
         }
 
         // It may be quoted in a reply, but two servers may also happen to agree.
-        original = first_seen.get_or_insert(chart.buckets(), at)
-        if original != at {
-          text.add("  This repeats chart {original + 1}. Both are counted.\n")
+        match repeats[at] {
+          some(:whole(first)) => text.add("  This repeats chart {first + 1}. Both are counted.\n")
+          some(:part(first)) =>
+            text.add("  This repeats part of chart {first + 1}. Both are counted.\n")
+          none => {}
         }
       }
       :left_out(problem) => text.add("LEFT OUT\n  line {problem.line}: {problem.reason.message}\n")

@@ -16,3 +16,16 @@ awk 'BEGIN { for (row = 0; row < 200000; row++) print row "-" row + 1 "ms ### 30
 "$PROGRAM" tall > out
 grep -qxF 'Combined: exactly 6,000,000 requests from 1 chart' out
 grep -qx 'median  *at least 99.999 s  *at most 100 s' out
+
+# Every chart has the same rows but its last, and is followed by a quotation of its last three.
+awk 'BEGIN {
+  for (chart = 1; chart <= 20000; chart++) {
+    print "server " chart
+    for (row = 0; row < 6; row++) print row "-" row + 1 "ms " (row < 5 ? 30 : chart)
+    print "ann wrote:"
+    for (row = 3; row < 6; row++) print "> " row "-" row + 1 "ms " (row < 5 ? 30 : chart)
+  }
+}' > quoted
+"$PROGRAM" quoted > out
+[ "$(grep -c 'This repeats part' out)" = 20000 ]
+grep -qxF '  This repeats part of chart 39999. Both are counted.' out

@@ -358,3 +358,54 @@ test "a quotation of some of a chart's rows is counted, and pointed out" with sc
     expect run_command("-p 50,100", input: input) == CommandResult { stdout: expected }
   })
 }
+
+test "rows that all end in 9 go on, even with the row between them omitted" with scenarios {
+  input = """
+    0-9ms ### 30
+    20-29ms # 10
+    """
+  expected = """
+    Chart 1 (lines 1-2): 40 requests as printed, in rows from 0 to 30 ms
+
+    Combined: exactly 40 requests from 1 chart
+
+        0 to 10 ms  30  |##############################
+    10 ms to 20 ms   0  |
+    20 ms to 30 ms  10  |##########
+    Each # is 1 request, rounded up.
+
+    median   at least 0      at most 10 ms
+    slowest  at least 20 ms  at most 30 ms
+
+    """
+  with_tool(() => {
+    expect run_command("-p 50,100", input: input) == CommandResult { stdout: expected }
+  })
+}
+
+test "rows that end in 9 and share an edge end where they say" with scenarios {
+  input = """
+    0-9ms ### 30
+    9-19ms # 10
+
+    0-9ms ## 20
+    9-19ms # 10
+    """
+  expected = """
+    Chart 1 (lines 1-2): 40 requests as printed, in rows from 0 to 19 ms
+    Chart 2 (lines 4-5): 30 requests as printed, in rows from 0 to 19 ms
+
+    Combined: exactly 70 requests from 2 charts
+
+        0 to 9 ms  50  |#########################
+    9 ms to 19 ms  20  |##########
+    Each # is 2 requests, rounded up.
+
+    median   at least 0     at most 9 ms
+    slowest  at least 9 ms  at most 19 ms
+
+    """
+  with_tool(() => {
+    expect run_command("-p 50,100", input: input) == CommandResult { stdout: expected }
+  })
+}

@@ -44,3 +44,30 @@ test resolved {
 expect resolve(labels("0-1ms; 1-2"), none) fails Problem { line: 2, reason: :no_unit }
 expect shared_unit(labels("0-1; 1+ s")) == :s
 expect shared_unit(labels("0-1ms; 1+ s")) is none
+
+type Tens = Int where 0 <= it <= 30
+type BusyRows = List<Tens> where 1 <= it.size <= 5
+type Places = Int where 0 <= it <= 2
+
+fn with_places(digits: Int, places: Places) -> Text {
+  unit = 10.pow(places)
+  if places == 0 { "{digits}" } else { "{digits / unit}.{(digits % unit).zero_pad(places)}" }
+}
+
+test "rows such as 20-29 cover all ten steps, whichever of them are omitted" (
+  busy: BusyRows,
+  places: Places,
+) {
+  tens = Set.of(busy).keys()
+  step = 1_000_000 / 10.pow(places)
+  for layout in ["A-B", "Ams to Bms", "[A, B]"] {
+    ranges = tens.map(ten => {
+      layout
+        .replace("A", with_places(ten * 10, places))
+        .replace("B", with_places(ten * 10 + 9, places))
+    })
+
+    expect resolve(labels(ranges.join(";")), :ms)
+      == tens.map(ten => Span { low: ten * 10 * step, high: (ten + 1) * 10 * step })
+  }
+}

@@ -24,8 +24,6 @@ SPEC.md leaves these open. Each says what the program does for now.
   omits a row, and break rule 1.
 - **Does rule 7 hold where the times turn back?** No. `0-10`, `10-20`, a blank line and `0-10` are
   still two charts, though the last two rows meet. With no blank line they overlap, and are left out.
-- **Does `0-9`, `20-29` end at 29 or 30?** With `10-19` omitted, nothing shows that the rows go on,
-  so it ends at 29. A request that took 29.5 is then above its bound.
 - **Can rule 6 hold for any text at all?** No. A row with no count, range, `|` or known mark is taken
   for chat in silence if it has more than three ordinary words, or if the row above it has a count.
   So is a whole list with no ranges and no known marks, such as `10 40`.

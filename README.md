@@ -91,6 +91,11 @@ Each of these goes by one simple rule. Past its limit, the bounds can be wrong w
   earliest, and a whole repeat is called that instead. *Limit:* rows are compared as they were read.
   There's no note if the quotation skips a row, adds one, or is read differently without the rest,
   as when it loses its unit or its scale, or begins at `<50`.
+- **Rows such as `0-9`, `20-29`.** If every upper end in a chart has 9 as its last digit, and no row
+  starts just where another ends, each row goes on for one more unit of that digit, here to 10 and
+  30. An end written with `<` or `)` stays where it is, but `<=` goes on. *Limit:* with any other
+  last digit, as in `0-4`, `10-14` or `<10`, `20-29`, the rows end where they say, unless two are
+  neighbors as `0-4` and `5-9` are, or they're written with `->`.
 
 ## What's proved
 The proofs start from a chart's rows as they were read from the text, and stop at the numbers that

@@ -15,7 +15,7 @@ pub fn resolve(labels: [Label], unit: Unit?) -> List<Span> {
   for index, label in labels { rows.push(measure(index, label, unit)) }
   rows.sort_by(row => row.low)
 
-  is_stepped = counts_in_steps(rows)
+  is_stepped = counts_in_steps(rows, labels)
   var found = List<(Size, Span)>()
   for at, row in rows {
     next = rows.get(at + 1)
@@ -62,7 +62,8 @@ fn in_nanos(time: Time, unit: Unit, line: Int) -> Nanos {
 
 // Whether the chart names the last whole step in each row, as "0-9, 10-19" does. There a request
 // that took 9.7 is in the first row, so taking the ends as written would understate the bounds.
-fn counts_in_steps(rows: [Written]) -> Bool {
+// With its empty rows omitted, only its arrows or its nines may show that.
+fn counts_in_steps(rows: [Written], labels: [Label]) -> Bool {
   var has_shared_edge = false
   for at in 1..rows.size {
     below = rows[at - 1]
@@ -71,7 +72,9 @@ fn counts_in_steps(rows: [Written]) -> Bool {
     if rows[at].low == end { has_shared_edge = true }
   }
 
-  not has_shared_edge and rows.any(row => row.ending == :stepped)
+  has_only_nines =
+    labels.all(label => if label.range.high is some(high) { high.ends_in_nine() } else { true })
+  not has_shared_edge and (has_only_nines or rows.any(row => row.ending == :stepped))
 }
 
 fn true_end(row: Written, next_low: Nanos?, is_stepped: Bool) -> Nanos? {

@@ -27,6 +27,14 @@ test resolved {
   "0-9; 10-19; 40-49"          => "0 to 10 ms; 10 ms to 20 ms; 40 ms to 50 ms"
   "0.0-0.4; 0.5-0.9"           => "0 to 500 us; 500 us to 1 ms"
   "0-5; 6-10; >10"             => "0 to 6 ms; 6 ms to 10 ms; 10 ms or more"
+  "0-9; 20-29; 50+"            => "0 to 10 ms; 20 ms to 30 ms; 50 ms or more"
+  "0-99; 1-1.9s"               => "0 to 100 ms; 1 s to 2 s"
+  "0-9; 9.5-19"                => "0 to 9.5 ms; 9.5 ms to 20 ms"
+  "<9; [20, 29); 40-49"        => "0 to 9 ms; 20 ms to 29 ms; 40 ms to 50 ms"
+  "0-9; 20-29; >29"            => "0 to 9 ms; 20 ms to 29 ms; 29 ms or more"
+  "<10; 20-29"                 => "0 to 10 ms; 20 ms to 29 ms"
+  "0-9; 20-29.0"               => "0 to 9 ms; 20 ms to 29 ms"
+  "[0, 9K] ns"                 => "0 to 10.24 us"
   "4 -> 7"                     => "4 ms to 8 ms"
   "0 -> 5; 5 -> 9"             => "0 to 5 ms; 5 ms to 9 ms"
   "[0]; [1]; [2, 4)"           => "0 to 1 ms; 1 ms to 2 ms; 2 ms to 4 ms"

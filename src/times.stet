@@ -43,8 +43,16 @@ pub fn Time.nanos(self, fallback: Unit) -> Nanos? {
   Nanos.of(try @number.times(factor))
 }
 
-// One unit of the time's last digit, leaving aside any multiplier.
-pub fn Time.step(self) -> Time { Time { number: @number.step(), unit: @unit } }
+pub fn Time.ends_in_nine(self) -> Bool { @number.digits.ends_with("9") }
+
+// One unit of the time's last digit. "9K" goes on to "10K", but bpftrace's "1K" is just 1,024.
+pub fn Time.step(self) -> Time {
+  Time {
+    number: @number.step(),
+    unit: @unit,
+    multiplier: if @ends_in_nine() { @multiplier } else { 1 },
+  }
+}
 
 // Prints every digit, since a rounded bound might no longer be a bound.
 pub fn show_time(time: Nanos) -> Text {

@@ -1,32 +1,15 @@
 # Notes
 
 ## Open questions
-SPEC.md leaves these open. Each says what the program does for now.
+Each says what the program does for now.
 
-- **How was a bar rounded?** Tools differ and seldom say, so no rounding is assumed. A bar stands
-  for every count that is less than one mark away from it. Nor must one chart round every row the
-  same way, so at 10 for each mark, `#### 31` beside `### 39` is no disagreement.
-- **Which percentile is meant?** The nearest rank: p90 is the time of the fastest request that at
-  least 90% of the requests are no slower than. Nothing is interpolated.
-- **Should one unreadable chart stop the rest?** No. It is left out whole, the report says so, and
-  the command exits with 1.
-- **Is a chart that appears twice one chart?** It may be a quotation, or another server's. Both are
-  counted, and the report points out the repeat, whether it's of the whole chart or a part.
-- **Does a disagreement discredit a stated scale?** No. Rows with no count are still read by it.
-- **Is `no reply 2` below a chart a row?** It can't be told from a heading such as `server 2`. The
-  chart is counted without it, the report names the line, and the exit code stays 0. If it was a
-  row, the bounds are wrong.
-- **Is `5-10 min` just below a chart a row?** It may be chat, but it's read as a row with an empty
-  bar. The bounds stay true, but they widen, and the total is no longer exact.
 - **Does rule 7 outrank double spacing?** Not for now. `0-10`, `10-20`, a blank line and `30-40` are
   two charts. With a blank line after `0-10` too, every row is double-spaced, and they're one, so
   `30-40` gains the heading and the scale. Parting them would cut up every double-spaced chart that
   omits a row, and break rule 1.
 - **Does rule 7 hold where the times turn back?** No. `0-10`, `10-20`, a blank line and `0-10` are
-  still two charts, though the last two rows meet. With no blank line they overlap, and are left out.
-- **Can rule 6 hold for any text at all?** No. A row with no count, range, `|` or known mark is taken
-  for chat in silence if it has more than three ordinary words, or if the row above it has a count.
-  So is a whole list with no ranges and no known marks, such as `10 40`.
+  still two charts, though the last two rows meet. With no blank line, they overlap and are left
+  out.
 
 ## Rules that must always hold
 1. The real median, and every other real percentile, is never outside the bounds that I'm shown.
@@ -36,11 +19,26 @@ SPEC.md leaves these open. Each says what the program does for now.
 4. A bucket that straddles a new boundary is never shared out. Any number of its requests may be on
    either side.
 5. A bar with no count stands for every count that could have drawn it.
-6. A chart is never left out, or counted with a row missing, without my being told.
-7. A blank line between two rows that meet never changes my total or my bounds.
+6. A chart is never left out, or counted with a row missing, without my being told, except for the
+   rows that README.md says can be taken for chat in silence.
+7. A blank line between two rows that meet never changes my total or my bounds, except in the two
+   cases above.
 8. Printing my counts never hands my scale to another chart.
 
 ## Other rules
+- No rounding of bars is assumed. A bar stands for every count that is less than one mark away from
+  it. Nor must one chart round every row the same way, so at 10 for each mark, `#### 31` beside
+  `### 39` is no disagreement.
+- A percentile is the nearest rank: p90 is the time of the fastest request that at least 90% of the
+  requests are no slower than. Nothing is interpolated.
+- One unreadable chart doesn't stop the rest. It's left out whole, and they're combined.
+- A chart that appears twice is counted twice, since it may be another server's, and the report
+  points out the repeat.
+- A disagreement doesn't discredit a stated scale. Rows with no count are still read by it.
+- `no reply 2` below a chart isn't a row, since it can't be told from a heading such as `server 2`.
+  The chart is counted without it, the report names the line, and the exit code stays 0.
+- `5-10 min` just below a chart is a row with an empty bar, though it may be chat. The bounds stay
+  true, but they widen, and the total is no longer exact.
 - A request that took exactly a boundary's time is taken to be in the slower row.
   Percentile bounds include both ends, so they hold whichever side a tool put it on.
 - In a chart such as `0-9`, `10-19` or `4 -> 7`, each row goes on for one more unit of its last

@@ -75,14 +75,16 @@ Each of these goes by one simple rule. Past its limit, the bounds can be wrong w
   `20-30` meets `10-20` or `10-19`. If words come between them, they're two charts, and the lower
   gets the note `This may be the rest of chart 1.` A faster row only goes on from a slower one if
   neither piece has its times going up. *Limit:* rows that don't meet, because an empty row was
-  omitted or they're written `<10`, `<50`, are two charts with no note, and the lower has no heading.
-  Two charts that happen to meet are one, and for this a range with no unit may be in any.
+  omitted or they're written `<10`, `<50`, are two charts unless every row is double-spaced. There's
+  no note, and the lower has no heading. Two charts that happen to meet are one, and for this a
+  range with no unit may be in any.
 - **A title further up.** A line such as `Cumulative` only leaves out the chart that it heads. If
   another paragraph comes between them, the chart is counted and the line is pointed out. *Limit:*
   the search stops at the chart before, so one title over several charts only reaches the first.
 - **A scale between two charts.** It goes by the layout, and never by which chart prints its counts.
-  If the layout doesn't settle it, neither gets it. *Limit:* names aren't read, so
-  `Beta, each # = 20` is Alpha's if it touches only Alpha's chart, or if Beta's has another scale.
+  Failing that, it goes to the only one that has no other scale, or else to neither. *Limit:* names
+  aren't read, so `Beta, each # = 20` is Alpha's if it touches only Alpha's chart, or if only Beta's
+  has another scale.
 - **A Prometheus list.** Two or more lines together, each with the label `le=` and a number at its
   end, as in `le=10 40`, are a chart, which is left out as cumulative. *Limit:* one such line by
   itself is chat, and so is a list that's double-spaced or has anything after its numbers.
@@ -96,6 +98,20 @@ Each of these goes by one simple rule. Past its limit, the bounds can be wrong w
   30. An end written with `<` or `)` stays where it is, but `<=` goes on. *Limit:* with any other
   last digit, as in `0-4`, `10-14` or `<10`, `20-29`, the rows end where they say, unless two are
   neighbors as `0-4` and `5-9` are, or they're written with `->`.
+
+## Rows that can be taken for chat in silence
+These are neither counted nor mentioned, and the exit code stays 0. If one was a row, the bounds
+are wrong.
+
+- A last row with no count and no `|`, such as `no reply` or `no reply ++++`, if the row above it
+  has a count or if it has more than three words. A label about speed, like `too slow`, is noticed.
+- A row of other words and a count, such as `no reply 2`, if a blank line or other text parts it
+  from the chart, or if it's above a chart that starts at zero.
+- A row with no bar that's labeled like a summary, such as `max | 2`.
+- A row with no count and no bar that's only a range, such as `40-50ms`, if other text parts it from
+  the chart.
+- A whole list of bare numbers, such as `10 40` and `20 50`, and a line such as `le=10 40` that has
+  no other next to it, if they're set apart from every chart. A file with nothing else is named.
 
 ## What's proved
 The proofs start from a chart's rows as they were read from the text, and stop at the numbers that
@@ -129,7 +145,9 @@ are handed over to be printed. They cover the runs that finish, and don't rule o
 - Reading the text: finding the charts and their rows, and each row's range, unit, bar and digits,
   and finding a chart's scale, including how far off a rough one may be.
 - Telling rows and headings from chat, and noticing that a chart is cumulative or logarithmic. These
-  are guesses, and NOTES.md says where they stop.
+  are guesses, and the two sections above and NOTES.md say where they stop.
+- The six rules for where the text can't settle it, and their notes. That includes that a blank line
+  between rows that meet changes nothing, and that printing counts never moves a scale.
 - That a wrong bar is noticed at a rough or inferred scale.
 - That those fastest and slowest cases can really happen, and that a bar's counts are no wider than
   an exact scale allows.

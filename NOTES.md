@@ -3,13 +3,10 @@
 ## Open questions
 Each says what the program does for now.
 
-- **Does rule 7 outrank double spacing?** Not for now. `0-10`, `10-20`, a blank line and `30-40` are
-  two charts. With a blank line after `0-10` too, every row is double-spaced, and they're one, so
-  `30-40` gains the heading and the scale. Parting them would cut up every double-spaced chart that
-  omits a row, and break rule 1.
-- **Does rule 7 hold where the times turn back?** No. `0-10`, `10-20`, a blank line and `0-10` are
-  still two charts, though the last two rows meet. With no blank line, they overlap and are left
-  out.
+- **Is a server slower if its lower bound is just the other's upper bound, and that row includes its
+  end?** Yes, as the ticket's "at or above" says. `50-100ms` is slower than `<=50ms` by `0 to 100 ms`,
+  though both may have taken exactly 50 ms. Rule 9 holds because a request at a boundary is taken to
+  be in the slower row, and the gap holds either way.
 
 ## Rules that must always hold
 1. The real median, and every other real percentile, is never outside the bounds that I'm shown.
@@ -21,9 +18,15 @@ Each says what the program does for now.
 5. A bar with no count stands for every count that could have drawn it.
 6. A chart is never left out, or counted with a row missing, without my being told, except for the
    rows that README.md says can be taken for chat in silence.
-7. A blank line between two rows that meet never changes my total or my bounds, except in the two
-   cases above.
+7. A blank line between two rows that meet never changes my total or my bounds, with two exceptions.
+   If it makes every row double-spaced, a lone row after the next blank line joins the chart. And
+   where the times turn back, as in `0-10`, `10-20`, a blank line and `0-10`, it parts two charts
+   that would otherwise overlap and be left out.
 8. Printing my counts never hands my scale to another chart.
+9. A server that's called slower really was, by an amount within the gap shown, wherever its
+   requests fell in their rows.
+10. No server is judged with one of its charts left out, unless I skipped it.
+11. Skipping a chart never changes how another is counted.
 
 ## Other rules
 - No rounding of bars is assumed. A bar stands for every count that is less than one mark away from
@@ -33,7 +36,7 @@ Each says what the program does for now.
   requests are no slower than. Nothing is interpolated.
 - One unreadable chart doesn't stop the rest. It's left out whole, and they're combined.
 - A chart that appears twice is counted twice, since it may be another server's, and the report
-  points out the repeat.
+  points out the repeat, unless one of the two is skipped.
 - A disagreement doesn't discredit a stated scale. Rows with no count are still read by it.
 - `no reply 2` below a chart isn't a row, since it can't be told from a heading such as `server 2`.
   The chart is counted without it, the report names the line, and the exit code stays 0.
@@ -97,3 +100,11 @@ Each says what the program does for now.
 - The new histogram has at most 30 rows unless `-e` is given, and omits empty rows at its ends.
 - There are no percentiles unless at least one request is certain.
 - Times are whole nanoseconds, up to 292 years, and counts and their total are below 2^63.
+- `This may be the rest of chart 1.` stays when chart 1 is skipped.
+- A skipped chart doesn't give its server a place in the order, or count toward the 20 servers. A
+  server that can't be compared does count.
+- Names are pooled wherever they came from, so `--server 'server 2=1'` puts chart 1 with an unnamed
+  chart 2. Capitals and spaces matter. A file with no chart is no server.
+- A chart that's given two names is an error even if it's skipped.
+- The numbers for `--skip` and `--server` may have spaces around them. A wrong number, or too many
+  servers, exits with 2 even if no chart was found or the total is too large.

@@ -16,6 +16,7 @@ data Options {
   edges: Text?,  // the new histogram's boundaries, as in 10ms,50ms,1s
   scale: Text?,  // requests for each mark, in a chart that has no counts and no scale
   unit: Unit?,  // the unit of time, in a chart that names none
+  skips: List<Text>,  // charts to set aside, as in 3,5
 }
 
 Options is cli.Cli {
@@ -23,7 +24,8 @@ Options is cli.Cli {
   percentiles as "-p --percentiles LIST",
   edges as "-e --edges LIST",
   scale as "--scale N",
-  unit as "--unit"
+  unit as "--unit",
+  skips as "--skip LIST"
 }
 
 // A stray byte in the chat around a chart is no reason to refuse the chart.
@@ -46,12 +48,14 @@ fn report_error(exit_code: u8, message: Str) -> u8 {
 
 fn main() -> u8 {
   given = cli.read<Options>("histmerge") catch e { return cli.report(e) }
-  settings = read_settings(given.percentiles, given.edges, given.scale, given.unit) catch e {
+  settings = read_settings(
+    given.percentiles, given.edges, given.scale, given.unit, given.skips,
+  ) catch e {
     return cli.report(cli.invalid("histmerge", e.message))
   }
 
   pasted = read_messages(given.files) catch e { return report_error(2, "{e}") }
-  report = merge.merge(pasted, settings) catch e { return report_error(1, e.message) }
+  report = merge.merge(pasted, settings) catch e { return report_error(e.exit_code, e.message) }
   io.with_stdout(print => print(report.text)) catch e {
     return report_error(3, "the output is incomplete: {e.text()}")
   }

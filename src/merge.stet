@@ -12,13 +12,16 @@ pub data Settings {
   fallbacks: Fallbacks = Fallbacks {},
   edges: List<Nanos> = [],
   shares: List<Share> = [500_000, 900_000, 950_000, 990_000, 1_000_000],
+  skipped: Set<Int> = Set(),  // Charts go by their numbers in the report, which start at 1.
 }
 
 pub data Report { text: Text, charts_left_out: Int, messages_without_chart: Int = 0 }
 
-pub table MergeError | message: Str {
-  no_charts          | "no chart was found (a row looks like \"10-20ms ##### 52\")"
-  too_many_requests  | "the counts add up to more than can be counted"
+pub table MergeError | exit_code: u8 | message: Str {
+  no_charts          | 1             | "no chart was found (a row looks like \"10-20ms ##### 52\")"
+  too_many_requests  | 1             | "the counts add up to more than can be counted"
+  unknown_skipped    | 2             | "--skip has a number that no chart has"
+  all_skipped        | 2             | "--skip leaves no chart"
 }
 
 pub fn merge(pasted: [Message], settings: Settings) -> Report {
@@ -32,10 +35,27 @@ pub fn merge(pasted: [Message], settings: Settings) -> Report {
     findings.append(found)
   }
 
+  if settings.skipped.any(number => not is_chart(number, findings)) {
+    fail MergeError.unknown_skipped
+  }
+
   if findings.is_empty() { fail MergeError.no_charts }
+
+  skip_charts(edit findings, settings.skipped)
+  if findings.all(finding => finding.outcome is :skipped) { fail MergeError.all_skipped }
 
   report = write_report(findings, settings)
   Report { ..report, text: notices.join("") + report.text, messages_without_chart: notices.size }
+}
+
+fn is_chart(number: Int, findings: [Finding]) -> Bool { 1 <= number <= findings.size }
+
+// A skipped chart has been read like any other, so it still keeps its scale and its heading from
+// its neighbors.
+fn skip_charts(edit findings: List<Finding>, numbers: Set<Int>) {
+  for at, edit finding in findings {
+    if numbers.has(at + 1) { finding.outcome = :skipped }
+  }
 }
 
 fn write_report(findings: [Finding], settings: Settings) -> Report {
@@ -46,9 +66,9 @@ fn write_report(findings: [Finding], settings: Settings) -> Report {
       and shares == settings.shares
   }
 
-  claim before describe_combined(shown, _, _) { combine returned shown }
+  claim before describe_combined(shown, _, _, _) { combine returned shown }
 
-  // Every other chart is counted as left out.
+  // Every other chart is counted as left out, unless it was skipped.
   claim if succeeds {
     result.charts_left_out == findings.count(finding => finding.outcome is :left_out(_))
   }
@@ -58,10 +78,12 @@ fn write_report(findings: [Finding], settings: Settings) -> Report {
     fail MergeError.too_many_requests
   }
 
+  skipped = findings.count(finding => finding.outcome is :skipped)
+  left_out = findings.size - read.size - skipped
   var text = describe_findings(findings)
   if not read.is_empty() {
-    text.add("\n{describe_combined(result, read.size, findings.size)}")
+    text.add("\n{describe_combined(result, read.size, left_out, skipped)}")
   }
 
-  Report { text, charts_left_out: findings.size - read.size }
+  Report { text, charts_left_out: left_out }
 }

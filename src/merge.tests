@@ -330,7 +330,7 @@ expect report_on("0-1s 3\nle=10 40\nle=20 50\n1-2 5").text.contains("be the rest
 // There are few kinds of row, so that charts often share some.
 type Slot = Int where 0 <= it <= 3
 type Slots = List<(Slot, Bool)> where 1 <= it.size <= 5
-data Quotable { slots: Slots, is_left_out: Bool }
+data Quotable { slots: Slots, is_left_out: Bool, is_skipped: Bool }
 type Quotables = List<Quotable> where 1 <= it.size <= 12
 
 fn Quotable.rows(self) -> List<Text> {
@@ -339,33 +339,50 @@ fn Quotable.rows(self) -> List<Text> {
   slots.map(((low, is_busy)) => "[{low}ms, {low + 1}ms) {if is_busy { 7 } else { 3 }}\n")
 }
 
+fn Quotable.is_counted(self) -> Bool { not @is_left_out and not @is_skipped }
+
 // Compares the chart with every run of rows in every earlier one.
 fn expected_repeat(earlier: [Quotable], chart: Quotable) -> Text? {
-  if chart.is_left_out { return none }
+  if not chart.is_counted() { return none }
   rows = chart.rows()
-  if earlier.find_where(other => not other.is_left_out and other.rows() == rows) is some(at) {
+  if earlier.find_where(other => other.is_counted() and other.rows() == rows) is some(at) {
     return "chart {at + 1}. Both are counted."
   }
 
   at = try earlier.find_where(
-    other => not other.is_left_out and other.rows().join("").contains(rows.join(""))
+    other => other.is_counted() and other.rows().join("").contains(rows.join(""))
   )
 
   "part of chart {at + 1}. Both are counted."
 }
 
-test "a chart that repeats any run of rows names the earliest that has them" (charts: Quotables) {
+fn numbers_where<T>(charts: [T], is_wanted: fn(T) -> Bool) -> List<Int> {
+  List.filled_by(charts.size, at => at + 1).filter(number => is_wanted(charts[number - 1]))
+}
+
+// What the report says of each chart.
+fn entries_of(text: Str, skipped: [Int]) -> List<Text> {
+  report = merge([Message { source: none, text }], Settings { skipped: Set.of(skipped) })
+  report.text.cut_text("\n\n").0.trim_end().split_text("\nChart ").map(entry => "{entry}")
+}
+
+fn check_repeats(charts: [Quotable]) {
   text = charts
     .map(
       chart => (if chart.is_left_out { "Cumulative\n" } else { "Mine\n" }) + chart.rows().join("")
     )
     .join("\n")
-  entries = report_on(text).text.cut_text("\n\n").0.split_text("\nChart ").list()
+  entries = entries_of(text, numbers_where(charts, chart => chart.is_skipped))
   expect entries.size == charts.size
   for at, entry in entries {
     note: Text? = entry.trim_end().cut_text("\n  This repeats ").1
     expect note == expected_repeat(charts[..at], charts[at])
   }
+}
+
+test "a chart that repeats any run of rows names the earliest that has them" (charts: Quotables) {
+  check_repeats(charts.map(chart => Quotable { ..chart, is_skipped: false }))
+  if charts.any(chart => not chart.is_skipped) { check_repeats(charts) }
 }
 
 test "notes about lines come first, then the rest of a chart, and then a repeat" {
@@ -376,4 +393,20 @@ test "notes about lines come first, then the rest of a chart, and then a repeat"
     "  This may be the rest of chart 2.",
     "  This repeats part of chart 1. Both are counted.",
   ]
+}
+
+test "skipping a chart changes nothing that's said of the others" {
+  // These share a scale, a unit or a title with a neighbor, or go on from one.
+  text = each(
+    "0-5ms ###\n5-9ms #\n\neach # = 10\n\n0-7ms ##\n7-9ms #",
+    "0-5ms ###\n5-9ms #\neach # = 10\n\n0-7ms ##\n7-9ms #",
+    "# = 5\n0-5ms ###\n5-9ms #\n\neach # = 10\n\n0-7ms ##\n7-9ms #",
+    "Latency (s)\n0-1 3\n1-2 4\n\n0-5 1\n5-9 2",
+    "Cumulative\n0-1s 3\n1-2s 4\n\n0-5s 1\n5-9s 2\nno reply 2",
+    "0-1s 3\n1-2s 4\nand here are all the slow ones\n2-3s 1\n3-4s 2",
+  )
+  skipped = each(0..2)
+  entries = entries_of(text, [skipped + 1])
+  expect entries.size == 2 and entries[skipped].ends_with("): SKIPPED")
+  expect entries[1 - skipped] == entries_of(text, [])[1 - skipped]
 }

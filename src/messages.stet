@@ -10,7 +10,8 @@ import ./problems { Problem }
 import ./quotes { unquote }
 import ./speakers { Thread, split_threads }
 
-pub type Outcome = read(Chart) | left_out(Problem)
+// A chart is only skipped after its whole message has been read.
+pub type Outcome = read(Chart) | left_out(Problem) | skipped
 
 // `source` names the message, if there are several.
 pub data Finding {

@@ -14,6 +14,7 @@ fn describe(outcome: Outcome) -> Text {
       if count.is_exact() { "{count.least}" } else { "{count.least}-{count.most}" }
     }
     :left_out(problem) => "{problem.reason.name} on {problem.line}"
+    :skipped => "skipped"
   }
 }
 
@@ -439,6 +440,7 @@ test "words that would leave a chart out are reported however far above it they 
     expect match findings[findings.size - 1].outcome {
       :read(_) => findings[findings.size - 1].doubtful_lines == [number]
       :left_out(problem) => problem.line == number
+      :skipped => false
     }
   }
 }

@@ -14,9 +14,16 @@ pub table BadOption | message: LogLine {
   percentiles       | "--percentiles takes numbers above 0 and up to 100, with at most 4 places, as in 50,99.9"
   edges             | "--edges takes times with their units, as in 10ms,50ms,1s"
   scale             | "--scale takes a number above 0, as in 10 or 2.5"
+  skip              | "--skip takes the numbers of charts, as in 3,5"
 }
 
-pub fn read_settings(percentiles: Str?, edges: Str?, scale: Str?, unit: Unit?) -> Settings {
+pub fn read_settings(
+  percentiles: Str?,
+  edges: Str?,
+  scale: Str?,
+  unit: Unit?,
+  skips: [Text] = [],
+) -> Settings {
   var settings = Settings { fallbacks: Fallbacks { unit } }
   if percentiles is some(list) {
     settings.shares = list.split(',').map(item => read_share(item) else fail BadOption.percentiles)
@@ -28,6 +35,10 @@ pub fn read_settings(percentiles: Str?, edges: Str?, scale: Str?, unit: Unit?) -
 
   if scale is some(text) {
     settings.fallbacks.scale = read_scale(text) else fail BadOption.scale
+  }
+
+  for list in skips {
+    settings.skipped.extend(read_charts(list) else fail BadOption.skip)
   }
 
   settings
@@ -51,3 +62,9 @@ fn read_edge(text: Str) -> Nanos? {
 }
 
 fn read_scale(text: Str) -> Scale? { read_legend("# = {text}") }
+
+fn read_charts(list: Str) -> List<Int>? {
+  var numbers = List<Int>()
+  for item in list.split(',') { numbers.push(try item.trim().parse_digits(10)) }
+  numbers
+}

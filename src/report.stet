@@ -42,6 +42,7 @@ pub fn describe_findings(findings: [Finding]) -> Text {
         }
       }
       :left_out(problem) => text.add("LEFT OUT\n  line {problem.line}: {problem.reason.message}\n")
+      :skipped => text.add("SKIPPED\n")
     }
   }
 
@@ -102,12 +103,19 @@ fn describe_disagreement(item: Disagreement, basis: Basis) -> Text {
     + " The count is used.\n"
 }
 
-pub fn describe_combined(combined: Combined, charts_read: Int, charts_found: Int) -> Text {
-  charts = if charts_read == charts_found {
+pub fn describe_combined(
+  combined: Combined,
+  charts_read: Int,
+  left_out: Int,
+  skipped: Int,
+) -> Text {
+  var charts = if left_out == 0 {
     charts_read.with_noun("chart")
   } else {
-    "only {charts_read} of {charts_found} charts"
+    "only {charts_read} of {charts_read + left_out} charts"
   }
+
+  if skipped > 0 { charts.add(", with {skipped.with_commas()} skipped") }
 
   exactly = if combined.total.is_exact() { "exactly " } else { "" }
 

@@ -17,6 +17,7 @@ data Options {
   scale: Text?,  // requests for each mark, in a chart that has no counts and no scale
   unit: Unit?,  // the unit of time, in a chart that names none
   skips: List<Text>,  // charts to set aside, as in 3,5
+  compare: Bool,  // bound each server by itself, and say which is surely slower
 }
 
 Options is cli.Cli {
@@ -49,7 +50,7 @@ fn report_error(exit_code: u8, message: Str) -> u8 {
 fn main() -> u8 {
   given = cli.read<Options>("histmerge") catch e { return cli.report(e) }
   settings = read_settings(
-    given.percentiles, given.edges, given.scale, given.unit, given.skips,
+    given.percentiles, given.edges, given.scale, given.unit, given.skips, given.compare,
   ) catch e {
     return cli.report(cli.invalid("histmerge", e.message))
   }

@@ -498,3 +498,77 @@ test "a skipped chart can't make the total too large" with scenarios {
     expect result.exit_code == 0 and result.stdout.contains("exactly 1 request from 1 chart,")
   })
 }
+
+// The lines that name the servers, without their tables.
+fn servers_in(result: CommandResult) -> List<Text> {
+  section = result.stdout.cut_text("\n\nBy server:\n").1 else panic("there's no comparison")
+  section.cut_text("\n\n").0.lines().filter(line => not line.starts_with(" ")).map(line => "{line}")
+}
+
+test "--compare adds a table for each server to the usual report" with scenarios {
+  added = """
+
+    By server:
+    alpha (chart 1): 120 requests
+      median   at least 0      at most 10 ms
+      slowest  at least 20 ms  at most 50 ms
+    beta (chart 2): 81 requests
+      median   at least 0      at most 25 ms
+      slowest  at least 50 ms  no upper bound
+
+    """
+  arguments = "-p 50,100 {each("", "-e 15ms")} alpha beta"
+  with_tool(() => {
+    expect run_command("--compare {arguments}").stdout == run_command(arguments).stdout + added
+  })
+}
+
+test "a server is named by its speaker, its file or its chart's number" with scenarios {
+  input =
+    "0-5ms 1\n\n<Ann> 0-5ms 2\n<alpha> 0-5ms 3\n<ann> 0-5ms 4\n<a\u{1b}> 0-5ms 5\n<a\u{7}> 0-5ms 6"
+  with_tool(() => {
+    expect servers_in(run_command("--compare alpha - alpha", input: input)) == [
+      "alpha (charts 1, 4, 8): 243 requests",
+      "- (chart 2): 1 request",
+      "Ann (chart 3): 2 requests",
+      "ann (chart 5): 4 requests",
+      "a\u{fffd} (chart 6): 5 requests",
+      "a\u{fffd} (chart 7): 6 requests",
+    ]
+    expect servers_in(run_command("--compare alpha")) == ["server 1 (chart 1): 120 requests"]
+  })
+}
+
+test "a server isn't compared until each of its charts that's left out is skipped" with scenarios {
+  input = "<bob> 0-5ms ##\n<ann> 0-5ms 0\n<bob> mine\n<bob> 0-5ms 0\n<bob> and more\n<bob> 0-9ms ##"
+  ann = "ann (chart 2): not compared, since no request is certain"
+  with_tool(() => {
+    expect servers_in(run_command("--compare", input: input))
+      == ["bob (charts 1, 3, 4): not compared, since chart 1 was left out", ann]
+    expect servers_in(run_command("--compare --skip 1", input: input))
+      == [ann, "bob (charts 3, 4): not compared, since chart 4 was left out"]
+    expect servers_in(run_command("--compare --skip 1,2,4", input: input))
+      == ["bob (chart 3): not compared, since no request is certain"]
+    expect servers_in(run_command("--compare --skip 1,2,3", input: input))
+      == ["bob (chart 4): not compared, since chart 4 was left out"]
+  })
+}
+
+test "20 servers can be compared, and no more" with scenarios {
+  input = "mine\n0-5ms 3\n\n".repeat(20)
+    + "mine\n{each("0-5ms 3", "0-5ms ##", "0-5ms 9223372036854775807")}"
+  with_tool(() => {
+    expect_refusal("--compare", input, "--compare")
+    expect servers_in(run_command("--compare --skip 21", input: input)).size == 20
+  })
+}
+
+test "a total that's too large is refused, for one server or for all" with scenarios {
+  input = "<ann> 0-1s 9223372036854775807\n<{each("ann", "bob")}> 1-2s 1"
+  with_tool(() => {
+    expect run_command("--compare", input: input) == CommandResult {
+      exit_code: 1,
+      stderr: "histmerge: the counts add up to more than can be counted\n",
+    }
+  })
+}

@@ -1,10 +1,11 @@
 // The whole job, from the messages' text to the report's.
 import ./buckets { Nanos }
 import ./charts { Fallbacks }
-import ./combined { combine }
+import ./combined { TooManyRequests, combine }
 import ./messages { Finding, read_message }
 import ./percentiles { Share }
-import ./report { describe_combined, describe_findings, describe_chartless }
+import ./report { describe_combined, describe_findings, describe_chartless, describe_servers }
+import ./servers { TooManyServers, find_servers }
 
 pub data Message { source: Text?, text: Text }
 
@@ -13,6 +14,7 @@ pub data Settings {
   edges: List<Nanos> = [],
   shares: List<Share> = [500_000, 900_000, 950_000, 990_000, 1_000_000],
   skipped: Set<Int> = Set(),  // Charts go by their numbers in the report, which start at 1.
+  compares: Bool = false,
 }
 
 pub data Report { text: Text, charts_left_out: Int, messages_without_chart: Int = 0 }
@@ -22,6 +24,7 @@ pub table MergeError | exit_code: u8 | message: Str {
   too_many_requests  | 1             | "the counts add up to more than can be counted"
   unknown_skipped    | 2             | "--skip has a number that no chart has"
   all_skipped        | 2             | "--skip leaves no chart"
+  too_many_servers   | 2             | "--compare takes at most 20 servers (pool charts with --server, or use --skip)"
 }
 
 pub fn merge(pasted: [Message], settings: Settings) -> Report {
@@ -44,8 +47,10 @@ pub fn merge(pasted: [Message], settings: Settings) -> Report {
   skip_charts(edit findings, settings.skipped)
   if findings.all(finding => finding.outcome is :skipped) { fail MergeError.all_skipped }
 
+  comparison = if settings.compares { "\n{write_comparison(findings, settings)}" } else { "" }
   report = write_report(findings, settings)
-  Report { ..report, text: notices.join("") + report.text, messages_without_chart: notices.size }
+  text = notices.join("") + report.text + comparison
+  Report { ..report, text, messages_without_chart: notices.size }
 }
 
 fn is_chart(number: Int, findings: [Finding]) -> Bool { 1 <= number <= findings.size }
@@ -86,4 +91,15 @@ fn write_report(findings: [Finding], settings: Settings) -> Report {
   }
 
   Report { text, charts_left_out: left_out }
+}
+
+fn write_comparison(findings: [Finding], settings: Settings) -> Text {
+  found = find_servers(findings, settings.shares) catch e {
+    fail match e {
+      TooManyServers(_) => MergeError.too_many_servers
+      TooManyRequests(_) => MergeError.too_many_requests
+    }
+  }
+
+  describe_servers(found)
 }

@@ -23,8 +23,9 @@ pub fn read_settings(
   scale: Str?,
   unit: Unit?,
   skips: [Text] = [],
+  compares: Bool = false,
 ) -> Settings {
-  var settings = Settings { fallbacks: Fallbacks { unit } }
+  var settings = Settings { fallbacks: Fallbacks { unit }, compares }
   if percentiles is some(list) {
     settings.shares = list.split(',').map(item => read_share(item) else fail BadOption.percentiles)
   }

@@ -7,6 +7,7 @@ import ./combined { Combined, Percentile }
 import ./messages { Finding }
 import ./percentiles { Share, whole }
 import ./repeats { find_repeats }
+import ./servers { Server }
 import ./times { show_span, show_time }
 
 const bar_width = 40
@@ -123,6 +124,25 @@ pub fn describe_combined(
   if not combined.histogram.is_empty() { sections.push(draw_histogram(combined.histogram)) }
   sections.push(list_percentiles(combined.percentiles))
   sections.join("\n")
+}
+
+pub fn describe_servers(servers: [Server]) -> Text {
+  "By server:\n" + servers.map(server => describe_server(server)).join("")
+}
+
+fn describe_server(server: Server) -> Text {
+  noun = if server.charts.size == 1 { "chart" } else { "charts" }
+  numbers = server.charts.map(at => "{at + 1}").join(", ")
+  standing = match server.standing {
+    :compared(pooled) => {
+      bounds = list_percentiles(pooled.percentiles).lines().map(line => "  {line}\n").join("")
+      "{show_requests(pooled.total)}\n{bounds}"
+    }
+    :left_out(at) => "not compared, since chart {at + 1} was left out\n"
+    :uncertain => "not compared, since no request is certain\n"
+  }
+
+  "{printf.replace_control_chars(server.name)} ({noun} {numbers}): {standing}"
 }
 
 fn draw_histogram(rows: [Bucket]) -> Text {

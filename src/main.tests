@@ -1,5 +1,5 @@
 // These tests run the real main on a simulated machine.
-import server/scenarios { CommandResult, run_command, start_command }
+import server/scenarios { CommandResult, run_command, start_command, write_file }
 
 const alpha = """
   Here's alpha:
@@ -516,6 +516,9 @@ test "--compare adds a table for each server to the usual report" with scenarios
       median   at least 0      at most 25 ms
       slowest  at least 50 ms  no upper bound
 
+    median: can't tell
+    slowest: beta is slower than alpha by 0 or more
+
     """
   arguments = "-p 50,100 {each("", "-e 15ms")} alpha beta"
   with_tool(() => {
@@ -570,5 +573,181 @@ test "a total that's too large is refused, for one server or for all" with scena
       exit_code: 1,
       stderr: "histmerge: the counts add up to more than can be counted\n",
     }
+  })
+}
+
+test "a speaker's charts are pooled, and a server that's surely slower is named" with scenarios {
+  input = """
+    <ann> 0-50ms 50
+    <ann> 50-100ms 10
+    <bob> each # = 10
+    <bob> 0-100ms #
+    <bob> 100-400ms ##########
+    <ann> and from the evening
+    <ann> 0-25ms 35
+    <ann> 25-500ms 5
+    """
+  expected = """
+    Chart 1 (lines 1-2, from ann): 60 requests as printed, in rows from 0 to 100 ms
+    Chart 2 (lines 4-5, from bob): 92 to 128 requests by the scale on line 3, in rows from 0 to 400 ms
+    Chart 3 (lines 7-8, from ann): 40 requests as printed, in rows from 0 to 500 ms
+
+    Combined: 192 to 228 requests from 3 charts
+
+          0 to 25 ms  35 to 104  |############???????????????????????
+     25 ms to 100 ms   10 to 84  |####????????????????????????
+    100 ms to 400 ms  91 to 114  |###############################???????
+    400 ms to 500 ms     0 to 5  |??
+    Each # is 3 requests, rounded up. A ? is the same, for requests that may be in that row.
+
+    median  at least 25 ms   at most 400 ms
+    p99     at least 100 ms  at most 500 ms
+
+    By server:
+    ann (charts 1, 3): 100 requests
+      median  at least 0      at most 50 ms
+      p99     at least 50 ms  at most 500 ms
+    bob (chart 2): 92 to 128 requests
+      median  at least 100 ms  at most 400 ms
+      p99     at least 100 ms  at most 400 ms
+
+    median: bob is slower than ann by 50 ms to 400 ms
+    p99: can't tell
+
+    """
+  with_tool(() => {
+    expect run_command("--compare -p 50,99", input: input) == CommandResult { stdout: expected }
+  })
+}
+
+test "verdicts go by percentile, then by the slower server, then by the faster" with scenarios {
+  expected = """
+    Chart 1 (a.txt, lines 1-2): 40 requests as printed, in rows from 0 to 200 ms
+    Chart 2 (b.txt, lines 1-2): 40 requests as printed, in rows from 0 to 100 ms
+    Chart 3 (c.txt, lines 1-3): 40 requests as printed, in rows from 0 up
+
+    Combined: exactly 120 requests from 3 charts
+
+          0 to 50 ms  30 to 41  |###############??????
+     50 ms to 100 ms  10 to 21  |#####??????
+    100 ms to 200 ms  30 to 31  |###############?
+    200 ms to 500 ms    0 to 1  |?
+       500 ms to 2 s        30  |###############
+         2 s or more         9  |#####
+    Each # is 2 requests, rounded up. A ? is the same, for requests that may be in that row.
+
+    slowest  at least 2 s     no upper bound
+    median   at least 100 ms  at most 200 ms
+
+    By server:
+    a.txt (chart 1): 40 requests
+      slowest  at least 100 ms  at most 200 ms
+      median   at least 100 ms  at most 200 ms
+    b.txt (chart 2): 40 requests
+      slowest  at least 50 ms  at most 100 ms
+      median   at least 0      at most 50 ms
+    c.txt (chart 3): 40 requests
+      slowest  at least 2 s     no upper bound
+      median   at least 500 ms  at most 2 s
+
+    slowest: a.txt is slower than b.txt by 0 to 150 ms
+    slowest: c.txt is slower than a.txt by 1.8 s or more
+    slowest: c.txt is slower than b.txt by 1.9 s or more
+    median: a.txt is slower than b.txt by 50 ms to 200 ms
+    median: c.txt is slower than a.txt by 300 ms to 1.9 s
+    median: c.txt is slower than b.txt by 450 ms to 2 s
+
+    """
+  with_tool(() => {
+    write_file("a.txt", "0-100ms 10\n100-200ms 30\n")
+    write_file("b.txt", "0-50ms 30\n50-100ms 10\n")
+    write_file("c.txt", "0-500ms 1\n500ms-2s 30\n>=2s 9\n")
+    expect run_command("--compare -p 100,50 a.txt b.txt c.txt")
+      == CommandResult { stdout: expected }
+  })
+}
+
+const three_speakers = """
+  <ann> 0-10ms 20
+  <ann> 10-20ms 5
+  <bob> 0-50ms 1
+  <bob> 50-100ms 30
+  <cy> 0-10ms 0
+  <cy> 10-20ms 0
+  <bob> and last week
+  <bob> 0-5ms ## 1.2k
+  <bob> 5-10ms # 600
+  """
+
+test "a server with a chart left out, or no certain request, gets no verdict" with scenarios {
+  expected = """
+    Chart 1 (lines 1-2, from ann): 25 requests as printed, in rows from 0 to 20 ms
+    Chart 2 (lines 3-4, from bob): 31 requests as printed, in rows from 0 to 100 ms
+    Chart 3 (lines 5-6, from cy): 0 requests as printed, in rows from 0 to 20 ms
+    Chart 4 (lines 8-9, from bob): LEFT OUT
+      line 8: this looks like a row, but it can't be read
+
+    Combined: exactly 56 requests from only 3 of 4 charts
+
+         0 to 10 ms  20 to 21  |####################?
+     10 ms to 20 ms    5 to 6  |#####?
+     20 ms to 50 ms    0 to 1  |?
+    50 ms to 100 ms        30  |##############################
+    Each # is 1 request, rounded up. A ? is the same, for requests that may be in that row.
+
+    median  at least 50 ms  at most 100 ms
+
+    By server:
+    ann (chart 1): 25 requests
+      median  at least 0  at most 10 ms
+    bob (charts 2, 4): not compared, since chart 4 was left out
+    cy (chart 3): not compared, since no request is certain
+
+    There aren't two servers to compare.
+
+    """
+  with_tool(() => {
+    expect run_command("--compare -p 50", input: three_speakers)
+      == CommandResult { exit_code: 1, stdout: expected, stderr: "histmerge: left out 1 chart\n" }
+  })
+}
+
+test "a server gets its verdict once the chart that was left out is skipped" with scenarios {
+  expected = """
+    Chart 1 (lines 1-2, from ann): 25 requests as printed, in rows from 0 to 20 ms
+    Chart 2 (lines 3-4, from bob): 31 requests as printed, in rows from 0 to 100 ms
+    Chart 3 (lines 5-6, from cy): 0 requests as printed, in rows from 0 to 20 ms
+    Chart 4 (lines 8-9, from bob): SKIPPED
+
+    Combined: exactly 56 requests from 3 charts, with 1 skipped
+
+         0 to 10 ms  20 to 21  |####################?
+     10 ms to 20 ms    5 to 6  |#####?
+     20 ms to 50 ms    0 to 1  |?
+    50 ms to 100 ms        30  |##############################
+    Each # is 1 request, rounded up. A ? is the same, for requests that may be in that row.
+
+    median  at least 50 ms  at most 100 ms
+
+    By server:
+    ann (chart 1): 25 requests
+      median  at least 0  at most 10 ms
+    bob (chart 2): 31 requests
+      median  at least 50 ms  at most 100 ms
+    cy (chart 3): not compared, since no request is certain
+
+    median: bob is slower than ann by 40 ms to 100 ms
+
+    """
+  with_tool(() => {
+    expect run_command("--compare --skip 4 -p 50", input: three_speakers)
+      == CommandResult { stdout: expected }
+  })
+}
+
+test "a verdict has no control characters" with scenarios {
+  with_tool(() => {
+    stdout = run_command("--compare -p 50", input: "<a\u{1b}> 0-5ms 3\n<b\u{7}> 6-9ms 3").stdout
+    expect stdout.ends_with("\n\nmedian: b\u{fffd} is slower than a\u{fffd} by 1 ms to 10 ms\n")
   })
 }

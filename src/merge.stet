@@ -4,8 +4,11 @@ import ./charts { Fallbacks }
 import ./combined { TooManyRequests, combine }
 import ./messages { Finding, read_message }
 import ./percentiles { Share }
-import ./report { describe_combined, describe_findings, describe_chartless, describe_servers }
+import ./report {
+  describe_combined, describe_findings, describe_chartless, describe_rankings, describe_servers,
+}
 import ./servers { TooManyServers, find_servers }
+import ./verdicts { rank }
 
 pub data Message { source: Text?, text: Text }
 
@@ -101,5 +104,5 @@ fn write_comparison(findings: [Finding], settings: Settings) -> Text {
     }
   }
 
-  describe_servers(found)
+  "{describe_servers(found)}\n{describe_rankings(rank(found, settings.shares), found)}"
 }

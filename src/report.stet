@@ -9,6 +9,7 @@ import ./percentiles { Share, whole }
 import ./repeats { find_repeats }
 import ./servers { Server }
 import ./times { show_span, show_time }
+import ./verdicts { Ranking }
 
 const bar_width = 40
 
@@ -142,8 +143,26 @@ fn describe_server(server: Server) -> Text {
     :uncertain => "not compared, since no request is certain\n"
   }
 
-  "{printf.replace_control_chars(server.name)} ({noun} {numbers}): {standing}"
+  "{show_name(server)} ({noun} {numbers}): {standing}"
 }
+
+pub fn describe_rankings(rankings: List<Ranking>?, servers: [Server]) -> Text {
+  ranked = rankings else return "There aren't two servers to compare.\n"
+  var text = ""
+  for ranking in ranked {
+    label = share_name(ranking.share)
+    if ranking.verdicts.is_empty() { text.add("{label}: can't tell\n") }
+    for verdict in ranking.verdicts {
+      slower = show_name(servers[verdict.slower])
+      faster = show_name(servers[verdict.faster])
+      text.add("{label}: {slower} is slower than {faster} by {show_span(verdict.gap)}\n")
+    }
+  }
+
+  text
+}
+
+fn show_name(server: Server) -> Text { printf.replace_control_chars(server.name) }
 
 fn draw_histogram(rows: [Bucket]) -> Text {
   tallest = rows.map(row => row.count.most).max() else panic("the histogram has a row")

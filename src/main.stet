@@ -18,6 +18,7 @@ data Options {
   unit: Unit?,  // the unit of time, in a chart that names none
   skips: List<Text>,  // charts to set aside, as in 3,5
   compare: Bool,  // bound each server by itself, and say which is surely slower
+  servers: List<Text>,  // name the server of some charts, as in alpha=1,3, and compare
 }
 
 Options is cli.Cli {
@@ -26,7 +27,8 @@ Options is cli.Cli {
   edges as "-e --edges LIST",
   scale as "--scale N",
   unit as "--unit",
-  skips as "--skip LIST"
+  skips as "--skip LIST",
+  servers as "--server NAME=LIST"
 }
 
 // A stray byte in the chat around a chart is no reason to refuse the chart.
@@ -51,6 +53,7 @@ fn main() -> u8 {
   given = cli.read<Options>("histmerge") catch e { return cli.report(e) }
   settings = read_settings(
     given.percentiles, given.edges, given.scale, given.unit, given.skips, given.compare,
+    given.servers,
   ) catch e {
     return cli.report(cli.invalid("histmerge", e.message))
   }

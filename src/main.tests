@@ -751,3 +751,88 @@ test "a verdict has no control characters" with scenarios {
     expect stdout.ends_with("\n\nmedian: b\u{fffd} is slower than a\u{fffd} by 1 ms to 10 ms\n")
   })
 }
+
+test "--server pools the charts that it names, and compares" with scenarios {
+  input = """
+    Alpha, Monday:
+    0-10ms 20
+    10-20ms 5
+
+    Beta:
+    0-40ms 2
+    40-80ms 18
+
+    Alpha, Tuesday:
+    0-15ms 10
+    15-30ms 5
+    """
+  expected = """
+    Chart 1 (lines 2-3): 25 requests as printed, in rows from 0 to 20 ms
+    Chart 2 (lines 6-7): 20 requests as printed, in rows from 0 to 80 ms
+    Chart 3 (lines 10-11): 15 requests as printed, in rows from 0 to 30 ms
+
+    Combined: exactly 60 requests from 3 charts
+
+       0 to 35 ms  40 to 42  |####################?
+    35 ms or more  18 to 20  |#########?
+    Each # is 2 requests, rounded up. A ? is the same, for requests that may be in that row.
+
+    median  at least 0  at most 15 ms
+
+    By server:
+    alpha (charts 1, 3): 40 requests
+      median  at least 0  at most 10 ms
+    server 2 (chart 2): 20 requests
+      median  at least 40 ms  at most 80 ms
+
+    median: server 2 is slower than alpha by 30 ms to 80 ms
+
+    """
+  with_tool(() => {
+    expect run_command("--server alpha=3,1 -p 50 -e 35ms", input: input)
+      == CommandResult { stdout: expected }
+  })
+}
+
+test "--server outranks a speaker, and --skip outranks it" with scenarios {
+  with_tool(() => {
+    named = run_command(
+      "--server 'a = b=2,2' --server 'a = b=2' --server ann=3,4 --skip 4",
+      input: three_speakers,
+    )
+    expect servers_in(named) == ["ann (charts 1, 3): 25 requests", "a = b (chart 2): 31 requests"]
+    expect servers_in(run_command("--server ann=4", input: three_speakers))[..2] == [
+      "ann (charts 1, 4): not compared, since chart 4 was left out",
+      "bob (chart 2): 31 requests",
+    ]
+    expect servers_in(run_command("--server 'server 2=1'", input: two_charts))
+      == ["server 2 (charts 1, 2): 45 requests"]
+  })
+}
+
+test "--server takes a name and charts that were found, and one name for each" with scenarios {
+  value = each(
+    "alpha=1,2 --server beta=2",
+    "a=1 --server A=1 --skip 1",
+    "=1",
+    "a",
+    "1",
+    "a=",
+    "a=0",
+    "a=3",
+    "a=1,",
+    "a=1=x",
+    "a=-1",
+  )
+  with_tool(() => {
+    expect_refusal("--server {value}", each(two_charts, "hello"), "--server")
+  })
+}
+
+test "the limit is on servers, after their charts are pooled" with scenarios {
+  input = "mine\n0-5ms 3\n\n".repeat(21)
+  with_tool(() => {
+    expect_refusal("--server a=1", input, "--server")
+    expect servers_in(run_command("--server a=1,21", input: input)).size == 20
+  })
+}

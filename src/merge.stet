@@ -17,6 +17,7 @@ pub data Settings {
   edges: List<Nanos> = [],
   shares: List<Share> = [500_000, 900_000, 950_000, 990_000, 1_000_000],
   skipped: Set<Int> = Set(),  // Charts go by their numbers in the report, which start at 1.
+  server_names: Map<Int, Text> = Map(),
   compares: Bool = false,
 }
 
@@ -27,6 +28,7 @@ pub table MergeError | exit_code: u8 | message: Str {
   too_many_requests  | 1             | "the counts add up to more than can be counted"
   unknown_skipped    | 2             | "--skip has a number that no chart has"
   all_skipped        | 2             | "--skip leaves no chart"
+  unknown_named      | 2             | "--server has a number that no chart has"
   too_many_servers   | 2             | "--compare takes at most 20 servers (pool charts with --server, or use --skip)"
 }
 
@@ -43,6 +45,10 @@ pub fn merge(pasted: [Message], settings: Settings) -> Report {
 
   if settings.skipped.any(number => not is_chart(number, findings)) {
     fail MergeError.unknown_skipped
+  }
+
+  if settings.server_names.any((number, _) => not is_chart(number, findings)) {
+    fail MergeError.unknown_named
   }
 
   if findings.is_empty() { fail MergeError.no_charts }
@@ -97,7 +103,7 @@ fn write_report(findings: [Finding], settings: Settings) -> Report {
 }
 
 fn write_comparison(findings: [Finding], settings: Settings) -> Text {
-  found = find_servers(findings, settings.shares) catch e {
+  found = find_servers(findings, settings.server_names, settings.shares) catch e {
     fail match e {
       TooManyServers(_) => MergeError.too_many_servers
       TooManyRequests(_) => MergeError.too_many_requests

@@ -15,6 +15,8 @@ pub table BadOption | message: LogLine {
   edges             | "--edges takes times with their units, as in 10ms,50ms,1s"
   scale             | "--scale takes a number above 0, as in 10 or 2.5"
   skip              | "--skip takes the numbers of charts, as in 3,5"
+  server            | "--server takes a name and the numbers of charts, as in alpha=1,3"
+  two_names         | "--server gives a chart two different names"
 }
 
 pub fn read_settings(
@@ -24,8 +26,13 @@ pub fn read_settings(
   unit: Unit?,
   skips: [Text] = [],
   compares: Bool = false,
+  servers: [Text] = [],
 ) -> Settings {
-  var settings = Settings { fallbacks: Fallbacks { unit }, compares }
+  var settings = Settings {
+    fallbacks: Fallbacks { unit },
+    compares: compares or not servers.is_empty(),
+  }
+
   if percentiles is some(list) {
     settings.shares = list.split(',').map(item => read_share(item) else fail BadOption.percentiles)
   }
@@ -42,7 +49,22 @@ pub fn read_settings(
     settings.skipped.extend(read_charts(list) else fail BadOption.skip)
   }
 
+  settings.server_names = read_server_names(servers)
   settings
+}
+
+fn read_server_names(servers: [Text]) -> Map<Int, Text> {
+  var names = Map<Int, Text>()
+  for server in servers {
+    (name, some(list)) = server.cut_last('=') else fail BadOption.server
+    numbers = read_charts(list) else fail BadOption.server
+    if name.is_empty() { fail BadOption.server }
+    for number in numbers {
+      if names.get_or_insert(number, name) != name { fail BadOption.two_names }
+    }
+  }
+
+  names
 }
 
 fn read_share(text: Str) -> Share? {

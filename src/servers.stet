@@ -13,19 +13,20 @@ pub data Server { name: Text, charts: List<Int>, standing: Standing }
 
 pub data TooManyServers {}
 
-// The servers come in the order of their first charts.
-pub fn find_servers(findings: [Finding], shares: [Share]) -> List<Server> {
+// The servers come in the order of their first charts. `names` has those that the user gave, by
+// the charts' numbers.
+pub fn find_servers(findings: [Finding], names: Map<Int, Text>, shares: [Share]) -> List<Server> {
   groups = List
     .filled_by(findings.size, at => at)
     .filter(at => findings[at].outcome is not :skipped)
-    .group_by(at => server_name(findings[at], at + 1))
+    .group_by(at => server_name(findings[at], at + 1, names))
   if groups.size > max_servers { fail TooManyServers {} }
 
   groups.map((name, charts) => Server { name, charts, standing: measure(findings, charts, shares) })
 }
 
-fn server_name(finding: Finding, number: Int) -> Text {
-  finding.speaker else finding.source else "server {number}"
+fn server_name(finding: Finding, number: Int, names: Map<Int, Text>) -> Text {
+  names.get(number) else finding.speaker else finding.source else "server {number}"
 }
 
 // The chart that's missing may be the slowest, so a server is measured whole or not at all.

@@ -410,3 +410,129 @@ test "skipping a chart changes nothing that's said of the others" {
   expect entries.size == 2 and entries[skipped].ends_with("): SKIPPED")
   expect entries[1 - skipped] == entries_of(text, [])[1 - skipped]
 }
+
+type Owner = ann | bob | cy
+data Entry { server: Server, owner: Owner, fate: Fate }
+type Entries = List<Entry> where 2 <= it.size <= 6
+
+// Most charts are counted, so that there are often servers to compare.
+table Fate             | is_left_out: Bool | is_skipped: Bool {
+  counted              | false             | false
+  counted_too          | false             | false
+  counted_again        | false             | false
+  left_out             | true              | false
+  skipped              | false             | true
+  left_out_and_skipped | true              | true
+}
+
+fn Entry.text(self) -> Text {
+  server = Server { ..@server, telling: :stated, has_legend_below: true, medium: :plain }
+  "{if @fate.is_left_out { "Cumulative\n" } else { "" }}{draw(server, draw_rows(server))}"
+}
+
+fn paste_of(entries: [Entry]) -> List<Message> {
+  [Message { source: none, text: entries.map(entry => entry.text()).join("\n") }]
+}
+
+// `rows` are the percentiles in the report on the server's charts alone, and `times` are in order.
+data Contender { name: Text, rows: List<Text>, times: List<Int> }
+
+// Reads a line of the table.
+fn Contender.bounds(self, at: Int) -> (Int, Int?) {
+  words = @rows[at].words().list()
+  (micros_at(words[3..]), words.find("most").map(most => micros_at(words[most + 1..])))
+}
+
+fn Contender.real(self, percent: Int) -> Int { @times[(@times.size * percent).ceil_div(100) - 1] }
+
+fn in_millis(micros: Int) -> Text {
+  if micros == 0 { "0" } else { "{micros / 1000} ms" }
+}
+
+// Words the verdicts as the ticket does, and checks each against the real times.
+fn expected_verdicts(contenders: [Contender]) -> List<Text> {
+  if contenders.size < 2 { return ["There aren't two servers to compare."] }
+
+  var lines = List<Text>()
+  for at, percent in [50, 90, 95, 99, 100] {
+    label = ["median", "p90", "p95", "p99", "slowest"][at]
+    before = lines.size
+    for a in contenders {
+      for b in contenders {
+        (a_low, a_high) = a.bounds(at)
+        (b_low, some(b_high)) = b.bounds(at) else continue
+        if a_low < b_high { continue }
+
+        real_gap = a.real(percent) - b.real(percent)
+        expect real_gap > 0 and real_gap >= a_low - b_high
+        var rest = "or more"
+        if a_high is some(high) {
+          expect real_gap <= high - b_low
+          rest = "to {in_millis(high - b_low)}"
+        }
+
+        lines.push(
+          "{label}: {a.name} is slower than {b.name} by {in_millis(a_low - b_high)} {rest}"
+        )
+      }
+    }
+
+    if lines.size == before { lines.push("{label}: can't tell") }
+  }
+
+  lines
+}
+
+// Cuts the message up by server, as people did by hand.
+fn expected_comparison(entries: [Entry]) -> List<Text> {
+  var owners = List<Owner>(), lines: List<Text> = ["By server:"], contenders = List<Contender>()
+  for entry in entries {
+    if not entry.fate.is_skipped { owners.push_unique(entry.owner) }
+  }
+
+  for owner in owners {
+    numbers = numbers_where(entries, entry => entry.owner == owner and not entry.fate.is_skipped)
+    listed = numbers.map(number => "{number}").join(", ")
+    title = "{owner.name} (chart{if numbers.size > 1 { "s" } else { "" }} {listed})"
+    if numbers.first_where(number => entries[number - 1].fate.is_left_out) is some(number) {
+      lines.push("{title}: not compared, since chart {number} was left out")
+      continue
+    }
+
+    own = numbers.map(number => entries[number - 1])
+    alone = merge(paste_of(own), Settings {}).text.split_text("\n\n").list()
+    if alone[alone.size - 1].starts_with("No request is certain") {
+      lines.push("{title}: not compared, since no request is certain")
+      continue
+    }
+
+    requests = alone[1].trim_prefix("Combined: ").trim_prefix("exactly ").cut_text(" from").0
+    rows = alone[3].lines().map(line => "  {line}")
+    lines.push("{title}: {requests}")
+    lines.extend(rows)
+    times = own.flat_map(entry => micros_of(entry.server)).sorted()
+    contenders.push(Contender { name: owner.name, rows, times })
+  }
+
+  lines + [""] + expected_verdicts(contenders)
+}
+
+test "a comparison agrees with each server's own report, and with the real times" (
+  entries: Entries,
+) {
+  if entries.all(entry => entry.fate.is_skipped) { return }
+
+  settings = Settings { skipped: Set.of(numbers_where(entries, entry => entry.fate.is_skipped)) }
+  var server_names = Map<Int, Text>()
+  for at, entry in entries { server_names[at + 1] = entry.owner.name }
+
+  usual = merge(paste_of(entries), settings)
+  expect merge(paste_of(entries), Settings { ..settings, server_names, compares: true })
+    == Report { ..usual, text: "{usual.text}\n{expected_comparison(entries).join("\n")}\n" }
+
+  // The skipped charts might as well not have been pasted.
+  rest = merge(paste_of(entries.filter(entry => not entry.fate.is_skipped)), Settings {})
+  expect usual.charts_left_out == rest.charts_left_out
+  expect usual.text.replace(", with {settings.skipped.size} skipped", "").cut_text("\n\n").1
+    == rest.text.cut_text("\n\n").1
+}

@@ -29,3 +29,18 @@ awk 'BEGIN {
 "$PROGRAM" quoted > out
 [ "$(grep -c 'This repeats part' out)" = 20000 ]
 grep -qxF '  This repeats part of chart 39999. Both are counted.' out
+
+# Twenty servers take turns, each slower than the last. The first chart is skipped.
+awk 'BEGIN {
+  for (chart = 0; chart < 20000; chart++) {
+    server = chart % 20
+    print "<s" server "> here is another"
+    for (row = server * 10; row < server * 10 + 10; row++) {
+      print "<s" server "> " row * 100 "-" (row + 1) * 100 "ms ### 30"
+    }
+  }
+}' > turns
+"$PROGRAM" --compare --skip 1 turns > out
+grep -qxF 'Combined: exactly 5,999,700 requests from 19,999 charts, with 1 skipped' out
+[ "$(grep -c 'is slower than' out)" = 950 ]
+grep -qxF 'median: s19 is slower than s0 by 18.9 s to 19.1 s' out

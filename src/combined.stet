@@ -63,7 +63,7 @@ pub fn combine(rows: [Counted], edges: [Nanos], shares: [Share]) -> Combined {
   }
 }
 
-fn pool_of(rows: [Counted]) -> List<Bucket> {
+pub fn pool_of(rows: [Counted]) -> List<Bucket> {
   claim result == rows.map(row => row.bucket)
 
   rows.map(row => row.bucket)

@@ -67,6 +67,15 @@ fn is_chart(number: Int, findings: [Finding]) -> Bool { 1 <= number <= findings.
 // A skipped chart has been read like any other, so it still keeps its scale and its heading from
 // its neighbors.
 fn skip_charts(edit findings: List<Finding>, numbers: Set<Int>) {
+  // Just those charts are skipped, and every other stays as it was read.
+  claim findings.size == (old findings).size and every at in 0..findings.size {
+    if numbers.has(at + 1) {
+      findings[at].outcome is :skipped
+    } else {
+      findings[at] == (old findings)[at]
+    }
+  }
+
   for at, edit finding in findings {
     if numbers.has(at + 1) { finding.outcome = :skipped }
   }
@@ -103,6 +112,17 @@ fn write_report(findings: [Finding], settings: Settings) -> Report {
 }
 
 fn write_comparison(findings: [Finding], settings: Settings) -> Text {
+  // The servers that were found are the ones that are ranked and described.
+  claim before find_servers(charts, names, shares) {
+    charts == findings and names == settings.server_names and shares == settings.shares
+  }
+
+  claim before rank(ranked, shares) { find_servers returned ranked and shares == settings.shares }
+  claim before describe_servers(shown) { find_servers returned shown }
+  claim before describe_rankings(rankings, named) {
+    rank returned rankings and find_servers returned named
+  }
+
   found = find_servers(findings, settings.server_names, settings.shares) catch e {
     fail match e {
       TooManyServers(_) => MergeError.too_many_servers

@@ -121,6 +121,40 @@ pub proof fn bounds_are_honest(buckets: [Bucket], times: [List<Int>], share: Sha
   if below < found.low { later_covers_more(times, below, found.low - 1) }
 }
 
+// Whether `time` is the real percentile.
+pub spec fn is_percentile(times: [List<Int>], share: Int, time: Int) -> Bool {
+  covers_share(times, share, time) and not covers_share(times, share, time - 1)
+}
+
+// A row doesn't include its end, so the real percentile never quite reaches the upper bound.
+pub proof fn percentile_is_within_bounds(
+  buckets: [Bucket],
+  times: [List<Int>],
+  share: Share,
+  real: Nanos,
+) {
+  require could_be_behind(times, buckets), is_percentile(times, share, real)
+  claim bounds(buckets, share).low <= real
+  claim if bounds(buckets, share).high is some(high) { real < high }
+
+  bounds_are_honest(buckets, times, share, real)
+  if bounds(buckets, share).high is some(high) {
+    ended_buckets_are_faster(buckets, times, high)
+    if high <= real { later_covers_more(times, high - 1, real - 1) }
+  }
+}
+
+proof fn ended_buckets_are_faster(buckets: [Bucket], times: [List<Int>], limit: Nanos) {
+  require could_be_behind(times, buckets)
+  claim buckets.sum(bucket => fewest_by(bucket, limit)) <= really_by(times, limit - 1)
+  claim really_after(times, limit - 1) <= buckets.sum(bucket => most_after(bucket, limit))
+
+  if buckets.size > 0 {
+    last = buckets.size - 1
+    ended_buckets_are_faster(buckets[..last], times[..last], limit)
+  }
+}
+
 proof fn extremes_are_honest(buckets: [Bucket], times: [List<Int>], limit: Int) {
   require could_be_behind(times, buckets), -1 <= limit <= Int.max_value()
   claim buckets.sum(bucket => fewest_by(bucket, limit)) <= really_by(times, limit)

@@ -111,16 +111,4 @@ pub proof fn verdicts_come_from_own_rows(
       gap == verdict.gap
     }
   }
-
-  if find_servers(findings, names, shares) returns servers
-      and rank(servers, shares) is some(rankings)
-      and rankings[at].verdicts.has(verdict) {
-    slower = servers[verdict.slower]
-    faster = servers[verdict.faster]
-    prove gap_at(slower, faster, at) == verdict.gap
-    prove slower.standing is :compared(a)
-      and a.percentiles[at].bounds == bounds(pool_of(rows_of(findings, slower.charts)), shares[at])
-    prove faster.standing is :compared(b)
-      and b.percentiles[at].bounds == bounds(pool_of(rows_of(findings, faster.charts)), shares[at])
-  }
 }

@@ -49,10 +49,45 @@ needn't add up to the total.
 | `-e 100ms,500ms` | Puts the new histogram's boundaries there. It doesn't change the percentiles |
 | `--scale 20` | Gives the requests for each mark, for charts that can't be counted otherwise |
 | `--unit ms` | Gives the unit, for charts that name none |
+| `--compare` | Also bounds each server by itself, and says which is surely slower |
+| `--server alpha=1,3` | Names those charts' server, and turns on `--compare`. It may be repeated |
+| `--skip 3,5` | Sets those charts aside, even if `--server` names them. It may be repeated |
 
-It exits with 0 if every chart was combined, even with disagreements, and with 1 if one was left
-out, none was found in some file or the total is too large. A wrong option or an unreadable file
-gives 2, and lost output 3.
+It exits with 0 if every chart was combined or skipped, even with disagreements, and with 1 if one
+was left out, none was found in some file or the total is too large. A wrong option or an unreadable
+file gives 2, and lost output 3. It's a wrong option to give a number that no chart has, to give a
+chart two names, to skip every chart, or to compare more than 20 servers.
+
+A skipped chart keeps its number and is listed as `SKIPPED`, but is in no total, histogram,
+percentile or server. The others are read just as before, with the same scales and units.
+
+## Comparing servers
+`--compare -p 50,99` adds a section like this to the report:
+
+    By server:
+    ann (charts 1, 3): 100 requests
+      median  at least 0      at most 50 ms
+      p99     at least 50 ms  at most 500 ms
+    bob (chart 2): 92 to 128 requests
+      median  at least 100 ms  at most 400 ms
+      p99     at least 100 ms  at most 400 ms
+
+    median: bob is slower than ann by 50 ms to 400 ms
+    p99: can't tell
+
+**Verdicts concern only the pasted requests.** They don't say that a server is slower in general, at
+another time or under the same load, and one request is enough to get one. They never change the
+exit code.
+
+- A chart's server is the name that `--server` gives it, else its speaker, else its file if you name
+  several, else `server N`, with the chart's number. Charts with exactly the same name are pooled.
+  Check the lists of charts, since a chart that someone quotes is theirs, and each piece of an
+  unnamed chart that words have cut up is a server of its own.
+- A server isn't compared if one of its charts was left out, until you skip that chart, or if none
+  of its requests is certain.
+- A is slower than B when A's lower bound is at or above B's upper bound. The gap runs from A's
+  lower bound minus B's upper to A's upper minus B's lower. `can't tell` doesn't mean that they're
+  equally fast.
 
 ## What it reads
 - **Ranges:** `10-20ms`, `500ms to 1s`, `[10, 20)`, `4 -> 7`, `<10ms`, `>= 1s`, `500+`. These cover
@@ -131,8 +166,10 @@ are handed over to be printed. They cover the runs that finish, and don't rule o
   a rate within it is never judged to disagree.
 
 **Combining charts**
-- The rows of every chart that was read are combined, once each. Every other chart that was found
-  is counted as left out.
+- The rows of every chart that was read and isn't skipped are combined, once each. Every other chart
+  that was found is counted as left out, unless it's skipped.
+- The step that skips charts sets aside just those that it's given, and leaves every other as it was
+  read.
 - If every row has a printed count, the total is exactly their sum.
 - Wherever the requests really fell inside their rows' ranges, the real total, each real percentile
   and the real count of each new row are within their bounds. A range includes its start and not its
@@ -140,6 +177,15 @@ are handed over to be printed. They cover the runs that finish, and don't rule o
 - Each percentile's bounds are just those of the fastest and the slowest case that the rows allow.
 - A straddling bucket is never shared out, and every time that a request may have taken is in one
   of the new rows.
+
+**Comparing servers**
+- Every chart that isn't skipped has a server. A server has just the charts with its name that
+  aren't skipped, once each, and its bounds come from all of their rows and no others.
+- A server isn't compared if one of those charts was left out. Otherwise it is, unless none of its
+  requests is certain.
+- Wherever the requests really fell inside their rows' ranges, a server that's called slower really
+  was at that percentile, by an amount within the gap. Here too a range doesn't include its end, so
+  a request in `<=50ms` is taken to be faster than one in `50-100ms`.
 
 ## What's only tested
 - Reading the text: finding the charts and their rows, and each row's range, unit, bar and digits,
@@ -151,12 +197,18 @@ are handed over to be printed. They cover the runs that finish, and don't rule o
 - That a wrong bar is noticed at a rough or inferred scale.
 - That those fastest and slowest cases can really happen, and that a bar's counts are no wider than
   an exact scale allows.
+- Which name a chart gets, the order of servers and verdicts, that every pair of servers which can be
+  told apart gets a verdict, and that a gap is no wider than their bounds need.
+- Reading `--server` and `--skip`, that charts are only skipped once they've all been read, and that
+  a note on a repeat never names a skipped chart.
 - Where the new boundaries go, printing the report, and the exit codes.
 
 Two tests draw charts from known times, at exact, rough, inferred and given scales, with all, some
 or none of their counts. They check the printed total, rows and percentiles against those times.
-Another jumbles rows with chat, and checks that each is counted once or reported.
+Another jumbles rows with chat, and checks that each is counted once or reported. One more draws
+charts for three servers, some left out or skipped, and checks the comparison against each server's
+own report and its real times.
 
 ## What's checked at run time
 Arithmetic never wraps, and a total that's too large is refused. A million rows take up to 20
-seconds on a busy machine, and about 900 MB.
+seconds on a busy machine, and about 900 MB. `--compare` takes up to twice as long.

@@ -201,6 +201,7 @@ are handed over to be printed. They cover the runs that finish, and don't rule o
   told apart gets a verdict, and that a gap is no wider than their bounds need.
 - Reading `--server` and `--skip`, that charts are only skipped once they've all been read, and that
   a note on a repeat never names a skipped chart.
+- That a comparison is refused for more than 20 servers, and not for fewer.
 - Where the new boundaries go, printing the report, and the exit codes.
 
 Two tests draw charts from known times, at exact, rough, inferred and given scales, with all, some

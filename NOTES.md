@@ -3,10 +3,10 @@
 ## Open questions
 Each says what the program does for now.
 
-- **Is a server slower if its lower bound is just the other's upper bound, and that row includes its
-  end?** Yes, as the ticket's "at or above" says. `50-100ms` is slower than `<=50ms` by `0 to 100 ms`,
-  though both may have taken exactly 50 ms. Rule 9 holds because a request at a boundary is taken to
-  be in the slower row, and the gap holds either way.
+- **Which way does `--digits` round?** Outward: a lower end goes down and an upper end goes up. At
+  two digits, `at least 65.536 ms  at most 131.072 ms` becomes `at least 65 ms  at most 140 ms`. The
+  ticket doesn't say, and its cases would also fit rounding to the nearest. But that gives `66 ms`
+  and `130 ms`, which the real time may be outside, and so breaks rules 1 and 9.
 
 ## Rules that must always hold
 1. The real median, and every other real percentile, is never outside the bounds that I'm shown.
@@ -27,6 +27,8 @@ Each says what the program does for now.
    requests fell in their rows.
 10. No server is judged with one of its charts left out, unless I skipped it.
 11. Skipping a chart never changes how another is counted.
+12. With `--digits`, a time that already fits in that many digits is printed just as without it.
+13. Rounding never changes who is called slower.
 
 ## Other rules
 - No rounding of bars is assumed. A bar stands for every count that is less than one mark away from
@@ -108,3 +110,6 @@ Each says what the program does for now.
 - A chart that's given two names is an error even if it's skipped.
 - The numbers for `--skip` and `--server` may have spaces around them. A wrong number, or too many
   servers, exits with 2 even if no chart was found or the total is too large.
+- `50-100ms` is slower than `<=50ms`, by `0 to 100 ms`, though both may have taken exactly 50 ms.
+- The number for `--digits` may have zeros before it, but no sign, point or spaces.
+- An upper end may be rounded up past the longest time that can be read, as to `10000000000 s`.

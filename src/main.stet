@@ -19,6 +19,7 @@ data Options {
   skips: List<Text>,  // charts to set aside, as in 3,5
   compare: Bool,  // bound each server by itself, and say which is surely slower
   servers: List<Text>,  // name the server of some charts, as in alpha=1,3, and compare
+  digits: Text?,  // round the percentiles' bounds outward to N significant digits, from 1 to 9
 }
 
 Options is cli.Cli {
@@ -28,7 +29,8 @@ Options is cli.Cli {
   scale as "--scale N",
   unit as "--unit",
   skips as "--skip LIST",
-  servers as "--server NAME=LIST"
+  servers as "--server NAME=LIST",
+  digits as "--digits N"
 }
 
 // A stray byte in the chat around a chart is no reason to refuse the chart.
@@ -53,7 +55,7 @@ fn main() -> u8 {
   given = cli.read<Options>("histmerge") catch e { return cli.report(e) }
   settings = read_settings(
     given.percentiles, given.edges, given.scale, given.unit, given.skips, given.compare,
-    given.servers,
+    given.servers, given.digits,
   ) catch e {
     return cli.report(cli.invalid("histmerge", e.message))
   }

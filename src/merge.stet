@@ -7,6 +7,7 @@ import ./percentiles { Share }
 import ./report {
   describe_combined, describe_findings, describe_chartless, describe_rankings, describe_servers,
 }
+import ./rounding { Digits }
 import ./servers { TooManyServers, find_servers }
 import ./verdicts { rank }
 
@@ -19,6 +20,7 @@ pub data Settings {
   skipped: Set<Int> = Set(),  // Charts go by their numbers in the report, which start at 1.
   server_names: Map<Int, Text> = Map(),
   compares: Bool = false,
+  digits: Digits? = none,
 }
 
 pub data Report { text: Text, charts_left_out: Int, messages_without_chart: Int = 0 }
@@ -89,7 +91,7 @@ fn write_report(findings: [Finding], settings: Settings) -> Report {
       and shares == settings.shares
   }
 
-  claim before describe_combined(shown, _, _, _) { combine returned shown }
+  claim before describe_combined(shown, _, _, _, _) { combine returned shown }
 
   // Every other chart is counted as left out, unless it was skipped.
   claim if succeeds {
@@ -105,7 +107,7 @@ fn write_report(findings: [Finding], settings: Settings) -> Report {
   left_out = findings.size - read.size - skipped
   var text = describe_findings(findings)
   if not read.is_empty() {
-    text.add("\n{describe_combined(result, read.size, left_out, skipped)}")
+    text.add("\n{describe_combined(result, read.size, left_out, skipped, settings.digits)}")
   }
 
   Report { text, charts_left_out: left_out }
@@ -118,7 +120,7 @@ fn write_comparison(findings: [Finding], settings: Settings) -> Text {
   }
 
   claim before rank(ranked, shares) { find_servers returned ranked and shares == settings.shares }
-  claim before describe_servers(shown) { find_servers returned shown }
+  claim before describe_servers(shown, _) { find_servers returned shown }
   claim before describe_rankings(rankings, named) {
     rank returned rankings and find_servers returned named
   }
@@ -130,5 +132,5 @@ fn write_comparison(findings: [Finding], settings: Settings) -> Text {
     }
   }
 
-  "{describe_servers(found)}\n{describe_rankings(rank(found, settings.shares), found)}"
+  "{describe_servers(found, settings.digits)}\n{describe_rankings(rank(found, settings.shares), found)}"
 }

@@ -7,6 +7,7 @@ import ./legends { read_legend }
 import ./merge { Settings }
 import ./numbers { read_number }
 import ./percentiles { Share, whole }
+import ./rounding { Digits }
 import ./symbols { simplify }
 import ./times { Unit, read_time }
 
@@ -17,6 +18,7 @@ pub table BadOption | message: LogLine {
   skip              | "--skip takes the numbers of charts, as in 3,5"
   server            | "--server takes a name and the numbers of charts, as in alpha=1,3"
   two_names         | "--server gives a chart two different names"
+  digits            | "--digits takes a whole number from 1 to 9"
 }
 
 pub fn read_settings(
@@ -27,6 +29,7 @@ pub fn read_settings(
   skips: [Text] = [],
   compares: Bool = false,
   servers: [Text] = [],
+  digits: Str? = none,
 ) -> Settings {
   var settings = Settings {
     fallbacks: Fallbacks { unit },
@@ -43,6 +46,10 @@ pub fn read_settings(
 
   if scale is some(text) {
     settings.fallbacks.scale = read_scale(text) else fail BadOption.scale
+  }
+
+  if digits is some(text) {
+    settings.digits = read_digits(text) else fail BadOption.digits
   }
 
   for list in skips {
@@ -85,6 +92,8 @@ fn read_edge(text: Str) -> Nanos? {
 }
 
 fn read_scale(text: Str) -> Scale? { read_legend("# = {text}") }
+
+fn read_digits(text: Str) -> Digits? { Digits.of(try text.parse_digits(10)) }
 
 fn read_charts(list: Str) -> List<Int>? {
   var numbers = List<Int>()

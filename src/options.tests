@@ -17,6 +17,12 @@ test read_edge {
   "10ms+"  => none
 }
 
+test read_digits {
+  "1"  => 1
+  "9"  => 9
+  "02" => 2
+}
+
 expect read_settings(none, none, none, none) == Settings {}
 expect read_settings("50,,90", none, none, none) fails :percentiles
 expect read_settings(none, "1,000ms", none, none) fails :edges

@@ -7,6 +7,7 @@ import ./combined { Combined, Percentile }
 import ./messages { Finding }
 import ./percentiles { Share, whole }
 import ./repeats { find_repeats }
+import ./rounding { Digits, round_outward }
 import ./servers { Server }
 import ./times { show_span, show_time }
 import ./verdicts { Ranking }
@@ -110,6 +111,7 @@ pub fn describe_combined(
   charts_read: Int,
   left_out: Int,
   skipped: Int,
+  digits: Digits?,
 ) -> Text {
   var charts = if left_out == 0 {
     charts_read.with_noun("chart")
@@ -123,20 +125,21 @@ pub fn describe_combined(
 
   var sections: List<Text> = ["Combined: {exactly}{show_requests(combined.total)} from {charts}\n"]
   if not combined.histogram.is_empty() { sections.push(draw_histogram(combined.histogram)) }
-  sections.push(list_percentiles(combined.percentiles))
+  sections.push(list_percentiles(combined.percentiles, digits))
   sections.join("\n")
 }
 
-pub fn describe_servers(servers: [Server]) -> Text {
-  "By server:\n" + servers.map(server => describe_server(server)).join("")
+pub fn describe_servers(servers: [Server], digits: Digits?) -> Text {
+  "By server:\n" + servers.map(server => describe_server(server, digits)).join("")
 }
 
-fn describe_server(server: Server) -> Text {
+fn describe_server(server: Server, digits: Digits?) -> Text {
   noun = if server.charts.size == 1 { "chart" } else { "charts" }
   numbers = server.charts.map(at => "{at + 1}").join(", ")
   standing = match server.standing {
     :compared(pooled) => {
-      bounds = list_percentiles(pooled.percentiles).lines().map(line => "  {line}\n").join("")
+      bounds =
+        list_percentiles(pooled.percentiles, digits).lines().map(line => "  {line}\n").join("")
       "{show_requests(pooled.total)}\n{bounds}"
     }
     :left_out(at) => "not compared, since chart {at + 1} was left out\n"
@@ -183,19 +186,16 @@ fn draw_histogram(rows: [Bucket]) -> Text {
   "{unicode.format_table(cells, [:right, :right, :left])}{legend}\n"
 }
 
-fn list_percentiles(percentiles: [Percentile]) -> Text {
+fn list_percentiles(percentiles: [Percentile], digits: Digits?) -> Text {
   if percentiles.is_empty() {
     return "No request is certain, so there are no percentiles.\n"
   }
 
   cells = percentiles.map(item => {
-    upper = if item.bounds.high is some(high) {
-      "at most {show_time(high)}"
-    } else {
-      "no upper bound"
-    }
+    shown = round_outward(item.bounds.low, item.bounds.high, digits)
+    upper = if shown.high is some(high) { "at most {show_time(high)}" } else { "no upper bound" }
 
-    line: List<Text> = [share_name(item.share), "at least {show_time(item.bounds.low)}", upper]
+    line: List<Text> = [share_name(item.share), "at least {show_time(shown.low)}", upper]
     line
   })
 

@@ -54,8 +54,11 @@ pub fn Time.step(self) -> Time {
   }
 }
 
-// Prints every digit, since a rounded bound might no longer be a bound.
-pub fn show_time(time: Nanos) -> Text {
+// Prints every digit, since which way a bound may be rounded depends on which end it is. A time
+// that was rounded up may not fit in Nanos.
+pub fn show_time(time: i128) -> Text {
+  require time >= 0
+
   if time == 0 { return "0" }
   unit: Unit = if time >= Unit.s.nanos {
     :s
@@ -67,7 +70,7 @@ pub fn show_time(time: Nanos) -> Text {
     :ns
   }
 
-  fraction = (time % unit.nanos).zero_pad(unit.nanos.ilog10())
+  fraction = Int(time % unit.nanos).zero_pad(unit.nanos.ilog10())
   number = "{time / unit.nanos}.{fraction}".without_trailing_zeros()
   "{number} {unit.name}"
 }

@@ -19,7 +19,7 @@ data Options {
   skips: List<Text>,  // charts to set aside, as in 3,5
   compare: Bool,  // bound each server by itself, and say which is surely slower
   servers: List<Text>,  // name the server of some charts, as in alpha=1,3, and compare
-  digits: Text?,  // round the percentiles' bounds outward to N significant digits, from 1 to 9
+  digits: Text?,  // round percentiles and gaps outward to N significant digits, from 1 to 9
 }
 
 Options is cli.Cli {

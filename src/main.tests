@@ -978,3 +978,104 @@ test "the longest time can be rounded up" with scenarios {
     ).stdout.ends_with("\nmedian  at least 9000000000 s  at most 10000000000 s\n")
   })
 }
+
+test "--digits rounds each server's table and the gaps" with scenarios {
+  input = """
+    <ann> 0-16.384ms # 10
+    <ann> 16.384-32.768ms ##### 50
+    <bob> 65.536-134.1ms # 10
+    <bob> 134.1-265.5ms #### 40
+    """
+  expected = """
+    Chart 1 (lines 1-2, from ann): 60 requests as printed, in rows from 0 to 32.768 ms
+    Chart 2 (lines 3-4, from bob): 50 requests as printed, in rows from 65.536 ms to 265.5 ms
+
+    Combined: exactly 110 requests from 2 charts
+
+            0 to 16.384 ms  10  |#####
+    16.384 ms to 32.768 ms  50  |#########################
+    32.768 ms to 65.536 ms   0  |
+     65.536 ms to 134.1 ms  10  |#####
+      134.1 ms to 265.5 ms  40  |####################
+    Each # is 2 requests, rounded up.
+
+    median  at least 16 ms  at most 33 ms
+
+    By server:
+    ann (chart 1): 60 requests
+      median  at least 16 ms  at most 33 ms
+    bob (chart 2): 50 requests
+      median  at least 130 ms  at most 270 ms
+
+    median: bob is slower than ann by 100 ms to 250 ms
+
+    """
+  with_tool(() => {
+    expect run_command("--digits 2 --compare -p 50", input: input)
+      == CommandResult { stdout: expected }
+  })
+}
+
+test "a gap is worked out from the full times, and rounded afterward" with scenarios {
+  input = """
+    <ann> 0-50ms # 10
+    <ann> 50-99.6ms ### 30
+    <bob> 100.4-250ms ### 30
+    <bob> 250ms+ # 10
+    """
+  expected = """
+    Chart 1 (lines 1-2, from ann): 40 requests as printed, in rows from 0 to 99.6 ms
+    Chart 2 (lines 3-4, from bob): 40 requests as printed, in rows from 100.4 ms up
+
+    Combined: exactly 80 requests from 2 charts
+
+             0 to 50 ms  10  |##########
+       50 ms to 99.6 ms  30  |##############################
+    99.6 ms to 100.4 ms   0  |
+     100.4 ms to 250 ms  30  |##############################
+         250 ms or more  10  |##########
+    Each # is 1 request, rounded up.
+
+    median   at least 50 ms   at most 100 ms
+    slowest  at least 250 ms  no upper bound
+
+    By server:
+    ann (chart 1): 40 requests
+      median   at least 50 ms  at most 100 ms
+      slowest  at least 50 ms  at most 100 ms
+    bob (chart 2): 40 requests
+      median   at least 100 ms  at most 250 ms
+      slowest  at least 250 ms  no upper bound
+
+    median: bob is slower than ann by 800 us to 200 ms
+    slowest: bob is slower than ann by 150 ms or more
+
+    """
+  with_tool(() => {
+    expect run_command("--digits 2 --compare -p 50,100", input: input)
+      == CommandResult { stdout: expected }
+  })
+}
+
+test "a gap is rounded outward, and its verdict stands though the rounded tables overlap"
+    with scenarios {
+  input = "@usecs:\n[64K, 128K) 5 |@|\n\n@usecs:\n[128K, 256K) 5 |@|\n\n@usecs:\n[1M, 2M) 5 |@|"
+  expected = """
+    ann (chart 1): 5 requests
+      median  at least 65 ms  at most 140 ms
+    cy (chart 2): 5 requests
+      median  at least 130 ms  at most 270 ms
+    bob (chart 3): 5 requests
+      median  at least 1 s  at most 2.1 s
+
+    median: cy is slower than ann by 0 to 200 ms
+    median: bob is slower than ann by 910 ms to 2.1 s
+    median: bob is slower than cy by 780 ms to 2 s
+
+    """
+  with_tool(() => {
+    result =
+      run_command("--digits 2 -p 50 --server ann=1 --server cy=2 --server bob=3", input: input)
+    expect result.stdout.cut_text("\nBy server:\n").1 == expected
+  })
+}

@@ -121,7 +121,7 @@ fn write_comparison(findings: [Finding], settings: Settings) -> Text {
 
   claim before rank(ranked, shares) { find_servers returned ranked and shares == settings.shares }
   claim before describe_servers(shown, _) { find_servers returned shown }
-  claim before describe_rankings(rankings, named) {
+  claim before describe_rankings(rankings, named, _) {
     rank returned rankings and find_servers returned named
   }
 
@@ -132,5 +132,6 @@ fn write_comparison(findings: [Finding], settings: Settings) -> Text {
     }
   }
 
-  "{describe_servers(found, settings.digits)}\n{describe_rankings(rank(found, settings.shares), found)}"
+  tables = describe_servers(found, settings.digits)
+  "{tables}\n{describe_rankings(rank(found, settings.shares), found, settings.digits)}"
 }

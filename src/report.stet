@@ -149,7 +149,7 @@ fn describe_server(server: Server, digits: Digits?) -> Text {
   "{show_name(server)} ({noun} {numbers}): {standing}"
 }
 
-pub fn describe_rankings(rankings: List<Ranking>?, servers: [Server]) -> Text {
+pub fn describe_rankings(rankings: List<Ranking>?, servers: [Server], digits: Digits?) -> Text {
   ranked = rankings else return "There aren't two servers to compare.\n"
   var text = ""
   for ranking in ranked {
@@ -158,7 +158,7 @@ pub fn describe_rankings(rankings: List<Ranking>?, servers: [Server]) -> Text {
     for verdict in ranking.verdicts {
       slower = show_name(servers[verdict.slower])
       faster = show_name(servers[verdict.faster])
-      text.add("{label}: {slower} is slower than {faster} by {show_span(verdict.gap)}\n")
+      text.add("{label}: {slower} is slower than {faster} by {show_span(verdict.gap, digits)}\n")
     }
   }
 

@@ -2,6 +2,7 @@
 import scan { Scanner }
 import ./buckets { Nanos, Span }
 import ./numbers { Number, letters, read_number }
+import ./rounding { Digits, round_outward }
 
 pub table Unit | nanos: Int        | spellings: Str {
   ns           | 1                 | "ns nsec nsecs nanos nanosecond nanoseconds"
@@ -75,7 +76,8 @@ pub fn show_time(time: i128) -> Text {
   "{number} {unit.name}"
 }
 
-pub fn show_span(span: Span) -> Text {
-  high = span.high else return "{show_time(span.low)} or more"
-  "{show_time(span.low)} to {show_time(high)}"
+pub fn show_span(span: Span, digits: Digits? = none) -> Text {
+  shown = round_outward(span.low, span.high, digits)
+  high = shown.high else return "{show_time(shown.low)} or more"
+  "{show_time(shown.low)} to {show_time(high)}"
 }

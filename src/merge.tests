@@ -536,3 +536,63 @@ test "a comparison agrees with each server's own report, and with the real times
   expect usual.text.replace(", with {settings.skipped.size} skipped", "").cut_text("\n\n").1
     == rest.text.cut_text("\n\n").1
 }
+
+// A time of any length, which may end in zeros.
+data Edge { leading: Leading, zeros: Zeros }
+type Leading = Int where 1 <= it <= 9_999_999_999
+type Zeros = Int where 0 <= it <= 8
+type Edges = List<Edge> where 1 <= it.size <= 3
+data Sketch { edges: Edges, count: Repeats, is_open: Bool }
+type Sketches = List<Sketch> where 2 <= it.size <= 3
+
+fn Sketch.text(self) -> Text {
+  var edges = @edges.map(edge => edge.leading * 10.pow(edge.zeros)).sorted()
+  edges.dedup()
+  var text = "Mine\n0-{edges[0]}ns 1\n"
+  for at in 1..edges.size { text.add("{edges[at - 1]}-{edges[at]}ns {@count}\n") }
+  if @is_open { text.add("{edges[edges.size - 1]}ns+ {@count}\n") }
+  text
+}
+
+// Parts a line into its times, in nanoseconds, and its other words.
+fn times_and_words(line: Str) -> (List<Int>, List<Text>) {
+  var times = List<Int>(), words = List<Text>()
+  for word in line.words() {
+    words.push(word)
+    unit = ["ns", "us", "ms", "s"].find(word) else continue
+    (whole, fraction) = words[words.size - 2].cut('.')
+    times.push(number(whole + (fraction else "").pad_end(3 * unit, '0')))
+    words.truncate(words.size - 2)
+    words.push(if words.last() == "most" or words.last() == "to" { "HIGH" } else { "LOW" })
+  }
+
+  (times, words)
+}
+
+fn check_rounded_line(full: Str, rounded: Str, digits: Int) {
+  (full_times, words) = times_and_words(full)
+  (times, rounded_words) = times_and_words(rounded)
+  expect rounded_words == words
+  for at, end in words.filter(word => word == "LOW" or word == "HIGH") {
+    step = 10.pow(max("{full_times[at]}".size - digits, 0))
+    outward = if end == "LOW" { full_times[at] - times[at] } else { times[at] - full_times[at] }
+    expect 0 <= outward < step and times[at] % step == 0
+  }
+}
+
+test "rounding moves each bound and gap outward by less than a digit, and changes nothing else" (
+  sketches: Sketches,
+  digits: Digits,
+) {
+  pasted = [Message { source: none, text: sketches.map(sketch => sketch.text()).join("\n") }]
+  full = merge(pasted, Settings { compares: true }).text
+  rounded = merge(pasted, Settings { compares: true, digits }).text
+  expect rounded.lines().size == full.lines().size and full.contains("By server:")
+  for at, line in full.lines() {
+    if line.contains("at least") or line.contains("is slower than") {
+      check_rounded_line(line, rounded.lines()[at], digits)
+    } else {
+      expect rounded.lines()[at] == line
+    }
+  }
+}

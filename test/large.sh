@@ -44,3 +44,7 @@ awk 'BEGIN {
 grep -qxF 'Combined: exactly 5,999,700 requests from 19,999 charts, with 1 skipped' out
 [ "$(grep -c 'is slower than' out)" = 950 ]
 grep -qxF 'median: s19 is slower than s0 by 18.9 s to 19.1 s' out
+
+"$PROGRAM" --compare --skip 1 --digits 2 turns > out
+[ "$(grep -c 'is slower than' out)" = 950 ]
+grep -qxF 'median: s19 is slower than s0 by 18 s to 20 s' out

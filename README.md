@@ -52,6 +52,7 @@ needn't add up to the total.
 | `--compare` | Also bounds each server by itself, and says which is surely slower |
 | `--server alpha=1,3` | Names those charts' server, and turns on `--compare`. It may be repeated |
 | `--skip 3,5` | Sets those charts aside, even if `--server` names them. It may be repeated |
+| `--digits 2` | Rounds percentiles and gaps outward to that many significant digits, from 1 to 9 |
 
 It exits with 0 if every chart was combined or skipped, even with disagreements, and with 1 if one
 was left out, none was found in some file or the total is too large. A wrong option or an unreadable
@@ -88,6 +89,20 @@ exit code.
 - A is slower than B when A's lower bound is at or above B's upper bound. The gap runs from A's
   lower bound minus B's upper to A's upper minus B's lower. `can't tell` doesn't mean that they're
   equally fast.
+
+## Rounding
+`--digits N` rounds the times in every percentile table and in the verdicts. **Lower ends go down and
+upper ends go up,** so that they're still bounds. With `--digits 2`:
+
+| In full | Rounded |
+|-|-|
+| `at least 16.384 ms  at most 32.768 ms` | `at least 16 ms  at most 33 ms` |
+| `at least 65.536 ms  at most 131.072 ms` | `at least 65 ms  at most 140 ms` |
+| `by 917.504 ms to 2.031616 s` | `by 910 ms to 2.1 s` |
+
+Who is slower, and the gap, are worked out from the full times. So a server may be called slower
+than another though their rounded bounds overlap. The list of charts, the histogram, counts and the
+percentiles' names aren't rounded.
 
 ## What it reads
 - **Ranges:** `10-20ms`, `500ms to 1s`, `[10, 20)`, `4 -> 7`, `<10ms`, `>= 1s`, `500+`. These cover
@@ -187,6 +202,12 @@ are handed over to be printed. They cover the runs that finish, and don't rule o
   was at that percentile, by an amount within the gap. Here too a range doesn't include its end, so
   a request in `<=50ms` is taken to be faster than one in `50-100ms`.
 
+**Rounding a range of times**
+- The rounded range holds every time that the full one did, and has an upper end just if that had.
+- Each end goes outward to the first time that fits in the digits. One that already fits stays as it
+  is, and so does every end without `--digits`.
+- The verdicts that are handed over to be printed come from the full bounds, whatever the digits.
+
 ## What's only tested
 - Reading the text: finding the charts and their rows, and each row's range, unit, bar and digits,
   and finding a chart's scale, including how far off a rough one may be.
@@ -202,13 +223,14 @@ are handed over to be printed. They cover the runs that finish, and don't rule o
 - Reading `--server` and `--skip`, that charts are only skipped once they've all been read, and that
   a note on a repeat never names a skipped chart.
 - That a comparison is refused for more than 20 servers, and not for fewer.
+- Reading `--digits`, and that it rounds the percentile tables and the gaps and nothing else.
 - Where the new boundaries go, printing the report, and the exit codes.
 
 Two tests draw charts from known times, at exact, rough, inferred and given scales, with all, some
 or none of their counts. They check the printed total, rows and percentiles against those times.
 Another jumbles rows with chat, and checks that each is counted once or reported. One more draws
 charts for three servers, some left out or skipped, and checks the comparison against each server's
-own report and its real times.
+own report and its real times. The last checks a rounded report against the full one, line by line.
 
 ## What's checked at run time
 Arithmetic never wraps, and a total that's too large is refused. A million rows take up to 20

@@ -164,60 +164,63 @@ are wrong.
   no other next to it, if they're set apart from every chart. A file with nothing else is named.
 
 ## What's proved
-The proofs start from a chart's rows as they were read from the text, and stop at the numbers that
-are handed over to be printed. They cover the runs that finish, and don't rule out a crash.
+The proofs are about the arithmetic. **Reading the text and printing the report are only tested.** A
+chart that's missed or misread can make the bounds and verdicts wrong with no warning, and REVIEWS.md
+has examples. So check the report's list of charts against the message.
+
+The rules below are about the charts that were found. They don't rule out a crash. Where they speak
+of the real requests, they suppose that:
+- Each row's range, count and bar were read correctly, and so was any scale that's stated or given.
+- In a chart with a missing count, every bar is its count at one linear scale, rounded up or down.
+- A range includes its start and not its end, however it's written. So a request in `<=50ms` is taken
+  to be faster than one in `50-100ms`.
 
 **Counting a chart**
-- Of the lines that were found to be one chart, every row is kept with exactly the count that it
-  printed, or else the chart is left out whole. If every row has a count, it's never left out for
-  lack of a scale or for the length of a bar.
-- A bar with no count allows every count that rounds to it, up or down, at any rate within the
-  chart's scale.
-- That scale holds the rate that really drew the bars, whether it's stated, inferred from printed
-  counts or given by `--scale`. This supposes that the bars are linear, that those with counts were
-  drawn correctly, and that a stated or given scale, as it was read, is right.
-- Every row whose bar is judged to disagree with its count is listed, and no other. At an exact
-  scale, that's just when the count doesn't round to the bar. At any scale, a bar that was drawn at
-  a rate within it is never judged to disagree.
+- A chart is counted with all of its rows, or left out whole. A printed count is used as printed.
+- A chart that prints every count is never left out for lack of a scale or for the length of a bar.
+- A bar with no count stands for every count that could have drawn it. That's so whether the scale
+  is stated, worked out from the other rows or given by `--scale`.
+- At an exact scale, a row is listed as disagreeing just when its count doesn't round to its bar. At
+  a rough or worked-out scale, it's only proved that a correctly drawn chart has no row listed.
 
 **Combining charts**
-- The rows of every chart that was read and isn't skipped are combined, once each. Every other chart
-  that was found is counted as left out, unless it's skipped.
-- The step that skips charts sets aside just those that it's given, and leaves every other as it was
-  read.
+- Every chart is combined once, counted as left out, or skipped.
+- Skipping sets aside just the charts with those numbers, and leaves the others as they were read.
 - If every row has a printed count, the total is exactly their sum.
-- Wherever the requests really fell inside their rows' ranges, the real total, each real percentile
-  and the real count of each new row are within their bounds. A range includes its start and not its
-  end. Every percentile that you ask for is there, unless no request is certain.
-- Each percentile's bounds are just those of the fastest and the slowest case that the rows allow.
+- Wherever the requests fell inside their rows, the real total, each real percentile and the real
+  count of each new row are within their bounds. This covers only the charts that were combined.
+- Every percentile that you ask for is there, unless no request is certain.
+- A percentile's lower bound comes from one fastest case, and its upper bound from one slowest case,
+  with no margin added. That no narrower bounds would do is only tested.
 - A straddling bucket is never shared out, and every time that a request may have taken is in one
   of the new rows.
 
 **Comparing servers**
-- Every chart that isn't skipped has a server. A server has just the charts with its name that
-  aren't skipped, once each, and its bounds come from all of their rows and no others.
-- A server isn't compared if one of those charts was left out. Otherwise it is, unless none of its
-  requests is certain.
-- Wherever the requests really fell inside their rows' ranges, a server that's called slower really
-  was at that percentile, by an amount within the gap. Here too a range doesn't include its end, so
-  a request in `<=50ms` is taken to be faster than one in `50-100ms`.
+- Every chart that isn't skipped has a server. A server's bounds come from all such charts with its
+  name, once each, and from no others.
+- A server isn't compared if one of those charts was left out, or if none of its requests is certain.
+  Otherwise it is.
+- Wherever the requests fell inside their rows, a server that's called slower really was at that
+  percentile, by an amount within the gap.
 
 **Rounding a range of times**
-- The rounded range holds every time that the full one did, and has an upper end just if that had.
-- Each end goes outward to the first time that fits in the digits. One that already fits stays as it
-  is, and so does every end without `--digits`.
-- The verdicts that are handed over to be printed come from the full bounds, whatever the digits.
+- The rounded range holds every time that the full one did. It never gains or loses an upper end.
+- Each end moves outward to the nearest time that fits in the digits. One that already fits stays as
+  it is, and so does every end without `--digits`.
+- Verdicts are worked out from the full times, whatever the digits.
 
 ## What's only tested
 - Reading the text: finding the charts and their rows, and each row's range, unit, bar and digits,
   and finding a chart's scale, including how far off a rough one may be.
+- Working out which times each row covers, and that its count stays with those times.
+- That a chart which can be read isn't left out, and that none is lost or doubled when the charts of
+  several files or speakers are gathered.
 - Telling rows and headings from chat, and noticing that a chart is cumulative or logarithmic. These
   are guesses, and the two sections above and NOTES.md say where they stop.
 - The six rules for where the text can't settle it, and their notes. That includes that a blank line
   between rows that meet changes nothing, and that printing counts never moves a scale.
-- That a wrong bar is noticed at a rough or inferred scale.
-- That those fastest and slowest cases can really happen, and that a bar's counts are no wider than
-  an exact scale allows.
+- That a wrong bar is noticed at a rough or worked-out scale.
+- That a bar's counts are no wider than an exact scale allows.
 - Which name a chart gets, the order of servers and verdicts, that every pair of servers which can be
   told apart gets a verdict, and that a gap is no wider than their bounds need.
 - Reading `--server` and `--skip`, that charts are only skipped once they've all been read, and that
@@ -226,7 +229,7 @@ are handed over to be printed. They cover the runs that finish, and don't rule o
 - Reading `--digits`, and that it rounds the percentile tables and the gaps and nothing else.
 - Where the new boundaries go, printing the report, and the exit codes.
 
-Two tests draw charts from known times, at exact, rough, inferred and given scales, with all, some
+Two tests draw charts from known times, at exact, rough, worked-out and given scales, with all, some
 or none of their counts. They check the printed total, rows and percentiles against those times.
 Another jumbles rows with chat, and checks that each is counted once or reported. One more draws
 charts for three servers, some left out or skipped, and checks the comparison against each server's

@@ -1,12 +1,7 @@
 # Notes
 
 ## Open questions
-Each says what the program does for now.
-
-- **Which way does `--digits` round?** Outward: a lower end goes down and an upper end goes up. At
-  two digits, `at least 65.536 ms  at most 131.072 ms` becomes `at least 65 ms  at most 140 ms`. The
-  ticket doesn't say, and its cases would also fit rounding to the nearest. But that gives `66 ms`
-  and `130 ms`, which the real time may be outside, and so breaks rules 1 and 9.
+There are none.
 
 ## Rules that must always hold
 1. The real median, and every other real percentile, is never outside the bounds that I'm shown.
@@ -29,6 +24,7 @@ Each says what the program does for now.
 11. Skipping a chart never changes how another is counted.
 12. With `--digits`, a time that already fits in that many digits is printed just as without it.
 13. Rounding never changes who is called slower.
+14. `--digits` rounds outward: a lower end goes down, and an upper end goes up.
 
 ## Other rules
 - No rounding of bars is assumed. A bar stands for every count that is less than one mark away from

@@ -1079,3 +1079,46 @@ test "a gap is rounded outward, and its verdict stands though the rounded tables
     expect result.stdout.cut_text("\nBy server:\n").1 == expected
   })
 }
+
+test "a name with a space, or after a time with PM, is a speaker's" with scenarios {
+  input = """
+    <ann> mine:
+    0-10ms #### 40
+    <Bob Smith> mine:
+    100-200ms ######## 80
+    [12:01 PM] <cy> mine:
+    30-40ms ### 30
+    """
+  expected = """
+    Chart 1 (line 2, from ann): 40 requests as printed, in rows from 0 to 10 ms
+    Chart 2 (line 4, from Bob Smith): 80 requests as printed, in rows from 100 ms to 200 ms
+    Chart 3 (line 6, from cy): 30 requests as printed, in rows from 30 ms to 40 ms
+
+    Combined: exactly 150 requests from 3 charts
+
+          0 to 10 ms  40  |####################
+      10 ms to 30 ms   0  |
+      30 ms to 40 ms  30  |###############
+     40 ms to 100 ms   0  |
+    100 ms to 200 ms  80  |########################################
+    Each # is 2 requests, rounded up.
+
+    median  at least 100 ms  at most 200 ms
+
+    By server:
+    ann (chart 1): 40 requests
+      median  at least 0  at most 10 ms
+    Bob Smith (chart 2): 80 requests
+      median  at least 100 ms  at most 200 ms
+    cy (chart 3): 30 requests
+      median  at least 30 ms  at most 40 ms
+
+    median: Bob Smith is slower than ann by 90 ms to 200 ms
+    median: Bob Smith is slower than cy by 60 ms to 170 ms
+    median: cy is slower than ann by 20 ms to 40 ms
+
+    """
+  with_tool(() => {
+    expect run_command("--compare -p 50", input: input) == CommandResult { stdout: expected }
+  })
+}

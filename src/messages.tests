@@ -483,3 +483,40 @@ test "other labels, and one le= by itself, are no chart" {
   expect outcomes("{text};{text}") == ""
   expect outcomes("le=10 40;{text};le=20 50") == ""
 }
+
+table Nick  | written: Str {
+  short     | "ann"
+  two_words | "Bob Smith"
+  longer    | "Bob  Smith Jr."
+  numbered  | "ann 2"
+  foreign   | "José María"
+  with_team | "Cy | Ops (away)"
+}
+
+table Stamp | written: Str {
+  missing   | ""
+  full_day  | "[13:01] "
+  afternoon | "[12:01 PM] "
+  morning   | "[2027-01-08 9:05:33 am] "
+  joined    | "[9:05AM]\t"
+  bare      | "1:30 pm "
+  narrow    | "[1:30\u{202f}PM] "
+}
+
+data Turn { nick: Nick, stamp: Stamp, has_rank: Bool, names_rows: Bool }
+type Turns = List<Turn> where it.size <= 6
+
+// The chart's count is its number, so that it can be traced.
+fn Turn.text(self, number: Int) -> Text {
+  prefix = "{@stamp.written}<{if @has_rank { "@" } else { "" }}{@nick.written}> "
+  "{prefix}mine:\n{if @names_rows { prefix } else { "" }}0-10ms {number}\n"
+}
+
+test "each chart is its speaker's, whatever their name and the time before it" (turns: Turns) {
+  log = List.filled_by(turns.size, at => turns[at].text(at + 1)).join("")
+  findings = read_message(log, none, Fallbacks {})
+  expect findings.size == turns.size
+  for at, finding in findings {
+    expect finding.speaker == turns[at].nick.written and describe(finding.outcome) == "{at + 1}"
+  }
+}

@@ -25,6 +25,7 @@ There are none.
 12. With `--digits`, a time that already fits in that many digits is printed just as without it.
 13. Rounding never changes who is called slower.
 14. `--digits` rounds outward: a lower end goes down, and an upper end goes up.
+15. A space in my name never changes whose a chart is.
 
 ## Other rules
 - No rounding of bars is assumed. A bar stands for every count that is less than one mark away from

@@ -121,6 +121,12 @@ read, such as `timed out | 2`. A line beside a chart that could as well be chat,
 ## Where the text can't settle it
 Each of these goes by one simple rule. Past its limit, the bounds can be wrong with no warning.
 
+- **A speaker's name.** It's the words between `<` and `>` at the start of a line, spaces included.
+  A time may come first, with or without `AM`, `PM`, `am` or `pm`. A line with no name goes with the
+  line above it, until there's a blank one. *Limit:* a name isn't noticed after anything else, such as
+  `[Mon 12:01]`, or if it begins with a digit or `=`, or is written like `<a href="x">`, `<br />` or
+  an arrow. Nor is it on a line such as `<bob>` or `<bob> 2` that follows a row with no name. The
+  chart then goes to the speaker before. Any other tag, such as `<pre>`, is taken for a speaker.
 - **A chart in pieces.** Blank lines don't end a chart between rows of one speaker that meet, as
   `20-30` meets `10-20` or `10-19`. If words come between them, they're two charts, and the lower
   gets the note `This may be the rest of chart 1.` A faster row only goes on from a slower one if
@@ -217,7 +223,7 @@ of the real requests, they suppose that:
   several files or speakers are gathered.
 - Telling rows and headings from chat, and noticing that a chart is cumulative or logarithmic. These
   are guesses, and the two sections above and NOTES.md say where they stop.
-- The six rules for where the text can't settle it, and their notes. That includes that a blank line
+- The rules for where the text can't settle it, and their notes. That includes that a blank line
   between rows that meet changes nothing, and that printing counts never moves a scale.
 - That a wrong bar is noticed at a rough or worked-out scale.
 - That a bar's counts are no wider than an exact scale allows.

@@ -263,6 +263,7 @@ test "a last row that's laid out like the others is reported, whatever its label
     "dropped",
     "<timeout>",
     "<none>",
+    "<no reply>",
     "[lost]",
     "n/a",
     "max+",

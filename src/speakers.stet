@@ -1,6 +1,6 @@
 // Splits a chat log by who is speaking, so that one person's remark doesn't cut another's chart in
 // two. Its lines begin as in "[12:01] <ann> ".
-import ./lines { read_line, tally_in }
+import ./lines { has_digit, read_line, tally_in }
 import ./numbers { digits }
 import ./quotes { leads_to }
 
@@ -60,16 +60,36 @@ fn split_speaker(line: Str) -> Said {
   (written, some(text)) = rest.cut('>') else return unnamed
 
   // A channel operator's name has a sign in front. In "<10ms ->" there's no name at all.
-  name = written.trim_start_chars(rank_signs)
+  name = written.trim_start_chars(rank_signs).trim_end()
   first = name.get(0) else return unnamed
-  if digits.has(first) or first == '=' or name.has(' ') { return unnamed }
+  if digits.has(first) or first == '=' or is_markup(name) { return unnamed }
   Said { speaker: name, text }
 }
 
 const rank_signs = ascii_set(" ~&@%+")
 
+const markup_endings: List<Str> = [" -", " =", "--", "==", " /"]
+
+// These words end at the ">" of an arrow or a tag, as in "<.5ms ## -> 20" and `<a href="x">`.
+fn is_markup(words: Str) -> Bool {
+  words.has(' ') and (words.contains(`="`) or markup_endings.any(ending => words.ends_with(ending)))
+}
+
 fn without_timestamp(line: Str) -> Str {
-  line.trim_prefix("[").trim_start_chars(stamp_characters).trim_prefix("]").trim_start_chars(blanks)
+  var rest = line.trim_prefix("[").trim_start_chars(stamp_characters)
+  if has_digit(line[..line.size - rest.size]) {
+    rest = without_half_day(rest).trim_start_chars(stamp_characters)
+  }
+
+  rest.trim_prefix("]").trim_start_chars(blanks)
+}
+
+const half_days: List<Str> = ["AM", "PM", "am", "pm"]
+
+// Many clients put a space that doesn't break before "PM".
+fn without_half_day(text: Str) -> Str {
+  rest = text.trim_prefix("\u{a0}").trim_prefix("\u{202f}")
+  if half_days.any(half => rest.starts_with(half)) { rest[2..] } else { text }
 }
 
 const blanks = ascii_set(" \t")

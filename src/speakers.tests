@@ -10,6 +10,12 @@ test split {
   "<10ms ### -> 5"            => "nobody:<10ms ### -> 5"
   "<=10ms>"                   => "nobody:<=10ms>"
   "[0, 10) ###"               => "nobody:[0, 10) ###"
+  "[1:30 pm] <Bo Li > hi"     => "Bo Li: hi"
+  "PM <ann> about it"         => "nobody:PM <ann> about it"
+  "<.5ms ## -> 20"            => "nobody:<.5ms ## -> 20"
+  "<fast |====> 20"           => "nobody:<fast |====> 20"
+  `<pre class="log">`         => `nobody:<pre class="log">`
+  "<br />"                    => "nobody:<br />"
   "<>"                        => "nobody:<>"
 }
 

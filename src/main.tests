@@ -1122,3 +1122,65 @@ test "a name with a space, or after a time with PM, is a speaker's" with scenari
     expect run_command("--compare -p 50", input: input) == CommandResult { stdout: expected }
   })
 }
+
+test "a blank line after a speaker's colon doesn't cut their chart off" with scenarios {
+  input = """
+    <ann> mine:
+
+    each # = 10
+    0-10ms ####
+    10-20ms ##
+    <bob> mine, each # = 100:
+
+    50-100ms ###
+    100-200ms #
+    """
+  expected = """
+    Chart 1 (lines 4-5, from ann): 42 to 78 requests by the scale on line 3, in rows from 0 to 20 ms
+    Chart 2 (lines 8-9, from bob): 202 to 598 requests by the scale on line 6, in rows from 50 ms to 200 ms
+
+    Combined: 244 to 676 requests from 2 charts
+
+          0 to 10 ms    31 to 49  |####?
+      10 ms to 20 ms    11 to 29  |##?
+      20 ms to 50 ms           0  |
+     50 ms to 100 ms  201 to 399  |#####################???????????????????
+    100 ms to 200 ms    1 to 199  |#???????????????????
+    Each # is 10 requests, rounded up. A ? is the same, for requests that may be in that row.
+
+    median   at least 50 ms   at most 100 ms
+    slowest  at least 100 ms  at most 200 ms
+
+    """
+  with_tool(() => {
+    expect run_command("-p 50,100", input: input) == CommandResult { stdout: expected }
+  })
+}
+
+test "rows that don't meet aren't joined across somebody's message" with scenarios {
+  input = """
+    0-10ms ### 30
+
+    <bob> hi
+
+    50-100ms # 10
+    """
+  expected = """
+    Chart 1 (line 1): 30 requests as printed, in rows from 0 to 10 ms
+    Chart 2 (line 5): 10 requests as printed, in rows from 50 ms to 100 ms
+
+    Combined: exactly 40 requests from 2 charts
+
+         0 to 10 ms  30  |##############################
+     10 ms to 50 ms   0  |
+    50 ms to 100 ms  10  |##########
+    Each # is 1 request, rounded up.
+
+    median   at least 0      at most 10 ms
+    slowest  at least 50 ms  at most 100 ms
+
+    """
+  with_tool(() => {
+    expect run_command("-p 50,100", input: input) == CommandResult { stdout: expected }
+  })
+}

@@ -521,3 +521,55 @@ test "each chart is its speaker's, whatever their name and the time before it" (
     expect finding.speaker == turns[at].nick.written and describe(finding.outcome) == "{at + 1}"
   }
 }
+
+type Blanks = Int where 0 <= it <= 2
+type Telling = on_first_line | on_own_lines
+data Post { nick: Nick, telling: Telling, is_slow: Bool, blanks: [Blanks; 3] }
+type Posts = List<Post> where it.size <= 4
+
+// The unit and the scale are only in the words above the chart.
+fn Post.text(self, blank: Str) -> Text {
+  (unit, scale, rows) = if @is_slow {
+    ("s", 100, "50-100 ###\n100-200 #")
+  } else {
+    ("us", 10, "0-10 ####\n10-20 ##")
+  }
+
+  words: List<Text> = match @telling {
+    :on_first_line => ["mine ({unit}), each # = {scale}:"]
+    :on_own_lines => ["mine: ", "Latency ({unit})", "each # = {scale}"]
+  }
+
+  spaced = List.filled_by(words.size, at => "{words[at]}\n{blank.repeat(@blanks[at])}")
+  "<{@nick.written}> {spaced.join("")}{rows}\n"
+}
+
+// What each chart comes to, without any line numbers.
+fn readings(message: Str) -> List<(Text?, List<Bucket>?, Int)> {
+  read_message(message, none, Fallbacks { unit: :ms }).map(finding => {
+    (
+      finding.speaker,
+      finding.chart().map(chart => chart.buckets()),
+      Int(finding.doubtful_lines.size),
+    )
+  })
+}
+
+test "blank lines between a speaker's colon and their chart change nothing" (posts: Posts) {
+  alone = posts.flat_map(post => readings(post.text("")))
+  expect alone.size == posts.size and alone.all(reading => reading.1 is not none)
+  for blank in ["", "\n", " \t\n"] {
+    expect readings(posts.map(post => post.text(blank)).join("")) == alone
+  }
+}
+
+test "rows with no speaker are only joined across a message if they meet" {
+  before = each("", ";", ";;", "-----;", ";-----;")
+  message =
+    each("<bob> hi;", "<bob> hi;there;", "<bob> hi;<Cy Young> hello;", "<bob> hi;;<bob> ok;")
+  after = each(";", ";;", ";-----;")
+  (above, below) = each(("", ""), ("0-5ms 0;", ";100-200ms 0"))
+  between = "{before}{message}{after}"
+  expect outcomes("{above}5-10ms ### 30;{between}50-100ms # 10{below}") == "30, 10"
+  expect outcomes("{above}5-10ms ### 30;{between}10-100ms # 10{below}") == "40"
+}

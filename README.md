@@ -127,13 +127,18 @@ Each of these goes by one simple rule. Past its limit, the bounds can be wrong w
   `[Mon 12:01]`, or if it begins with a digit or `=`, or is written like `<a href="x">`, `<br />` or
   an arrow. Nor is it on a line such as `<bob>` or `<bob> 2` that follows a row with no name. The
   chart then goes to the speaker before. Any other tag, such as `<pre>`, is taken for a speaker.
+- **A blank line after a speaker's words.** If a line with a speaker's name ends with a colon, blank
+  lines change nothing until their chart begins or another line has a name. The chart keeps its
+  speaker, unit and scale. *Limit:* the next chart is theirs, even if somebody else pasted it with no
+  name. Without the colon, or past a line that looks like a row, a blank line cuts the chart off from
+  the speaker and their words, with no note of their unit or scale.
 - **A chart in pieces.** Blank lines don't end a chart between rows of one speaker that meet, as
   `20-30` meets `10-20` or `10-19`. If words come between them, they're two charts, and the lower
   gets the note `This may be the rest of chart 1.` A faster row only goes on from a slower one if
-  neither piece has its times going up. *Limit:* rows that don't meet, because an empty row was
-  omitted or they're written `<10`, `<50`, are two charts unless every row is double-spaced. There's
-  no note, and the lower has no heading. Two charts that happen to meet are one, and for this a
-  range with no unit may be in any.
+  neither piece has its times going up. Rows with no speaker are only joined across somebody's message
+  if they meet. *Limit:* rows that don't meet, because an empty row was omitted or they're written
+  `<10`, `<50`, are two charts unless every row is double-spaced. There's no note, and the lower has
+  no heading. Two charts that happen to meet are one, and for this a range with no unit may be in any.
 - **A title further up.** A line such as `Cumulative` only leaves out the chart that it heads. If
   another paragraph comes between them, the chart is counted and the line is pointed out. *Limit:*
   the search stops at the chart before, so one title over several charts only reaches the first.

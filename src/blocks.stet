@@ -57,6 +57,7 @@ fn find_runs(lines: [Line]) -> List<Block> {
     // A list of buckets is a chart by itself, even where it touches another.
     if edit runs.last() is some(run)
         and run.end == at
+        and not line.follows_message
         and (line.kind is :bucket_entry) == (lines[at - 1].kind is :bucket_entry) {
       if line.kind is not :label or not lines[at - 1].has_count() { run.end = at + 1 }
     } else if line.kind is not :stray | :label {
@@ -84,23 +85,29 @@ fn is_blank_between(lines: [Line], above: Block, below: Block) -> Bool {
   lines[above.end..below.start].all(line => line.kind is :blank)
 }
 
+fn has_message_between(lines: [Line], above: Block, below: Block) -> Bool {
+  lines[above.end..=below.start].any(line => line.follows_message)
+}
+
 // Some mail programs put a blank line after every line.
 fn are_spaced_rows(lines: [Line], above: Block, below: Block) -> Bool {
   both = lines[above.start..below.end]
   below.start == above.end + 1
     and lines[above.end].kind is :blank
+    and not has_message_between(lines, above, below)
     and not (both.size - 1).any_below(
       at => both[at].kind is not :blank and both[at + 1].kind is not :blank
     )
 }
 
-// A ruled line is inside a chart if the times go on past it. With a blank line too, they must meet.
+// A ruled line is inside a chart if the times go on past it. With a blank line or a message too,
+// they must meet.
 fn are_ruled_rows(lines: [Line], above: Block, below: Block) -> Bool {
   :row(last) = lines[above.end - 1].kind else return false
   :row(next) = lines[below.start].kind else return false
   end = last.range.high else return false
   gap = lines[above.end..below.start]
-  if gap.all(line => line.kind is :ruled) {
+  if gap.all(line => line.kind is :ruled) and not has_message_between(lines, above, below) {
     return not starts_before(next.range, end, last.range.unit())
   }
 

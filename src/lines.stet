@@ -20,12 +20,23 @@ pub type Kind =
   | legend(Scale)
   | prose
 
-// `text` has been simplified.
-pub data Line { number: Int, text: Text, kind: Kind }
+pub data Line {
+  number: Int,
+  text: Text,  // simplified
+  kind: Kind,
+  follows_message: Bool = false,  // It has no speaker, and somebody has just spoken.
+}
 
 pub fn read_line(number: Int, written: Str) -> Line {
   text = simplify(written)
   Line { number, text, kind: if written.is_blank() { :blank } else { classify(text) } }
+}
+
+// `lines` are those with no speaker, so any that are missing from them are somebody's.
+pub fn mark_messages_between(edit lines: [Line]) {
+  for at in 1..lines.size {
+    lines[at].follows_message = lines[at].number > lines[at - 1].number + 1
+  }
 }
 
 // One line that's somewhat like a row may be chat or a heading, but two together are a chart.
@@ -40,9 +51,20 @@ pub fn mark_row_pairs(edit lines: [Line]) {
 
 fn mark_pairs(edit lines: [Line], kind: Kind, is_suspect: fn(Line) -> Bool) {
   suspects = lines.map(line => is_suspect(line))
-  for at, edit line in lines {
-    has_partner = suspects.get(at - 1) == true or suspects.get(at + 1) == true
-    if suspects[at] and has_partner { line.kind = kind }
+  for at in 1..lines.size {
+    if suspects[at - 1] and suspects[at] and not lines[at].follows_message {
+      lines[at - 1].kind = kind
+      lines[at].kind = kind
+    }
+  }
+}
+
+// Whether it's like a row, or would be taken for one beside another such line.
+pub fn Line.may_be_in_chart(self) -> Bool {
+  match @kind {
+    :row(_) | :broken_row | :bucket_entry | :stray | :label => true
+    :prose => @may_be_row() or is_bucket_entry(@text)
+    :blank | :ruled | :legend(_) => false
   }
 }
 

@@ -3,7 +3,7 @@ import ./blocks { Block, continued_block, find_blocks }
 import ./caveats { find_caveat }
 import ./charts { Chart, Draft, Fallbacks, Legend, NumberedRow, read_chart }
 import ./headings { footer_of, heading_of, heading_unit }
-import ./lines { Line, lacks_counts, mark_row_pairs, read_line }
+import ./lines { Line, lacks_counts, mark_messages_between, mark_row_pairs, read_line }
 import ./neighbors { doubtful_neighbors, doubtful_scales, doubtful_units, rival_headings }
 import ./ownership { assign_legends }
 import ./problems { Problem }
@@ -67,6 +67,7 @@ fn Finding.point_out(edit self, titles: [Line]) {
 
 fn read_thread(thread: Thread, source: Str?, fallbacks: Fallbacks) -> Reading {
   var lines = unquote(thread.lines).map(line => read_line(line.number, line.text))
+  if thread.speaker is none { mark_messages_between(edit lines) }
   mark_row_pairs(edit lines)
   found = find_blocks(lines)
   legends = assign_legends(lines, found)

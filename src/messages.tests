@@ -35,7 +35,7 @@ test outcomes {
   "<a> 0-1ms 4;<a> 1-2ms 2;;<b> 2-3ms 1"        => "6, 1"
   "<a> 0-1ms 4;1-2ms 2;;2-3ms 1;;0-5ms 3"       => "7, 3"
   "<a> 0-1ms 4;1-2ms 2;;0-1ms 1"                => "6, 1"
-  "0-7ms 3;;<a> 0-1s 1;;;<a> 1-2s 1;;20-27ms 4" => "7, 2"
+  "0-7ms 3;;<a> 0-1s 1;;;<a> 1-2s 1;;20-27ms 4" => "3, 2, 4"
   "<1ms ## 4;<2ms ### 6"                        => "overlap on 2"
 }
 
@@ -544,22 +544,21 @@ fn Post.text(self, blank: Str) -> Text {
   "<{@nick.written}> {spaced.join("")}{rows}\n"
 }
 
-// What each chart comes to, without any line numbers.
-fn readings(message: Str) -> List<(Text?, List<Bucket>?, Int)> {
-  read_message(message, none, Fallbacks { unit: :ms }).map(finding => {
-    (
-      finding.speaker,
-      finding.chart().map(chart => chart.buckets()),
-      Int(finding.doubtful_lines.size),
-    )
-  })
+fn read_posts(posts: [Post], blank: Str) -> List<Finding> {
+  read_message(posts.map(post => post.text(blank)).join(""), none, Fallbacks { unit: :ms })
 }
 
 test "blank lines between a speaker's colon and their chart change nothing" (posts: Posts) {
-  alone = posts.flat_map(post => readings(post.text("")))
-  expect alone.size == posts.size and alone.all(reading => reading.1 is not none)
+  unspaced = read_posts(posts, "")
   for blank in ["", "\n", " \t\n"] {
-    expect readings(posts.map(post => post.text(blank)).join("")) == alone
+    findings = read_posts(posts, blank)
+    expect findings.size == posts.size
+    for at, finding in findings {
+      alone = read_posts([posts[at]], "")[0].chart() else panic("a post can be read")
+      expect finding.speaker == posts[at].nick.written
+      expect finding.chart()?.buckets() == alone.buckets()
+      expect finding.doubtful_lines.size == unspaced[at].doubtful_lines.size
+    }
   }
 }
 
@@ -573,3 +572,20 @@ test "rows with no speaker are only joined across a message if they meet" {
   expect outcomes("{above}5-10ms ### 30;{between}50-100ms # 10{below}") == "30, 10"
   expect outcomes("{above}5-10ms ### 30;{between}10-100ms # 10{below}") == "40"
 }
+
+fn speakers(message: Str) -> List<Text> {
+  findings = read_message(message.replace(";", "\n"), none, Fallbacks {})
+  findings.map(finding => finding.speaker else "nobody")
+}
+
+test speakers {
+  "<a> **mine:**;<a>;;0-5ms 3"        => ["a"]
+  "<a> mine:;;0-5ms 3;;0-9ms 1"       => ["a", "nobody"]
+  "<a> mine:;;le=1 3;le=2 4;;0-9ms 1" => ["a", "nobody"]
+  "<a> mine:;;<b> hi;;0-5ms 3"        => ["nobody"]
+  "<a> mine:;<a> never mind;;0-5ms 3" => ["nobody"]
+  "<a> mine;;0-5ms 3"                 => ["nobody"]
+}
+
+expect outcomes("0-10ms 30;<bob> hi;;timed out | 2") == "30, unreadable_row on 4"
+expect doubts("0-10ms ###;<bob> hi;;50-100ms") == [4]

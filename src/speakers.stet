@@ -3,6 +3,7 @@
 import ./lines { has_digit, read_line, tally_in }
 import ./numbers { digits }
 import ./quotes { leads_to }
+import ./symbols { simplify }
 
 pub data Pasted { number: Int, text: Str }
 pub data Thread { speaker: Str?, lines: List<Pasted> }
@@ -10,15 +11,24 @@ pub data Thread { speaker: Str?, lines: List<Pasted> }
 data Said { speaker: Str?, text: Str }
 
 // A line with no name may be the rest of one that was wrapped, so it goes with the line above it,
-// until there's a blank one. Blank lines between rows that meet don't count.
+// until there's a blank one. Blank lines between rows that meet don't count, and those between a
+// speaker's colon and their chart are dropped.
 pub fn split_threads(message: Str) -> List<Thread> {
   var threads = List<Thread>(), positions = Map<Text, Size>(), current: Str? = none
-  var previous = Said { speaker: none, text: "" }, earlier: Str = ""
+  var previous = Said { speaker: none, text: "" }, earlier: Str = "", awaits_chart = false
   lines = message.lines()
   for at, line in lines {
     var said = split_speaker(line)
     if is_row_label(said, previous) { said = Said { speaker: none, text: line } }
-    if said.speaker is not none { current = said.speaker }
+    if awaits_chart and said.text.is_blank() and (said.speaker else current) == current { continue }
+
+    if said.speaker is not none {
+      current = said.speaker
+      awaits_chart = simplify(said.text).trim_end().ends_with(":")
+    } else if awaits_chart {
+      awaits_chart = not read_line(0, line).may_be_in_chart()
+    }
+
     if not line.is_blank() {
       earlier = previous.text
       previous = said

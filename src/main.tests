@@ -1184,3 +1184,38 @@ test "rows that don't meet aren't joined across somebody's message" with scenari
     expect run_command("-p 50,100", input: input) == CommandResult { stdout: expected }
   })
 }
+
+test "a chart whose rows can't be read is left out, and doesn't vanish" with scenarios {
+  input = """
+    0-10ms ### 30
+
+    beta, latency (ms)
+    100 |======== 40
+    200 |==== 20
+    900 |== 10
+
+    gamma
+    40 requests in 100-200ms
+    20 requests in 200-900ms
+    """
+  expected = """
+    Chart 1 (line 1): 30 requests as printed, in rows from 0 to 10 ms
+    Chart 2 (lines 4-6): LEFT OUT
+      line 4: this looks like a row, but it can't be read
+    Chart 3 (lines 9-10): LEFT OUT
+      line 9: this looks like a row, but it can't be read
+
+    Combined: exactly 30 requests from only 1 of 3 charts
+
+    0 to 10 ms  30  |##############################
+    Each # is 1 request, rounded up.
+
+    median   at least 0  at most 10 ms
+    slowest  at least 0  at most 10 ms
+
+    """
+  with_tool(() => {
+    expect run_command("-p 50,100", input: input)
+      == CommandResult { exit_code: 1, stdout: expected, stderr: "histmerge: left out 2 charts\n" }
+  })
+}

@@ -589,3 +589,73 @@ test speakers {
 
 expect outcomes("0-10ms 30;<bob> hi;;timed out | 2") == "30, unreadable_row on 4"
 expect doubts("0-10ms ###;<bob> hi;;50-100ms") == [4]
+
+// The last line of each chart that's left out as unreadable from the first of `rows`, which are
+// pasted between two charts that can be read.
+fn unreadable_extents(rows: [Text]) -> List<Int> {
+  findings = read_message("0-5ms 3\n\nbeta\n{rows.join("\n")}\n\nmine\n0-5ms 4", none, Fallbacks {})
+  expect findings.filter_map(finding => finding.chart()).size == 2
+  findings
+    .filter(finding => finding.outcome == :left_out(Problem { line: 4, reason: :unreadable_row }))
+    .map(finding => finding.last_line)
+}
+
+test "lines with a number and then a bar are a chart, whatever the mark" {
+  layout = each(
+    "N |B 40",
+    "N |B",
+    "N: B (40)",
+    "N  40  B",
+    "N [40] |B|",
+    "| N | B | 25% |",
+    "bucket N |B 40 ok",
+    "* N |B 40",
+  )
+
+  for mark in "=+-.:|/!?_~^%$&><xXoO#*▒░·●━🟩".chars {
+    rows = [("0.5", 8), ("200", 4), ("1,000", 5)].map(
+      ((number, marks)) => layout.replace("N", number).replace("B", "{mark}".repeat(marks))
+    )
+    expect unreadable_extents(rows) == [6]
+  }
+}
+
+test "a bar of one mark is a bar too" {
+  layout = each("N |B 40", "N: B 40", "N  40  B", "bucket N |B 40 ok")
+  for mark in "=+-~ox#▒🟩".chars {
+    rows = [("100", 4), ("200", 1)].map(
+      ((number, marks)) => layout.replace("N", number).replace("B", "{mark}".repeat(marks))
+    )
+    expect unreadable_extents(rows) == [5]
+  }
+}
+
+table Wording | pattern: Str {
+  count_first | "C requests in R"
+  labeled     | "fast (R): C ok"
+  joined      | "tier R:C ok"
+  word_first  | "alpha R C"
+  sentence    | "We answered C of them within R, I think."
+  table_row   | "| C | cached | R | fine |"
+}
+
+table Stretch | written: Str {
+  dashed      | "100-200ms"
+  worded      | "0.5 s to 1 s"
+  bracketed   | "[10, 20) ms"
+  half_open   | "(10ms, 20ms]"
+  below       | "<10µs"
+  above       | "500ms+"
+}
+
+type Sentences = List<(Wording, Stretch, u16)> where 2 <= it.size <= 4
+
+test "lines with a range and a whole number are a chart, however they're worded" (
+  sentences: Sentences,
+) {
+  rows = sentences.map(((wording, range, count)) => {
+    wording.pattern.replace("C", Int(count).with_commas()).replace("R", range.written)
+  })
+
+  expect unreadable_extents(rows) == [3 + rows.size]
+}

@@ -85,8 +85,11 @@ There are none.
 - The report points out the nearest line below a chart if it has a count or a range and was taken
   for chat, or if it looks like a row but is set apart by a blank line. It does the same above a
   chart whose first row doesn't start at zero.
-- Two lines together that can't be read as rows are reported as a chart left out if each ends with a
-  range and a count, or has a bar before a number.
+- Two lines together that can't be read as rows are also a chart left out if each ends with a range
+  and a count, even with no unit, or has a bar before a number. Lines with no speaker aren't together
+  if somebody's message parts them.
+- In such lines, `web2`, `v1.2`, `2nd`, `5%` and `12:01` aren't whole numbers, and the signs around
+  `== Week 2 ==` aren't a bar.
 - A list of `le=` buckets is a chart by itself, even where it touches another. A line of it needs a
   number after the label's own value, so `le=10` alone isn't one.
 - A label alone, such as `too slow`, is only a row if the row above it has no count. There, a line of

@@ -4,6 +4,7 @@ import ./bars { Scale }
 import ./legends { read_legend, speaks_of_scale }
 import ./lookalikes { ends_like_row, likeness }
 import ./numbers { digits }
+import ./outlines { has_number_and_bar, has_range_and_count }
 import ./prometheus { is_bucket_entry }
 import ./ranges { Range, read_range }
 import ./rows { Row, Tally, read_leading_marks, read_row, read_tally }
@@ -20,16 +21,20 @@ pub type Kind =
   | legend(Scale)
   | prose
 
+fn Kind.is_unread(self) -> Bool { self is :broken_row | :stray | :label | :prose }
+
 pub data Line {
   number: Int,
   text: Text,  // simplified
   kind: Kind,
+  has_number_and_bar: Bool,       // but isn't a row
   follows_message: Bool = false,  // It has no speaker, and somebody has just spoken.
 }
 
 pub fn read_line(number: Int, written: Str) -> Line {
   text = simplify(written)
-  Line { number, text, kind: if written.is_blank() { :blank } else { classify(text) } }
+  kind: Kind = if written.is_blank() { :blank } else { classify(text) }
+  Line { number, text, kind, has_number_and_bar: kind.is_unread() and has_number_and_bar(written) }
 }
 
 // `lines` are those with no speaker, so any that are missing from them are somebody's.
@@ -47,6 +52,12 @@ pub fn mark_row_pairs(edit lines: [Line]) {
     line => line.kind is not :row(_) and is_bucket_entry(line.text),
   )
   mark_pairs(edit lines, :broken_row, line => line.may_be_row())
+  mark_pairs(edit lines, :broken_row, line => line.kind.is_unread() and line.has_number_and_bar)
+  mark_pairs(
+    edit lines,
+    :broken_row,
+    line => line.kind.is_unread() and has_range_and_count(line.text),
+  )
 }
 
 fn mark_pairs(edit lines: [Line], kind: Kind, is_suspect: fn(Line) -> Bool) {
@@ -63,7 +74,9 @@ fn mark_pairs(edit lines: [Line], kind: Kind, is_suspect: fn(Line) -> Bool) {
 pub fn Line.may_be_in_chart(self) -> Bool {
   match @kind {
     :row(_) | :broken_row | :bucket_entry | :stray | :label => true
-    :prose => @may_be_row() or is_bucket_entry(@text)
+    :prose => {
+      @may_be_row() or is_bucket_entry(@text) or @has_number_and_bar or has_range_and_count(@text)
+    }
     :blank | :ruled | :legend(_) => false
   }
 }

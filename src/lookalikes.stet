@@ -135,7 +135,7 @@ fn read_piece(edit scanner: Scanner, is_past_label: Bool) -> Piece? {
   if scanner.peek() is some(next) and unicode.is_letter(next) { none } else { :bar }
 }
 
-fn is_in_word(symbol: Char) -> Bool { unicode.is_letter(symbol) or symbol.is_digit() }
+pub fn is_in_word(symbol: Char) -> Bool { unicode.is_letter(symbol) or symbol.is_digit() }
 
 fn may_be_mark(symbol: Char) -> Bool {
   not is_in_word(symbol) and symbol is not ' ' | '|' | '[' | '('
@@ -153,7 +153,7 @@ fn eat_range(edit scanner: Scanner) -> Bool {
 
 const joiners = ascii_set("-:/.")
 
-fn eat_joined_digits(edit scanner: Scanner) -> Bool {
+pub fn eat_joined_digits(edit scanner: Scanner) -> Bool {
   var ahead = copy scanner
   if ahead.eat_while(joiners).size != 1 or ahead.eat_while(digits).is_empty() { return false }
   scanner = ahead

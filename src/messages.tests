@@ -330,8 +330,11 @@ test "a chart is read or reported, whatever stands in front of its rows" {
   expect outcomes(message) == "4, 40" or is_reported(message, 6)
 }
 
-test "two lines of chat with ranges in them are no chart" {
-  expect outcomes("I see 10-20ms on server 2;and I see 30-40ms on server 3") == ""
+test "two lines of chat with ranges in them are no chart, unless each has a whole number too" {
+  expect outcomes("I see 10-20ms on web2;and I see 30-40ms on web3") == ""
+  expect outcomes("I see 10-20ms on server 2;;and I see 30-40ms on server 3") == ""
+  expect outcomes("I see 10-20ms on server 2;and I see 30-40ms on server 3")
+    == "unreadable_row on 1"
   expect outcomes("# Week 2;## Server 3;0-5ms 3;5-9ms 1") == "4"
 }
 
@@ -579,12 +582,13 @@ fn speakers(message: Str) -> List<Text> {
 }
 
 test speakers {
-  "<a> **mine:**;<a>;;0-5ms 3"        => ["a"]
-  "<a> mine:;;0-5ms 3;;0-9ms 1"       => ["a", "nobody"]
-  "<a> mine:;;le=1 3;le=2 4;;0-9ms 1" => ["a", "nobody"]
-  "<a> mine:;;<b> hi;;0-5ms 3"        => ["nobody"]
-  "<a> mine:;<a> never mind;;0-5ms 3" => ["nobody"]
-  "<a> mine;;0-5ms 3"                 => ["nobody"]
+  "<a> **mine:**;<a>;;0-5ms 3"          => ["a"]
+  "<a> mine:;;0-5ms 3;;0-9ms 1"         => ["a", "nobody"]
+  "<a> mine:;;le=1 3;le=2 4;;0-9ms 1"   => ["a", "nobody"]
+  "<a> mine:;;1 ==== 3;2 == 4;;0-9ms 1" => ["a", "nobody"]
+  "<a> mine:;;<b> hi;;0-5ms 3"          => ["nobody"]
+  "<a> mine:;<a> never mind;;0-5ms 3"   => ["nobody"]
+  "<a> mine;;0-5ms 3"                   => ["nobody"]
 }
 
 expect outcomes("0-10ms 30;<bob> hi;;timed out | 2") == "30, unreadable_row on 4"

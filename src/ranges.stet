@@ -79,7 +79,7 @@ fn read_bare(edit scanner: Scanner) -> Range? {
 fn read_bracketed(edit scanner: Scanner) -> Range? {
   // In "[100,200)" the comma separates the ends, and in "[1,000, 2,000)" only one of them does.
   var ahead = copy scanner
-  inside = ahead.eat_until_one_of(closing_brackets)
+  inside = ahead.eat_until_one_of(brackets)
   allows_commas = inside.contains(", ") or inside.contains("-")
 
   var range = Range { low: none, high: none }
@@ -109,7 +109,7 @@ fn read_bracketed(edit scanner: Scanner) -> Range? {
   range
 }
 
-const closing_brackets = ascii_set(")[]")
+const brackets = ascii_set("()[]")
 
 // bpftrace shortens its edges with powers of 1,024, as in "[512, 1K)".
 fn read_edge(edit scanner: Scanner, allows_commas: Bool) -> Time? {

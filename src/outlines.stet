@@ -1,0 +1,118 @@
+// Recognizes the outline of a row in a line that can't be read, whatever else is on the line. Chat
+// often has such an outline too, so it takes two of these lines together to make a chart.
+import scan { Scanner }
+import unicode
+import ./lookalikes { eat_joined_digits, is_in_word }
+import ./numbers { digits }
+import ./ranges { read_range }
+import ./rows { count_words }
+import ./symbols { simplify }
+import ./times { read_time }
+
+// As in "40 requests in 100-200ms". The line has to be simplified first.
+pub fn has_range_and_count(line: Str) -> Bool {
+  if line.find_in(digits) is none { return false }
+
+  var scanner = scan.new(line), has_range = false, has_count = false
+  while scanner.peek() is some(symbol) {
+    if symbol != ' ' and eat_range_with_unit(edit scanner) {
+      has_range = true
+    } else if symbol.is_digit() {
+      if read_whole_number(edit scanner) { has_count = true }
+    } else if is_in_word(symbol) {
+      _ = eat_word(edit scanner)
+    } else {
+      _ = scanner.next()
+    }
+  }
+
+  has_range and has_count
+}
+
+fn eat_range_with_unit(edit scanner: Scanner) -> Bool {
+  var ahead = copy scanner
+  range = read_range(edit ahead) else return false
+  if range.unit() is none or range.low == range.high { return false }
+  scanner = ahead
+  true
+}
+
+// Reads any number, and returns false if it's one such as "1.5", "5 ms", "5%", "12:01" or "2nd".
+fn read_whole_number(edit scanner: Scanner) -> Bool {
+  time = read_time(edit scanner) else panic("a digit comes next")
+  var is_whole = time.unit is none and time.number.places == 0
+  while eat_joined_digits(edit scanner) { is_whole = false }
+  suffix = eat_word(edit scanner).lower_ascii()
+  is_whole and not scanner.eat("%") and (suffix is "" | "k" or count_words.has(suffix))
+}
+
+// The digits in "web2" and "v1.2" aren't numbers.
+fn eat_word(edit scanner: Scanner) -> Text {
+  word: Text = scanner.eat_chars_while(symbol => is_in_word(symbol))
+  if word.bytes.last() is some('0'..='9') {
+    while eat_joined_digits(edit scanner) {}
+  }
+
+  word
+}
+
+type Run =
+  | no_bar
+  | short_bar  // It may as well be the sign in "server 1 = 40", so it only counts among no words.
+  | bar
+
+// As in "100 |==== 40". It takes the line as it was written, since simplifying blanks some marks.
+pub fn has_number_and_bar(written: Str) -> Bool {
+  if written.find_in(digits) is none { return false }
+
+  line = simplify(written.replace("░", "▒").replace("·", "•").replace("\u{fe0f}", "")).trim()
+  var scanner = scan.new(line), has_number = false, has_short_bar = false, has_word = false
+  while scanner.peek() is some(symbol) {
+    if symbol.is_digit() {
+      _ = read_time(edit scanner)
+      has_number = true
+      continue
+    }
+
+    before = line[..scanner.offset()]
+    is_word = is_in_word(symbol)
+    run = scanner.eat_chars_while(next => if is_word { is_in_word(next) } else { next == symbol })
+
+    // In "== Week 2 ==" the signs only set off a heading.
+    is_frame = run.size > 1 and line.starts_with(run)
+    match if has_number and not is_frame { judge(before, run, scanner.rest) } else { :no_bar } {
+      :bar => return true
+      :short_bar => has_short_bar = true
+      :no_bar => if is_word and not count_words.has(run.lower_ascii()) { has_word = true }
+    }
+  }
+
+  has_short_bar and not has_word
+}
+
+// `run` is a word, or one sign as many times as it's repeated.
+fn judge(before: Str, run: Str, after: Str) -> Run {
+  marks = run.trim_end_chars(digits).char_list()
+  mark = marks[0]
+  if mark == ' ' or marks.any(other => other != mark) { return :no_bar }
+
+  // These are parts of words, as in "5xx", "C++" and "+Inf".
+  previous = before.last_bytes(4).char_list().last() else ' '
+  next = after.first_chars(1).char_list().first() else ' '
+  if unicode.is_letter(previous) or unicode.is_letter(next) { return :no_bar }
+  if unicode.is_letter(mark) and previous.is_digit() { return :no_bar }
+
+  if marks.size >= sure_length(mark) { return :bar }
+  if marks.size == 1 and is_never_a_bar_alone(mark) { return :no_bar }
+  if previous == '|' { return :bar }
+  if previous == ' ' and next == ' ' { :short_bar } else { :no_bar }
+}
+
+// Chat repeats its punctuation, as in "!!!" and "...".
+fn sure_length(mark: Char) -> Int {
+  if ".,:;!?'\"()[]\{}-_/|".chars.has(mark) { 4 } else { 2 }
+}
+
+fn is_never_a_bar_alone(mark: Char) -> Bool {
+  ",:;()[]\{}|".chars.has(mark) or (unicode.is_letter(mark) and mark.lower_ascii() is not 'x' | 'o')
+}

@@ -1219,3 +1219,35 @@ test "a chart whose rows can't be read is left out, and doesn't vanish" with sce
       == CommandResult { exit_code: 1, stdout: expected, stderr: "histmerge: left out 2 charts\n" }
   })
 }
+
+test "a question only cancels a warning in its own sentence" with scenarios {
+  input = """
+    Cumulative counts from last night. Can anyone compare?
+    0-10ms ## 20
+    10-20ms ## 21
+    20-30ms ## 22
+
+    Here is mine. Was yours really cumulative?
+    0-10ms #### 40
+    10-20ms # 10
+    """
+  expected = """
+    Chart 1 (lines 2-4): LEFT OUT
+      line 1: this says that the chart is cumulative
+    Chart 2 (lines 7-8): 50 requests as printed, in rows from 0 to 20 ms
+
+    Combined: exactly 50 requests from only 1 of 2 charts
+
+        0 to 10 ms  40  |########################################
+    10 ms to 20 ms  10  |##########
+    Each # is 1 request, rounded up.
+
+    median   at least 0      at most 10 ms
+    slowest  at least 10 ms  at most 20 ms
+
+    """
+  with_tool(() => {
+    expect run_command("-p 50,100", input: input)
+      == CommandResult { exit_code: 1, stdout: expected, stderr: "histmerge: left out 1 chart\n" }
+  })
+}

@@ -663,3 +663,5 @@ test "lines with a range and a whole number are a chart, however they're worded"
 
   expect unreadable_extents(rows) == [3 + rows.size]
 }
+
+expect outcomes("xenon cumulative;0-10ms 20;10-20ms 21") == "cumulative on 1"

@@ -36,3 +36,9 @@ test unit_in {
 }
 
 expect unit_in("Response time (ms);Test duration (s): 60") == :ms
+
+test "a question only cancels a unit in its own sentence" {
+  (before, after) = (each("", "Hi. ", "Anyone there? "), each("", " Thanks.", " Is that slow?"))
+  expect unit_in("{before}{each("Latency (s).", "Times are in seconds!")}{after}") == :s
+  expect unit_in("{before}Is your latency in seconds?{after}") == none
+}

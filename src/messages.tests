@@ -665,3 +665,34 @@ test "lines with a range and a whole number are a chart, however they're worded"
 }
 
 expect outcomes("xenon cumulative;0-10ms 20;10-20ms 21") == "cumulative on 1"
+
+table Topic | words: Str        | reason: Str {
+  adding    | "cumulative"      | "cumulative"
+  totaling  | "a running total" | "cumulative"
+  bending   | "log scale"       | "log_scale"
+  rounding  | "in thousands"    | "rounded_counts"
+}
+
+table Sentence | pattern: Str               | warns: Bool {
+  statement    | "Mine is W."               | true
+  exclamation  | "oh, it's W!"              | true
+  aside        | "(It was W...)"            | true
+  after_name   | "Xenon W."                 | true
+  after_accent | "On Ménon W."              | true
+  question     | "Is yours W?"              | false
+  long_one     | "was v1.2 on a.org W too?" | false
+  denial       | "Ours isn't W."            | false
+  other_denial | "Not W!"                   | false
+  chat         | "It's from last night."    | false
+  request      | "Can anyone compare?"      | false
+  doubt        | "Maybe not."               | false
+}
+
+type Remarks = List<Sentence> where it.size <= 4
+
+test "a line warns just when one of its sentences does" (topic: Topic, remarks: Remarks) {
+  line = remarks.map(sentence => sentence.pattern.replace("W", topic.words)).join(" ")
+  warns = remarks.any(sentence => sentence.warns)
+  expect outcomes("{line};# = 1;0-10ms ##;10-20ms ###")
+    == if warns { "{topic.reason} on 1" } else { "5" }
+}

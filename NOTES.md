@@ -26,6 +26,7 @@ There are none.
 13. Rounding never changes who is called slower.
 14. `--digits` rounds outward: a lower end goes down, and an upper end goes up.
 15. A space in my name never changes whose a chart is.
+16. A warning still counts when another sentence follows it.
 
 ## Other rules
 - No rounding of bars is assumed. A bar stands for every count that is less than one mark away from
@@ -55,13 +56,13 @@ There are none.
 - The paragraph only gives a unit as a heading would: `(ms)`, `times in seconds`, `usecs : count`.
   `a few seconds` and `back in seconds` are chat. If a chart is read by `--unit` and a line near it
   mentions another unit, the report points that line out. In `duration (s): 60`, the unit is only
-  that number's.
+  that number's. A unit in a question isn't given, but one in another sentence of its line is.
 - If the paragraph gives two units, the nearer is used, and the report points out the other.
 - A paragraph that touches the chart above, and is set apart from the one below, is no heading of
   the lower one, unless it ends with a colon.
 - A chart is left out if the paragraph above it, the lines that touch it below or its scale's line
-  say `cumulative`, `in thousands` or the like. So it is for `log scale`, if a row has no count. A
-  denial or a question doesn't count.
+  have one of the warnings that README.md lists. `log scale` and the like only count if a row has no
+  count.
 - Such words further up are pointed out to the next chart in the file, whoever wrote them, and to
   their own speaker's next chart. Those in the footer or the scale's line of the chart before aren't.
 - Other bars are taken to be linear. With no stated scale, they're checked against the scale that

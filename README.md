@@ -139,6 +139,13 @@ Each of these goes by one simple rule. Past its limit, the bounds can be wrong w
   if they meet. *Limit:* rows that don't meet, because an empty row was omitted or they're written
   `<10`, `<50`, are two charts unless every row is double-spaced. There's no note, and the lower has
   no heading. Two charts that happen to meet are one, and for this a range with no unit may be in any.
+- **A warning.** The warnings are `cumulative`, `running total`, `CDF`, `log scale`, `log-scale`,
+  `logarithmic`, `in thousands`, `in millions`, `(thousands`, `(millions` and `x1000`. One doesn't
+  count if its own sentence is a question, or if `not`, `not a`, `non` or a word ending in `n't` comes
+  just before it. A sentence ends at `.`, `!` or `?`, unless a small letter or a digit is joined on, as
+  in `a.org`. *Limit:* other wordings, such as `Cum.` and `×1000`, are missed. So are the warnings in
+  `Cumulative, can anyone compare?` and `not cumulative then, but cumulative now`, which are each one
+  sentence. `e.g.` ends a sentence, so a question that has it may leave a chart out.
 - **A title further up.** A line such as `Cumulative` only leaves out the chart that it heads. If
   another paragraph comes between them, the chart is counted and the line is pointed out. *Limit:*
   the search stops at the chart before, so one title over several charts only reaches the first.

@@ -1,6 +1,8 @@
 // Finds the words beside a chart which say that its rows aren't plain counts and linear bars.
 import ./lines { Line }
+import ./lookalikes { is_in_word }
 import ./problems { Problem, Reason }
+import ./sentences { split_sentences }
 
 const caveats: List<(Str, Reason)> = [
   ("cumulative", :cumulative),
@@ -16,15 +18,17 @@ const caveats: List<(Str, Reason)> = [
   ("x1000", :rounded_counts),
 ]
 
-const denials: List<Str> = ["non", "not", "not a", "n't"]
+const denials: List<Str> = ["non", "not", "not a"]
 const gaps = ascii_set(" -")
 
 // `around` is the lines that speak of the chart. Its bars don't matter if it prints every count.
 pub fn find_caveat(around: [Line], needs_bars: Bool) -> Problem? {
   for line in around {
-    text = line.text.lower_ascii()
+    statements = split_sentences(line.text)
+      .filter(sentence => not sentence.is_question)
+      .map(sentence => line.text[sentence.start..sentence.end].lower_ascii())
     for (phrase, reason) in caveats {
-      if states(text, phrase) and (needs_bars or reason != :log_scale) {
+      if statements.any(text => states(text, phrase)) and (needs_bars or reason != :log_scale) {
         return Problem { line: line.number, reason }
       }
     }
@@ -33,8 +37,13 @@ pub fn find_caveat(around: [Line], needs_bars: Bool) -> Problem? {
   none
 }
 
-fn states(text: Str, phrase: Str) -> Bool {
-  (before, some(after)) = text.cut_text(phrase) else return false
-  is_denied = denials.any(denial => before.trim_end_chars(gaps).ends_with(denial))
-  not is_denied and not after.trim_end().ends_with("?")
+fn states(statement: Str, phrase: Str) -> Bool {
+  (before, some(_)) = statement.cut_text(phrase) else return false
+  lead = before.trim_end_chars(gaps)
+  not lead.ends_with("n't") and not denials.any(denial => ends_with_word(lead, denial))
+}
+
+fn ends_with_word(text: Str, word: Str) -> Bool {
+  rest = text.strip_suffix(word) else return false
+  not is_in_word(rest.char_list().last() else ' ')
 }

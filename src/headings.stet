@@ -3,6 +3,7 @@ import scan
 import ./lines { Line }
 import ./numbers { letters, read_number }
 import ./rows { count_words }
+import ./sentences { split_sentences }
 import ./times { Unit, unit_named }
 
 // `above` is the lines between the chart and the one before it. The heading starts with their last
@@ -50,6 +51,7 @@ pub fn mentions_other_unit(line: Line, unit: Unit) -> Bool {
 data Mention { unit: Unit, is_heading: Bool }
 
 fn mentions(text: Str) -> List<Mention> {
+  sentences = split_sentences(text)
   var found = List<Mention>(), scanner = scan.new(text)
   loop {
     _ = scanner.eat_until_one_of(letters)
@@ -59,7 +61,8 @@ fn mentions(text: Str) -> List<Mention> {
 
     after = text[scanner.offset()..]
     if unit_named(word) is some(unit) and names_unit(before, word, after) {
-      found.push(Mention { unit, is_heading: is_heading(before, word, after) })
+      is_asked = sentences[sentences.partition_point(each => each.end <= before.size)].is_question
+      found.push(Mention { unit, is_heading: not is_asked and is_heading(before, word, after) })
     }
   }
 }
@@ -100,7 +103,7 @@ const closings = ascii_set(")]|:,.=-#(")
 
 // Tells "times in seconds" and "seconds | count" from "a few seconds" and "it was back in seconds".
 fn is_heading(before: Str, word: Str, after: Str) -> Bool {
-  if after.trim_end().ends_with("?") or is_one_value(after) { return false }
+  if is_one_value(after) { return false }
   if before.ends_with("_") { return true }
 
   has_in = last_word(before) == "in"

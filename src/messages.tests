@@ -666,11 +666,11 @@ test "lines with a range and a whole number are a chart, however they're worded"
 
 expect outcomes("xenon cumulative;0-10ms 20;10-20ms 21") == "cumulative on 1"
 
-table Topic | words: Str        | reason: Str {
-  adding    | "cumulative"      | "cumulative"
-  totaling  | "a running total" | "cumulative"
-  bending   | "log scale"       | "log_scale"
-  rounding  | "in thousands"    | "rounded_counts"
+table Topic | words: Str      | reason: Str {
+  adding    | "cumulative"    | "cumulative"
+  totaling  | "running total" | "cumulative"
+  bending   | "log scale"     | "log_scale"
+  rounding  | "in thousands"  | "rounded_counts"
 }
 
 table Sentence | pattern: Str               | warns: Bool {
@@ -695,4 +695,9 @@ test "a line warns just when one of its sentences does" (topic: Topic, remarks: 
   warns = remarks.any(sentence => sentence.warns)
   expect outcomes("{line};# = 1;0-10ms ##;10-20ms ###")
     == if warns { "{topic.reason} on 1" } else { "5" }
+}
+
+test "a sentence may end with no space after it, or with a question in brackets" {
+  line = each("Cumulative.Anyone?", "Cumulative (ok?)", "Cumulative (ok?) Anyone?", "**CDF.** Ok?")
+  expect outcomes("{line};0-10ms 20;10-20ms 21") == "cumulative on 1"
 }

@@ -1251,3 +1251,41 @@ test "a question only cancels a warning in its own sentence" with scenarios {
       == CommandResult { exit_code: 1, stdout: expected, stderr: "histmerge: left out 1 chart\n" }
   })
 }
+
+test "--unit doesn't override a unit in brackets, and a plural is pointed out" with scenarios {
+  input = """
+    Latency(us)
+    0-500 40
+    500-1000 10
+
+    Time (Sec)
+    0-1 3
+    1-2 2
+
+    Latency(s)
+    0-1 20
+    1-2 5
+    """
+  expected = """
+    Chart 1 (lines 2-3): 50 requests as printed, in rows from 0 to 1 ms
+    Chart 2 (lines 6-7): 5 requests as printed, in rows from 0 to 2 s
+    Chart 3 (lines 10-11): 25 requests as printed, in rows from 0 to 2 ms
+      line 9 was taken for chat, but may belong to this chart.
+
+    Combined: exactly 80 requests from 3 charts
+
+       0 to 500 us  40 to 63  |####################????????????
+    500 us to 1 ms  10 to 33  |#####????????????
+      1 ms to 2 ms    5 to 8  |###?
+       2 ms to 1 s    0 to 3  |??
+        1 s to 2 s         2  |#
+    Each # is 2 requests, rounded up. A ? is the same, for requests that may be in that row.
+
+    median   at least 0    at most 500 us
+    slowest  at least 1 s  at most 2 s
+
+    """
+  with_tool(() => {
+    expect run_command("--unit ms -p 50,100", input: input) == CommandResult { stdout: expected }
+  })
+}

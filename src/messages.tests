@@ -1,5 +1,6 @@
 import ./bars { Rate, Scale }
 import ./buckets { Bucket, total }
+import ./times { Unit }
 
 // Returns each chart's total, or its problem. Semicolons end the lines.
 fn outcomes(message: Str) -> Text {
@@ -700,4 +701,48 @@ test "a line warns just when one of its sentences does" (topic: Topic, remarks: 
 test "a sentence may end with no space after it, or with a question in brackets" {
   line = each("Cumulative.Anyone?", "Cumulative (ok?)", "Cumulative (ok?) Anyone?", "**CDF.** Ok?")
   expect outcomes("{line};0-10ms 20;10-20ms 21") == "cumulative on 1"
+}
+
+// Returns where a chart that ends at 2 is taken to end, and the lines that are pointed out.
+fn read_under(heading: Str, assumed: Unit) -> (Int?, List<Int>) {
+  findings = read_message("{heading}\n0-1 30\n1-2 10", none, Fallbacks { unit: assumed })
+  (findings[0].chart()?.buckets().last()?.span.high, findings[0].doubtful_lines)
+}
+
+fn writings(unit: Unit) -> List<Text> {
+  unit.spellings.words().list().flat_map(word => {
+    cased: List<Text> = [word, word.upper_ascii(), word[..1].upper_ascii() + word[1..]]
+    cased
+  })
+}
+
+test "a unit in brackets outranks --unit, however it's spaced, spelled and capitalized" {
+  unit = each(Unit.all)
+  layout = each("Latency (U)", "Latency(U)", "Alpha[U]:", "(U)", "p99 ( U ) | count", "|(U)|n|")
+  for word in writings(unit) {
+    heading = layout.replace("U", word)
+    if heading.lower_ascii() == "latency(s)" { continue }
+    expect read_under(heading, if unit == :ms { :s } else { :ms }) == (2 * unit.nanos, [])
+  }
+}
+
+test "--unit never replaces a heading's unit in silence" {
+  (unit, assumed) = (each(Unit.all), each(Unit.ms, :s))
+  layout = each(
+    "Latency(U)",
+    "U | count",
+    "U : count distribution",
+    "elapsed U   count",
+    "Response time, U",
+    "Latency in U",
+    "Latency/U",
+    "Time U:",
+    "Latency(U)\nfrom alpha",
+  )
+
+  // Outside brackets, a capital M is millions.
+  for word in writings(unit).filter(word => word != "M") {
+    found = read_under(layout.replace("U", word), assumed)
+    expect found == (2 * unit.nanos, []) or (unit != assumed and found == (2 * assumed.nanos, [1]))
+  }
 }

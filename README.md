@@ -139,6 +139,13 @@ Each of these goes by one simple rule. Past its limit, the bounds can be wrong w
   if they meet. *Limit:* rows that don't meet, because an empty row was omitted or they're written
   `<10`, `<50`, are two charts unless every row is double-spaced. There's no note, and the lower has
   no heading. Two charts that happen to meet are one, and for this a range with no unit may be in any.
+- **A unit in a heading.** In round or square brackets it counts whatever its capitals, with or
+  without a space before it. The exception is `(s)` joined to a word, which may be a plural. If a chart
+  is read by `--unit`, each line of its heading with another unit that wasn't taken, as in `Latency(s)`,
+  `sec | count` or `Response time, minutes`, is pointed out. *Limit:* `Alpha (US)` and `Latency in us
+  east` are in microseconds, `Count (M)` is in minutes and `@h:` is in hours. There's no note for a
+  number's own unit, as in `last 5 min`, or for `s`, `m`, `h`, `us`, `min` or `second` among other
+  words, as in `for us`. Sizes, as under `@bytes:`, are read as times.
 - **A warning.** The warnings are `cumulative`, `running total`, `CDF`, `log scale`, `log-scale`,
   `logarithmic`, `in thousands`, `in millions`, `(thousands`, `(millions` and `x1000`. One doesn't
   count if its own sentence is a question, or if `not`, `not a`, `non` or a word ending in `n't` comes

@@ -1,6 +1,6 @@
 // Finds the words beside a chart which say that its rows aren't plain counts and linear bars.
 import ./lines { Line }
-import ./lookalikes { is_in_word }
+import ./lookalikes { ends_in_word }
 import ./problems { Problem, Reason }
 import ./sentences { split_sentences }
 
@@ -44,6 +44,5 @@ fn states(statement: Str, phrase: Str) -> Bool {
 }
 
 fn ends_with_word(text: Str, word: Str) -> Bool {
-  rest = text.strip_suffix(word) else return false
-  not is_in_word(rest.char_list().last() else ' ')
+  text.strip_suffix(word) is some(rest) and not ends_in_word(rest)
 }

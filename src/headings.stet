@@ -1,6 +1,7 @@
 // Finds the unit that a chart's heading gives its times, as in "latency (ms)" or "@usecs:".
 import scan
 import ./lines { Line }
+import ./lookalikes { ends_in_word }
 import ./numbers { letters, read_number }
 import ./rows { count_words }
 import ./sentences { split_sentences }
@@ -40,15 +41,25 @@ pub fn heading_unit(heading: [Line]) -> Unit? {
 
 // The units that the line gives as a heading would.
 pub fn units_given(line: Line) -> List<Unit> {
-  mentions(line.text).filter(mention => mention.is_heading).map(mention => mention.unit)
+  mentions(line.text).filter(mention => mention.force == :given).map(mention => mention.unit)
 }
 
 // Whether the line speaks of some other unit, even in passing.
 pub fn mentions_other_unit(line: Line, unit: Unit) -> Bool {
+  mentions(line.text).any(mention => mention.unit != unit and mention.force != :possible)
+}
+
+// Whether a word of the line may so much as stand for some other unit.
+pub fn may_mean_other_unit(line: Line, unit: Unit) -> Bool {
   mentions(line.text).any(mention => mention.unit != unit)
 }
 
-data Mention { unit: Unit, is_heading: Bool }
+type Force =
+  | given       // "latency (s)"
+  | in_passing  // "a few seconds"
+  | possible    // "latency(s)", which may be a plural
+
+data Mention { unit: Unit, force: Force }
 
 fn mentions(text: Str) -> List<Mention> {
   sentences = split_sentences(text)
@@ -60,9 +71,14 @@ fn mentions(text: Str) -> List<Mention> {
     if word.is_empty() { return found }
 
     after = text[scanner.offset()..]
-    if unit_named(word) is some(unit) and names_unit(before, word, after) {
+    unit =
+      unit_named(if is_bracketed(before, after) { word.lower_ascii() } else { word }) else continue
+    if names_unit(before, word, after) {
       is_asked = sentences[sentences.partition_point(each => each.end <= before.size)].is_question
-      found.push(Mention { unit, is_heading: not is_asked and is_heading(before, word, after) })
+      is_given = not is_asked and is_heading(before, word, after)
+      found.push(Mention { unit, force: if is_given { :given } else { :in_passing } })
+    } else if may_name_unit(before, word, after) {
+      found.push(Mention { unit, force: :possible })
     }
   }
 }
@@ -73,17 +89,41 @@ const plain_names: List<Str> = [
   "microsecs", "microseconds", "nsec", "nsecs", "nanos", "nanoseconds", "secs", "seconds",
 ]
 
-// Tells a unit from "every 5 seconds", "Bob's", "send us", "(US)" and "in us-east".
+// Tells a unit from "every 5 seconds", "Bob's", "send us", "server(s)" and "in us-east".
 fn names_unit(before: Str, word: Str, after: Str) -> Bool {
-  if before.trim_end().bytes.last() is some('0'..='9') { return false }
-  if after.get(0) is some('-' | '0'..='9') { return false }
+  if is_bracketed(before, after) { return not may_be_plural(before, word, after) }
+  if belongs_to_neighbor(before, after) { return false }
   if plain_names.has(word.lower_ascii()) { return word is not "Ms" | "MS" }
-  if word != word.lower_ascii() { return false }
+  word == word.lower_ascii()
+    and (before.ends_with(" in ") or before.ends_with("_") or before == "#")
+}
 
-  // "server(s)" is a plural.
-  is_bracketed = (before.ends_with(" (") or before == "(" or before.ends_with("["))
-    and after.get(0) is some(')' | ']')
-  is_bracketed or before.ends_with(" in ") or before.ends_with("_") or before == "#"
+// These often mean something else.
+const ambiguous_names: List<Str> = ["h", "m", "min", "ms", "s", "second", "us"]
+
+fn may_name_unit(before: Str, word: Str, after: Str) -> Bool {
+  if belongs_to_neighbor(before, after) { return false }
+  names_column =
+    before.ends_with(" ") and count_words.has(first_word(after.trim_start_chars(dividers)))
+  not ambiguous_names.has(word.lower_ascii())
+    or is_bracketed(before, after)
+    or is_heading(before.trim_suffix("/"), word, after)
+    or names_column
+}
+
+const dividers = ascii_set(" |:")
+
+fn is_bracketed(before: Str, after: Str) -> Bool {
+  before.trim_end().bytes.last() is some('(' | '[') and after.trim_start().get(0) is some(')' | ']')
+}
+
+fn may_be_plural(before: Str, word: Str, after: Str) -> Bool {
+  word is "s" | "S" and after.starts_with(")") and ends_in_word(before.strip_suffix("(") else "")
+}
+
+// The word is a number's unit, or the start of a name.
+fn belongs_to_neighbor(before: Str, after: Str) -> Bool {
+  before.trim_end().bytes.last() is some('0'..='9') or after.get(0) is some('-' | '0'..='9')
 }
 
 // What a heading says that the unit is of.

@@ -32,7 +32,10 @@ test unit_in {
   "these are not in ms"                   => none
   "it took seconds;;Here's mine"          => none
   "ms or seconds"                         => none
-  "Ms Lee's second server(s) (US), for us, in us-east, last 60 seconds" => none
+  "Ms Lee's second server(s), for us, in us-east, last 60 seconds" => none
+  "CAFÉ(S)"                               => none
+  "Latency[s]"                            => :s
+  "Alpha (US)"                            => :us
 }
 
 expect unit_in("Response time (ms);Test duration (s): 60") == :ms

@@ -137,6 +137,10 @@ fn read_piece(edit scanner: Scanner, is_past_label: Bool) -> Piece? {
 
 pub fn is_in_word(symbol: Char) -> Bool { unicode.is_letter(symbol) or symbol.is_digit() }
 
+pub fn ends_in_word(text: Str) -> Bool { is_in_word(last_char(text) else ' ') }
+
+pub fn last_char(text: Str) -> Char? { text.last_bytes(4).char_list().last() }
+
 fn may_be_mark(symbol: Char) -> Bool {
   not is_in_word(symbol) and symbol is not ' ' | '|' | '[' | '('
 }

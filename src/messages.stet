@@ -95,7 +95,7 @@ fn read_thread(thread: Thread, source: Str?, fallbacks: Fallbacks) -> Reading {
     if context.unit is some(unit) {
       doubtful_lines += rival_headings(heading, own, unit)
     } else if fallbacks.unit is some(assumed) {
-      doubtful_lines += doubtful_units(above, own, below, assumed)
+      doubtful_lines += doubtful_units(above, heading, own, below, assumed)
     }
 
     if outcome is :read(chart) and chart.basis == :fallback {

@@ -746,3 +746,10 @@ test "--unit never replaces a heading's unit in silence" {
     expect found == (2 * unit.nanos, []) or (unit != assumed and found == (2 * assumed.nanos, [1]))
   }
 }
+
+test "words that only look like a unit aren't pointed out" {
+  heading = each("Bob's count", "I'm back, for us", "Ms Lee's second server", "req/s", "last 5 min")
+  expect read_under(heading, :ns) == (2, [])
+}
+
+expect doubts("Latency(s);0-500us 4;1-2 2;2-3s 1") == [1]

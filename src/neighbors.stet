@@ -1,11 +1,12 @@
 // Finds the lines beside a chart that weren't read as part of it, but might be. Nothing tells
 // "no reply 2" from "server 2", so the reader is left to judge.
 import unicode
-import ./headings { mentions_other_unit, units_given }
+import ./headings { may_mean_other_unit, mentions_other_unit, units_given }
 import ./legends { speaks_of_scale }
 import ./lines { Line, has_digit }
 import ./lookalikes { likeness }
 import ./numbers { letters }
+import ./spans { Label, shared_unit }
 import ./times { Unit }
 
 // `above` and `below` are the lines between the chart and the ones before and after it.
@@ -33,11 +34,17 @@ fn may_be_label(line: Line) -> Bool {
 
 // For a chart that's read in the `assumed` unit, finds the lines that may have meant to give
 // another.
-pub fn doubtful_units(above: [Line], chart: [Line], below: [Line], assumed: Unit) -> List<Int> {
-  if chart.any(line => line.kind is :row(row) and row.range.unit() is not none) { return [] }
+pub fn doubtful_units(
+  above: [Line],
+  heading: [Line],
+  chart: [Line],
+  below: [Line],
+  assumed: Unit,
+) -> List<Int> {
+  if not needs_assumed_unit(chart) { return [] }
 
   footer = below[..below.find_where(line => line.kind is :blank) else below.size]
-  var found = List<Int>()
+  var found = heading.filter(line => may_mean_other_unit(line, assumed)).map(line => line.number)
   if above.last_where(line => mentions_other_unit(line, assumed)) is some(line) {
     found.push(line.number)
   }
@@ -47,6 +54,12 @@ pub fn doubtful_units(above: [Line], chart: [Line], below: [Line], assumed: Unit
   }
 
   found
+}
+
+// A row with no unit takes that of the other rows, unless they have none or don't agree.
+fn needs_assumed_unit(chart: [Line]) -> Bool {
+  labels = chart.filter_map(line => line.range().map(range => Label { line: line.number, range }))
+  labels.any(label => label.range.unit() is none) and shared_unit(labels) is none
 }
 
 // For a chart that takes `unit` from its heading, finds the lines there that give another.

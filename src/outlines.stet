@@ -2,7 +2,7 @@
 // often has such an outline too, so it takes two of these lines together to make a chart.
 import scan { Scanner }
 import unicode
-import ./lookalikes { eat_joined_digits, is_in_word }
+import ./lookalikes { eat_joined_digits, is_in_word, last_char }
 import ./numbers { digits }
 import ./ranges { read_range }
 import ./rows { count_words }
@@ -97,7 +97,7 @@ fn judge(before: Str, run: Str, after: Str) -> Run {
   if mark == ' ' or marks.any(other => other != mark) { return :no_bar }
 
   // These are parts of words, as in "5xx", "C++" and "+Inf".
-  previous = before.last_bytes(4).char_list().last() else ' '
+  previous = last_char(before) else ' '
   next = after.first_chars(1).char_list().first() else ' '
   if unicode.is_letter(previous) or unicode.is_letter(next) { return :no_bar }
   if unicode.is_letter(mark) and previous.is_digit() { return :no_bar }

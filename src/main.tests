@@ -1289,3 +1289,34 @@ test "--unit doesn't override a unit in brackets, and a plural is pointed out" w
     expect run_command("--unit ms -p 50,100", input: input) == CommandResult { stdout: expected }
   })
 }
+
+test "a bar that's cut short leaves its chart out, but padding doesn't" with scenarios {
+  input = """
+    Alpha, each # = 10:
+    0-10ms ##########...
+    10-20ms #
+
+    Beta, each # = 10:
+    0-10ms #######...
+    10-20ms #.........
+    """
+  expected = """
+    Chart 1 (lines 2-3): LEFT OUT
+      line 2: the bar is cut short, and there's no count
+    Chart 2 (lines 6-7): 62 to 98 requests by the scale on line 5, in rows from 0 to 20 ms
+
+    Combined: 62 to 98 requests from only 1 of 2 charts
+
+        0 to 10 ms  61 to 79  |###############################?????????
+    10 ms to 20 ms   1 to 19  |#?????????
+    Each # is 2 requests, rounded up. A ? is the same, for requests that may be in that row.
+
+    median   at least 0      at most 10 ms
+    slowest  at least 10 ms  at most 20 ms
+
+    """
+  with_tool(() => {
+    expect run_command("-p 50,100", input: input)
+      == CommandResult { exit_code: 1, stdout: expected, stderr: "histmerge: left out 1 chart\n" }
+  })
+}

@@ -753,3 +753,59 @@ test "words that only look like a unit aren't pointed out" {
 }
 
 expect doubts("Latency(s);0-500us 4;1-2 2;2-3s 1") == [1]
+
+type Load = Int where 10 <= it <= 200
+type Loads = List<Load> where 1 <= it.size <= 5
+type Room = Int where 1 <= it <= 20
+
+table Frame  | pattern: Str {
+  open       | "R B"
+  boxed      | "| R | [B] |"
+  with_share | "R |B 12.5%"
+  remarked   | "R B <- wow."
+  bar_first  | "B R"
+}
+
+// Draws a row for each count, whose dots aren't padding.
+fn framed(bars: [Text], frame: Frame) -> Text {
+  rows = List.filled_by(bars.size, at => {
+    frame.pattern.replace("R", "{at}.0..{at + 1}.0ms").replace("B", bars[at])
+  })
+
+  "each # = 10\n{rows.join("\n")}"
+}
+
+test "however bars are cut to fit, the real counts are in bounds or the first cut is named" (
+  loads: Loads,
+  room: Room,
+  frame: Frame,
+) {
+  first_cut = loads.find_where(load => load / 10 > room)
+  for dots in ["...", "…", " ...", "……"] {
+    bars =
+      loads.map(load => "#".repeat(min(load / 10, room)) + if load / 10 > room { dots } else { "" })
+    match read_message(framed(bars, frame), none, Fallbacks {})[0].outcome {
+      :read(chart) => for at, row in chart.buckets() {
+        expect first_cut is none and row.count.least <= loads[at] <= row.count.most
+      }
+      :left_out(problem) => {
+        expect problem.line - 2 == first_cut
+        expect problem.reason.message == "the bar is cut short, and there's no count"
+      }
+      :skipped => expect false
+    }
+  }
+}
+
+test "bars that are padded with dots are read as they are without them" (
+  loads: Loads,
+  frame: Frame,
+) {
+  if frame == :bar_first { return }  // Such a row can't be read at all.
+
+  // The last row is empty, so that not every row has just three dots.
+  bars = loads.map(load => "#".repeat(load / 10)) + [""]
+  width = bars.map(bar => bar.size).max() else panic("there's a bar")
+  expect charts_in(framed(bars.map(bar => bar.pad_end(width + 3, '.')), frame))
+    == charts_in(framed(bars, frame))
+}

@@ -160,6 +160,11 @@ Each of these goes by one simple rule. Past its limit, the bounds can be wrong w
   Failing that, it goes to the only one that has no other scale, or else to neither. *Limit:* names
   aren't read, so `Beta, each # = 20` is Alpha's if it touches only Alpha's chart, or if only Beta's
   has another scale.
+- **A bar that's cut short.** If a bar with no count ends in `…` or exactly three dots, the chart is
+  left out. But if another row's bar, even an empty one, ends in some other number of dots, they're all
+  padding. *Limit:* a bar is read as whole if it was cut in a padded chart or with any other number of
+  dots, or none. So is a cut bar that has a count, which can spoil a scale that's worked out from it.
+  A chart that's only padded with threes is left out.
 - **Lines that can't be read.** Two or more lines together that aren't rows or scales are a chart if
   each has a number and then a bar of any mark, as `100 |==== 40` has. So they are if each has a range
   with its unit and another whole number, as `40 requests in 100-200ms` has. The chart is left out,

@@ -43,7 +43,10 @@ pub fn read_chart(draft: Draft, fallbacks: Fallbacks) -> Chart {
 
   // A chart that prints all of its counts is never refused for its bars or its scale.
   claim if draft.rows.all(numbered => numbered.row.count is not none) {
-    never fails Problem { reason: :no_bars | :no_scale | :two_scales | :no_whole_count, .. }
+    never fails Problem {
+      reason: :cut_short | :no_bars | :no_scale | :two_scales | :no_whole_count,
+      ..,
+    }
   }
 
   // Every row whose bar disagrees with its count is listed, and no other.
@@ -93,6 +96,11 @@ pub fn read_chart(draft: Draft, fallbacks: Fallbacks) -> Chart {
 
   entries = read_entries(draft, fallbacks.unit)
 
+  if not draft.rows.any(numbered => numbered.row.is_padded())
+      and draft.rows.first_where(numbered => numbered.row.may_be_cut_short()) is some(cut) {
+    fail Problem { line: cut.line, reason: :cut_short }
+  }
+
   // Bars of dots or dashes look like padding, and mustn't be counted as empty.
   if entries.all(entry => entry.marks == 0)
       and entries.first_where(entry => entry.printed is none) is some(uncounted) {
@@ -116,7 +124,10 @@ fn read_entries(draft: Draft, fallback_unit: Unit?) -> List<Entry> {
       and every i in 0..result.size { result[i].is_from(draft.rows[i]) }
   }
 
-  claim never fails Problem { reason: :no_bars | :no_scale | :two_scales | :no_whole_count, .. }
+  claim never fails Problem {
+    reason: :cut_short | :no_bars | :no_scale | :two_scales | :no_whole_count,
+    ..,
+  }
 
   filled = fill_lower_ends(draft.rows.map(numbered => numbered.row))
   labels =

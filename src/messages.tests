@@ -797,6 +797,16 @@ test "however bars are cut to fit, the real counts are in bounds or the first cu
   }
 }
 
+test outcomes {
+  "# = 10;0-1ms ###... 5000;1-2ms #"    => "5001-5019"
+  "# = 10;0-1ms ###... <- 5000;1-2ms #" => "5001-5019"
+  "# = 10;0-1ms ###....;1-2ms ..."      => "21-48"
+  "# = 10;0-1ms ###...;1-2ms #..... 10" => "31-49"
+  "# = 10;0-1ms ###...;1-2ms ##..."     => "cut_short on 2"
+  "0-1ms # 10;1-2ms ###..."             => "cut_short on 2"
+  "0-1ms #;1-2ms ###…"                  => "cut_short on 2"
+}
+
 test "bars that are padded with dots are read as they are without them" (
   loads: Loads,
   frame: Frame,

@@ -9,6 +9,7 @@ pub table Reason  | message: Str {
   cumulative      | "this says that the chart is cumulative"
   rounded_counts  | "this says that the counts are in thousands or millions"
   log_scale       | "this says that the bars are logarithmic, and some have no count"
+  cut_short       | "the bar is cut short, and there's no count"
   no_scale        | "there's no count and no scale (add \"each # = N\", or use --scale)"
   no_bars         | "there's no count, and no row of the chart has a bar of marks"
   two_scales      | "there's no count, and the chart has two different scales"

@@ -3,10 +3,11 @@ import scan { Scanner }
 import ./numbers { Number, eat_any, read_number }
 import ./ranges { Range, read_range }
 
-pub data Row { range: Range, marks: Size, count: Number? }
+// `dots` are those that the bar ends in, or that stand in the place of an empty one.
+pub data Row { range: Range, marks: Size, dots: Size, count: Number? }
 
 // What stands beside a range.
-pub data Tally { marks: Size = 0, count: Number? = none }
+pub data Tally { marks: Size = 0, dots: Size = 0, count: Number? = none }
 
 const margin = ascii_set(" |")
 const punctuation = ascii_set(" |:;=()[]_")
@@ -20,11 +21,25 @@ pub fn read_row(line: Str) -> Row? {
   if line.contains("==") { return none }  // It's a bar of another kind, and not an empty one.
 
   var scanner = scan.new(line)
-  leading_marks = read_leading_marks(edit scanner)
+  var leading = Tally { marks: read_leading_marks(edit scanner) }
+  if leading.marks > 0 and scanner.eat("...") {
+    leading.dots = ellipsis_dots
+    scanner.skip_while(margin)
+  }
+
   range = try read_range(edit scanner)
-  tally = try read_tally(edit scanner, Tally { marks: leading_marks })
-  Row { range, marks: tally.marks, count: tally.count else read_remarked_count(edit scanner) }
+  Tally { marks, dots, count } = try read_tally(edit scanner, leading)
+  Row { range, marks, dots, count: count else read_remarked_count(edit scanner) }
 }
+
+const ellipsis_dots = 3
+
+// Nothing says how long such a bar was, unless its dots are only padding.
+pub fn Row.may_be_cut_short(self) -> Bool {
+  @count is none and @marks > 0 and @dots == ellipsis_dots
+}
+
+pub fn Row.is_padded(self) -> Bool { @dots != 0 and @dots != ellipsis_dots }
 
 // A remark that's only a count, as in "<- 52 requests", may be the row's.
 fn read_remarked_count(edit scanner: Scanner) -> Number? {
@@ -48,11 +63,13 @@ pub fn read_tally(edit scanner: Scanner, take so_far: Tally) -> Tally? {
   loop {
     scanner.skip_while(punctuation)
     if scanner.is_at_end() or scanner.eat("<-") { return tally }
+    if tally.marks == 0 { tally.dots = max(tally.dots, dots_ahead(scanner)) }
 
     marks = scanner.eat_while("#").size
     if marks > 0 {
       if tally.marks > 0 { return none }
       tally.marks = marks
+      tally.dots = dots_ahead(scanner)
     } else if read_number(edit scanner) is some(number) {
       if eat_any(edit scanner, ["%"]) { continue }
       if tally.count is not none or number.places > 0 { return none }
@@ -62,6 +79,8 @@ pub fn read_tally(edit scanner: Scanner, take so_far: Tally) -> Tally? {
     }
   }
 }
+
+fn dots_ahead(scanner: Scanner) -> Size { scanner.rest.trim_start_chars(punctuation).skip(0, ".") }
 
 const padding = ascii_set(".,-")
 

@@ -4,6 +4,8 @@
 pub fn simplify(line: Str) -> Text {
   var simple = ""
   for symbol in without_emphasis(line).chars {
+    // What ends in "…" ends in just three dots, however many came before it.
+    if symbol == '…' { simple.truncate(simple.trim_end_chars(".").size) }
     if stand_in(symbol) is some(text) { simple.add(text) } else { simple.push_char(symbol) }
   }
 

@@ -1320,3 +1320,34 @@ test "a bar that's cut short leaves its chart out, but padding doesn't" with sce
       == CommandResult { exit_code: 1, stdout: expected, stderr: "histmerge: left out 1 chart\n" }
   })
 }
+
+test "stars that begin every row are bullets" with scenarios {
+  input = """
+    Alpha:
+    * 0-10ms: 300
+    * 10-20ms: 0
+    * 20-30ms: 5
+
+    Beta:
+    * 0-10ms ### 30
+    * 10-20ms # 10
+    """
+  expected = """
+    Chart 1 (lines 2-4): 305 requests as printed, in rows from 0 to 30 ms
+    Chart 2 (lines 7-8): 40 requests as printed, in rows from 0 to 20 ms
+
+    Combined: exactly 345 requests from 2 charts
+
+        0 to 10 ms  330  |#####################################
+    10 ms to 20 ms   10  |##
+    20 ms to 30 ms    5  |#
+    Each # is 9 requests, rounded up.
+
+    median   at least 0      at most 10 ms
+    slowest  at least 20 ms  at most 30 ms
+
+    """
+  with_tool(() => {
+    expect run_command("-p 50,100", input: input) == CommandResult { stdout: expected }
+  })
+}

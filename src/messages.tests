@@ -819,3 +819,64 @@ test "bars that are padded with dots are read as they are without them" (
   expect charts_in(framed(bars.map(bar => bar.pad_end(width + 3, '.')), frame))
     == charts_in(framed(bars, frame))
 }
+
+table Item  | pattern: Str {
+  counted   | "R: 300"
+  empty     | "R: 0"
+  barred    | "R ### 30"
+  starred   | "R |**"
+  bold      | "**R**: 5"
+  bar_first | "#### R"
+}
+
+table Margin | written: Str {
+  flush      | ""
+  indented   | "  "
+  quoted     | "> "
+  logged     | "<ann> "
+  marked     | "\u{feff}"
+}
+
+type Parting = touching | blank | ruled
+type Items = List<(Item, Parting)> where 2 <= it.size <= 5
+
+fn read_list(items: [(Item, Parting)], margin: Margin, bullet: Str) -> List<Finding> {
+  var text = "{margin.written}each # = 10\n"
+  for at, (item, parting) in items {
+    text.add("{margin.written}{bullet} {item.pattern.replace("R", "{at}-{at + 1}ms")}\n")
+    text.add(match parting {
+      :touching => ""
+      :blank => "\n"
+      :ruled => "{margin.written}-----\n"
+    })
+  }
+
+  // The times start again, in a chart whose marks are bars.
+  text.add("{margin.written}# 0-1ms 10\n{margin.written}## 1-2ms 20")
+  read_message(text, none, Fallbacks {})
+}
+
+test "a list reads the same with stars as with dashes" (items: Items, margin: Margin) {
+  expect read_list(items, margin, "*") == read_list(items, margin, "-")
+}
+
+// The number of marks in each row that disagrees with a scale of 10.
+fn wrong_bars(rows: Str) -> List<Int> {
+  findings = read_message("# = 10;{rows}".replace(";", "\n"), none, Fallbacks {})
+  chart = findings[0].chart() else panic("the chart can be read")
+  chart.disagreements.map(item => Int(item.sample.marks))
+}
+
+test wrong_bars {
+  "* 0-1ms 300"              => [0]
+  "* 0-1ms 300;* 1-2ms 300"  => [0, 0]
+  "* 0-1ms 300;** 1-2ms 300" => [1, 2]
+  "* 0-1ms 300;1-2ms 300"    => [1, 0]
+  "* 0-1ms 300;* 1-2ms"      => [1]
+  "*0-1ms 300;*1-2ms 300"    => [1, 1]
+  "# 0-1ms 300;@ 1-2ms 300"  => [1, 1]
+}
+
+expect outcomes("# = 10;* 0-1ms;* 1-2ms") == "2-38"
+expect outcomes("# = 10;* 0-1ms ###;* 1-2ms") == "unreadable_row on 2"
+expect outcomes("* 0-1ms ### 30;* 1-2ms # 1.2k") == "unreadable_row on 2"

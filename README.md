@@ -160,6 +160,10 @@ Each of these goes by one simple rule. Past its limit, the bounds can be wrong w
   Failing that, it goes to the only one that has no other scale, or else to neither. *Limit:* names
   aren't read, so `Beta, each # = 20` is Alpha's if it touches only Alpha's chart, or if only Beta's
   has another scale.
+- **Bullets.** If every row begins with one star and a space, and has a count or another bar, the
+  stars are bullets, as dashes are. *Limit:* so they are in a chart with counts whose bars come first
+  and are all one star long, and those bars aren't checked. If one row has no star, or has only its
+  range after it, every star is a mark.
 - **A bar that's cut short.** If a bar with no count ends in `…` or exactly three dots, the chart is
   left out. But if another row's bar, even an empty one, ends in some other number of dots, they're all
   padding. *Limit:* a bar is read as whole if it was cut in a padded chart or with any other number of

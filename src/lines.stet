@@ -27,14 +27,39 @@ pub data Line {
   number: Int,
   text: Text,  // simplified
   kind: Kind,
-  has_number_and_bar: Bool,       // but isn't a row
-  follows_message: Bool = false,  // It has no speaker, and somebody has just spoken.
+  has_bullet: Bool = false,          // It's a row, whose first star wasn't taken for a mark.
+  has_number_and_bar: Bool = false,  // It isn't a row, but is drawn like one.
+  follows_message: Bool = false,     // It has no speaker, and somebody has just spoken.
 }
 
 pub fn read_line(number: Int, written: Str) -> Line {
   text = simplify(written)
+  if row_after_bullet(written, text) is some(row) {
+    return Line { number, text, kind: :row(row), has_bullet: true }
+  }
+
   kind: Kind = if written.is_blank() { :blank } else { classify(text) }
   Line { number, text, kind, has_number_and_bar: kind.is_unread() and has_number_and_bar(written) }
+}
+
+// A star and a space may be a bullet if the row has a count or another bar. In `text`, which is
+// simplified, every mark looks alike.
+fn row_after_bullet(written: Str, text: Str) -> Row? {
+  item = try text.trim_start().strip_prefix("# ")
+  (margin, some(_)) = written.cut('*') else return none
+  if not simplify(margin).is_blank() { return none }
+  row = try read_row(item)
+  if row.count is not none or row.marks > 0 { row } else { none }
+}
+
+// Stars are only bullets if every row of the chart has one. Otherwise they're read again as marks.
+pub fn settle_bullets(edit chart: [Line]) {
+  if chart.all(line => line.has_bullet or line.kind is not :row(_)) { return }
+  for edit line in chart {
+    if line.has_bullet {
+      line = Line { ..line, kind: classify(line.text), has_bullet: false }
+    }
+  }
 }
 
 // `lines` are those with no speaker, so any that are missing from them are somebody's.
@@ -165,7 +190,7 @@ pub fn Line.range(self) -> Range? {
 }
 
 pub fn leading_range(text: Str) -> Range? {
-  var scanner = scan.new(text)
+  var scanner = scan.new(text.trim_start().trim_prefix("# "))  // It may be a bullet before a bar.
   _ = read_leading_marks(edit scanner)
   read_range(edit scanner)
 }

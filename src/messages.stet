@@ -3,7 +3,9 @@ import ./blocks { Block, continued_block, find_blocks }
 import ./caveats { find_caveat }
 import ./charts { Chart, Draft, Fallbacks, Legend, NumberedRow, read_chart }
 import ./headings { footer_of, heading_of, heading_unit }
-import ./lines { Line, lacks_counts, mark_messages_between, mark_row_pairs, read_line }
+import ./lines {
+  Line, lacks_counts, mark_messages_between, mark_row_pairs, read_line, settle_bullets,
+}
 import ./neighbors { doubtful_neighbors, doubtful_scales, doubtful_units, rival_headings }
 import ./ownership { assign_legends }
 import ./problems { Problem }
@@ -70,6 +72,7 @@ fn read_thread(thread: Thread, source: Str?, fallbacks: Fallbacks) -> Reading {
   if thread.speaker is none { mark_messages_between(edit lines) }
   mark_row_pairs(edit lines)
   found = find_blocks(lines)
+  for block in found { settle_bullets(edit lines[block.start..block.end]) }
   legends = assign_legends(lines, found)
   owned = Set.of(legends.flat_map(given => given.map(legend => legend.line)))
   titles = List.filled_by(found.size + 1, at => titles_above(at, lines, found, legends))

@@ -11,7 +11,9 @@ import ./times { read_time }
 
 // As in "40 requests in 100-200ms". The line has to be simplified first.
 pub fn has_range_and_count(line: Str) -> Bool {
-  if line.find_in(digits) is none { return false }
+  // Looking for a range at every word is slow, and most chat has fewer than two numbers.
+  first = line.find_in(digits) else return false
+  if line[line.skip(first, digits)..].find_in(digits) is none { return false }
 
   var scanner = scan.new(line), has_range = false, has_count = false
   while scanner.peek() is some(symbol) {

@@ -48,3 +48,22 @@ grep -qxF 'median: s19 is slower than s0 by 18.9 s to 19.1 s' out
 "$PROGRAM" --compare --skip 1 --digits 2 turns > out
 [ "$(grep -c 'is slower than' out)" = 950 ]
 grep -qxF 'median: s19 is slower than s0 by 18 s to 20 s' out
+
+# Each post has a blank line after its colon, a list with stars, and two lines that can't be read.
+awk 'BEGIN {
+  for (post = 0; post < 20000; post++) {
+    print "[1:30 PM] <Server No " post % 20 "> Is it slow? Latency(us):\n"
+    for (row = 0; row < 5; row++) print "* " row "-" row + 1 " ### 30"
+    print "and from before\n100 |==== 40\n200 |== 20"
+  }
+}' > posts
+code=0
+"$PROGRAM" posts > out 2> err || code=$?
+[ "$code" = 1 ]
+grep -qxF 'Combined: exactly 3,000,000 requests from only 20000 of 40000 charts' out
+[ "$(grep -c 'from Server No 7): 150 requests as printed, in rows from 0 to 5 us' out)" = 1000 ]
+
+# A range may begin at each bracket of this line.
+awk 'BEGIN { for (at = 0; at < 300000; at++) printf "(1"; print "\n\n0-1ms 3" }' > brackets
+"$PROGRAM" brackets > out
+grep -qxF 'Combined: exactly 3 requests from 1 chart' out

@@ -174,8 +174,8 @@ Each of these goes by one simple rule. Past its limit, the bounds can be wrong w
   with its unit and another whole number, as `40 requests in 100-200ms` has. The chart is left out,
   with any rows that touch it. *Limit:* chat can fit, as two lines like `I see 10-20ms on server 2` do.
   Such a line may be missed if neither of its neighbors is of its kind, as when they're blank or have
-  an empty bar. A bar of one mark, or of up to three such as `-` or `.`, only counts just after a `|`,
-  or between spaces on a line with no words.
+  an empty bar. A bar of one mark, or of up to three such as `-` or `.`, has to come just after a `|`,
+  or between spaces with no word after it. If all are like `server 1 = 40`, they're chat.
 - **A Prometheus list.** Two or more lines together, each with the label `le=` and a number at its
   end, as in `le=10 40`, are a chart, which is left out as cumulative. *Limit:* one such line by
   itself is chat, and so is a list that's double-spaced or has anything after its numbers.

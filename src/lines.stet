@@ -4,7 +4,7 @@ import ./bars { Scale }
 import ./legends { read_legend, speaks_of_scale }
 import ./lookalikes { ends_like_row, likeness }
 import ./numbers { digits }
-import ./outlines { has_number_and_bar, has_range_and_count }
+import ./outlines { Bar, bar_after_number, has_range_and_count }
 import ./prometheus { is_bucket_entry }
 import ./ranges { Range, read_range }
 import ./rows { Row, Tally, read_leading_marks, read_row, read_tally }
@@ -27,9 +27,9 @@ pub data Line {
   number: Int,
   text: Text,  // simplified
   kind: Kind,
-  has_bullet: Bool = false,          // It's a row, whose first star wasn't taken for a mark.
-  has_number_and_bar: Bool = false,  // It isn't a row, but is drawn like one.
-  follows_message: Bool = false,     // It has no speaker, and somebody has just spoken.
+  has_bullet: Bool = false,       // It's a row, whose first star wasn't taken for a mark.
+  unread_bar: Bar = :missing,     // after a number, if the line isn't a row
+  follows_message: Bool = false,  // It has no speaker, and somebody has just spoken.
 }
 
 pub fn read_line(number: Int, written: Str) -> Line {
@@ -39,7 +39,12 @@ pub fn read_line(number: Int, written: Str) -> Line {
   }
 
   kind: Kind = if written.is_blank() { :blank } else { classify(text) }
-  Line { number, text, kind, has_number_and_bar: kind.is_unread() and has_number_and_bar(written) }
+  Line {
+    number,
+    text,
+    kind,
+    unread_bar: if kind.is_unread() { bar_after_number(written) } else { :missing },
+  }
 }
 
 // A star and a space may be a bullet if the row has a count or another bar. In `text`, which is
@@ -77,7 +82,7 @@ pub fn mark_row_pairs(edit lines: [Line]) {
     line => line.kind is not :row(_) and is_bucket_entry(line.text),
   )
   mark_pairs(edit lines, :broken_row, line => line.may_be_row())
-  mark_pairs(edit lines, :broken_row, line => line.kind.is_unread() and line.has_number_and_bar)
+  mark_barred_lines(edit lines)
   mark_pairs(
     edit lines,
     :broken_row,
@@ -95,12 +100,26 @@ fn mark_pairs(edit lines: [Line], kind: Kind, is_suspect: fn(Line) -> Bool) {
   }
 }
 
+// Among lines that each have a bar, one that's sure vouches for the rest.
+fn mark_barred_lines(edit lines: [Line]) {
+  barred = lines.map(line => line.kind.is_unread() and line.unread_bar != :missing)
+  var start = 0
+  for end in 1..=lines.size {
+    if barred[end - 1] and barred.get(end) == true and not lines[end].follows_message { continue }
+    if end - start > 1 and lines[start..end].any(line => line.unread_bar == :sure) {
+      for edit line in lines[start..end] { line.kind = :broken_row }
+    }
+
+    start = end
+  }
+}
+
 // Whether it's like a row, or would be taken for one beside another such line.
 pub fn Line.may_be_in_chart(self) -> Bool {
   match @kind {
     :row(_) | :broken_row | :bucket_entry | :stray | :label => true
     :prose => {
-      @may_be_row() or is_bucket_entry(@text) or @has_number_and_bar or has_range_and_count(@text)
+      @may_be_row() or is_bucket_entry(@text) or @unread_bar == :sure or has_range_and_count(@text)
     }
     :blank | :ruled | :legend(_) => false
   }

@@ -626,14 +626,16 @@ test "lines with a number and then a bar are a chart, whatever the mark" {
 }
 
 test "a bar of one mark is a bar too" {
-  layout = each("N |B 40", "N: B 40", "N  40  B", "bucket N |B 40 ok")
+  layout = each("N |B 40", "N: B 40", "N  40  B", "bucket N |B 40 ok", "bucket N: B 40")
   for mark in "=+-~ox#▒🟩".chars {
-    rows = [("100", 4), ("200", 1)].map(
+    rows = [("100", 4), ("200", 1), ("300", 1)].map(
       ((number, marks)) => layout.replace("N", number).replace("B", "{mark}".repeat(marks))
     )
-    expect unreadable_extents(rows) == [5]
+    expect unreadable_extents(rows) == [6]
   }
 }
+
+expect outcomes("server 1 = 40;server 2 = 50") == ""
 
 table Wording | pattern: Str {
   count_first | "C requests in R"

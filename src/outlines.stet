@@ -58,17 +58,18 @@ fn eat_word(edit scanner: Scanner) -> Text {
   word
 }
 
-type Run =
-  | no_bar
-  | short_bar  // It may as well be the sign in "server 1 = 40", so it only counts among no words.
-  | bar
+pub type Bar =
+  | missing
+  | doubtful  // It may as well be the sign in "server 1 = 40".
+  | sure
 
-// As in "100 |==== 40". It takes the line as it was written, since simplifying blanks some marks.
-pub fn has_number_and_bar(written: Str) -> Bool {
-  if written.find_in(digits) is none { return false }
+// Looks for a number and then a bar, as in "100 |==== 40". It takes the line as it was written,
+// since simplifying blanks some marks.
+pub fn bar_after_number(written: Str) -> Bar {
+  if written.find_in(digits) is none { return :missing }
 
   line = simplify(written.replace("░", "▒").replace("·", "•").replace("\u{fe0f}", "")).trim()
-  var scanner = scan.new(line), has_number = false, has_short_bar = false, has_word = false
+  var scanner = scan.new(line), has_number = false, has_word = false, found = Bar.missing
   while scanner.peek() is some(symbol) {
     if symbol.is_digit() {
       _ = read_time(edit scanner)
@@ -82,32 +83,35 @@ pub fn has_number_and_bar(written: Str) -> Bool {
 
     // In "== Week 2 ==" the signs only set off a heading.
     is_frame = run.size > 1 and line.starts_with(run)
-    match if has_number and not is_frame { judge(before, run, scanner.rest) } else { :no_bar } {
-      :bar => return true
-      :short_bar => has_short_bar = true
-      :no_bar => if is_word and not count_words.has(run.lower_ascii()) { has_word = true }
+    match if has_number and not is_frame { judge(before, run, scanner.rest) } else { :missing } {
+      :sure => return :sure
+      :doubtful => found = :doubtful
+      :missing => if is_word and not count_words.has(run.lower_ascii()) {
+        has_word = true
+        found = :missing  // In "1 - alpha" the sign only leads into the word.
+      }
     }
   }
 
-  has_short_bar and not has_word
+  if found == :doubtful and not has_word { :sure } else { found }
 }
 
 // `run` is a word, or one sign as many times as it's repeated.
-fn judge(before: Str, run: Str, after: Str) -> Run {
+fn judge(before: Str, run: Str, after: Str) -> Bar {
   marks = run.trim_end_chars(digits).char_list()
   mark = marks[0]
-  if mark == ' ' or marks.any(other => other != mark) { return :no_bar }
+  if mark == ' ' or marks.any(other => other != mark) { return :missing }
 
   // These are parts of words, as in "5xx", "C++" and "+Inf".
   previous = last_char(before) else ' '
   next = after.first_chars(1).char_list().first() else ' '
-  if unicode.is_letter(previous) or unicode.is_letter(next) { return :no_bar }
-  if unicode.is_letter(mark) and previous.is_digit() { return :no_bar }
+  if unicode.is_letter(previous) or unicode.is_letter(next) { return :missing }
+  if unicode.is_letter(mark) and previous.is_digit() { return :missing }
 
-  if marks.size >= sure_length(mark) { return :bar }
-  if marks.size == 1 and is_never_a_bar_alone(mark) { return :no_bar }
-  if previous == '|' { return :bar }
-  if previous == ' ' and next == ' ' { :short_bar } else { :no_bar }
+  if marks.size >= sure_length(mark) { return :sure }
+  if marks.size == 1 and is_never_a_bar_alone(mark) { return :missing }
+  if previous == '|' { return :sure }
+  if previous == ' ' and next == ' ' { :doubtful } else { :missing }
 }
 
 // Chat repeats its punctuation, as in "!!!" and "...".

@@ -10,20 +10,21 @@ test has_range_and_count {
   "10-20ms at 12:01 on the 2nd, for 5 min" => false
 }
 
-test has_number_and_bar {
-  "100 KB ==== 40"                => true
-  "100 oooo40"                    => true
-  "100 ▪️▪️ 40"                   => true
-  "900 ms = 1 request"            => true
-  "==== 100"                      => false
-  "web2 ===="                     => false
-  "== Week 2 =="                  => false
-  "**server 1**"                  => false
-  "server 1 = 40"                 => false
-  "1 - alpha"                     => false
-  "| 100 | 200 | 40 |"            => false
-  "100 [ 40] ( 5%)"               => false
-  "see you at 5!!! or 6 ..."      => false
-  "3 were 5xx in C++"             => false
-  "2027-01-08 12:01 http://alpha" => false
+test bar_after_number {
+  "100 KB ==== 40"                => :sure
+  "100 oooo40"                    => :sure
+  "100 ▪️▪️ 40"                   => :sure
+  "900 ms = 1 request"            => :sure
+  "==== 100"                      => :missing
+  "web2 ===="                     => :missing
+  "== Week 2 =="                  => :missing
+  "**server 1**"                  => :missing
+  "server 1 = 40"                 => :doubtful
+  "1 - alpha"                     => :missing
+  "| 100 | 200 | 40 |"            => :missing
+  "100 [ 40] ( 5%)"               => :missing
+  "see you at 5!!!"               => :missing
+  "or at 6 ..."                   => :doubtful
+  "3 were 5xx in C++"             => :missing
+  "2027-01-08 12:01 http://alpha" => :missing
 }

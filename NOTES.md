@@ -4,6 +4,8 @@
 There are none.
 
 ## Rules that must always hold
+README.md lists the pastes that are still misread, which break some of these rules and those below.
+
 1. The real median, and every other real percentile, is never outside the bounds that I'm shown.
 2. A count that my chart prints is used as printed, whatever its bar looks like, and I'm told when
    the two disagree.
@@ -54,9 +56,11 @@ There are none.
 - A row's unit comes from the row, then the paragraph above the chart, then the other rows if they
   agree, and last from `--unit`.
 - The paragraph only gives a unit as a heading would: `(ms)`, `times in seconds`, `usecs : count`.
-  `a few seconds` and `back in seconds` are chat. If a chart is read by `--unit` and a line near it
-  mentions another unit, the report points that line out. In `duration (s): 60`, the unit is only
-  that number's. A unit in a question isn't given, but one in another sentence of its line is.
+  `a few seconds` and `back in seconds` are chat. In `duration (s): 60`, the unit is only that
+  number's. A unit in a question isn't given, but one in another sentence of its line is.
+- If a chart is read by `--unit`, the report also points out the nearest line above it or in its
+  footer that plainly names another unit, as `(s)` and `seconds` do. `Latency(s)` and `sec` are only
+  noticed in its heading.
 - If the paragraph gives two units, the nearer is used, and the report points out the other.
 - A paragraph that touches the chart above, and is set apart from the one below, is no heading of
   the lower one, unless it ends with a colon.
@@ -95,6 +99,8 @@ There are none.
   number after the label's own value, so `le=10` alone isn't one.
 - A label alone, such as `too slow`, is only a row if the row above it has no count. There, a line of
   up to three other words, or words after a bar, is pointed out.
+- Spaces at the ends of a speaker's name aren't part of it.
+- Dots still end a bar if a space or a `|` comes between. A row with only `...` has an empty bar.
 - After a row with no speaker, `<timeout> ## 2` is a row and not a speaker's line.
 - A chart whose bars are of an unknown mark, such as `+` or `▒`, is left out even if it has counts.
   Any sign after a range may be such a mark, so `under 50ms 🎉` is reported as a chart left out.

@@ -105,27 +105,30 @@ than another though their rounded bounds overlap. The list of charts, the histog
 percentiles' names aren't rounded.
 
 ## What it reads
+These are the usual forms. The next three sections say where reading goes wrong.
+
 - **Ranges:** `10-20ms`, `500ms to 1s`, `[10, 20)`, `4 -> 7`, `<10ms`, `>= 1s`, `500+`. These cover
-  the layouts of bcc, bpftrace and vegeta. The unit may be in the heading, as in `latency (ms)`.
+  the usual layouts of bcc, bpftrace and vegeta. The unit may be in the heading, as in
+  `latency (ms)`.
 - **Bars** of `#`, `*`, `@` or block characters, before or after the range.
 - **Counts:** `52`, `(1,200)`, `[52]`, `n=52`. Percentages are ignored.
 - **Scales,** above or below the chart: `each # = 10`, `5 # = 100`, `10 requests per #`, `scale: 10`.
 - **Surroundings:** chat, code fences, tables, quoted replies and IRC logs (`[12:01] <ann> `).
 
-A chart is left out, with the line and the reason, if its ranges overlap or it says that it's
-cumulative, if it has rounded counts such as `1.2k` or only logarithmic bars, labels rows with one
-time and not a range (as hey does), has bars of another mark, or has any other row that can't be
-read, such as `timed out | 2`. A line beside a chart that could as well be chat, such as
-`no reply 2`, isn't counted, and the report points it out. NOTES.md has the finer rules.
+A chart that's found is left out, with the line and the reason, if its ranges overlap or its heading
+has one of the warnings below. So it is if it has rounded counts such as `1.2k`, has a bar that's cut
+short, labels rows with one time and not a range (as hey does), has bars of another mark, or has a
+row that can't be read, such as `timed out | 2`. A line beside a chart that could as well be chat,
+such as `no reply 2`, isn't counted, and the report points it out. NOTES.md has the finer rules.
 
 ## Where the text can't settle it
 Each of these goes by one simple rule. Past its limit, the bounds can be wrong with no warning.
 
 - **A speaker's name.** It's the words between `<` and `>` at the start of a line, spaces included.
   A time may come first, with or without `AM`, `PM`, `am` or `pm`. A line with no name goes with the
-  line above it, until there's a blank one. *Limit:* a name isn't noticed after anything else, such as
-  `[Mon 12:01]`, or if it begins with a digit or `=`, or is written like `<a href="x">`, `<br />` or
-  an arrow. Nor is it on a line such as `<bob>` or `<bob> 2` that follows a row with no name. The
+  line above it, until there's a blank one. *Limit:* a name isn't noticed after anything else, such
+  as `[Mon 12:01]`, or if it begins with a digit or `=`, or is written like `<a href="x">`, `<br />`
+  or an arrow. Nor is it on a line such as `<bob>` or `<bob> 2` that follows a row with no name. The
   chart then goes to the speaker before. Any other tag, such as `<pre>`, is taken for a speaker.
 - **A blank line after a speaker's words.** If a line with a speaker's name ends with a colon, blank
   lines change nothing until their chart begins or another line has a name. The chart keeps its
@@ -135,24 +138,26 @@ Each of these goes by one simple rule. Past its limit, the bounds can be wrong w
 - **A chart in pieces.** Blank lines don't end a chart between rows of one speaker that meet, as
   `20-30` meets `10-20` or `10-19`. If words come between them, they're two charts, and the lower
   gets the note `This may be the rest of chart 1.` A faster row only goes on from a slower one if
-  neither piece has its times going up. Rows with no speaker are only joined across somebody's message
-  if they meet. *Limit:* rows that don't meet, because an empty row was omitted or they're written
-  `<10`, `<50`, are two charts unless every row is double-spaced. There's no note, and the lower has
-  no heading. Two charts that happen to meet are one, and for this a range with no unit may be in any.
+  neither piece has its times going up. Rows with no speaker are only joined across somebody's
+  message if they meet. *Limit:* rows that don't meet, because an empty row was omitted or they're
+  written `<10`, `<50`, are two charts unless every row is double-spaced. There's no note, and the
+  lower has no heading. Two charts that happen to meet are one, and for this a range with no unit
+  may be in any.
 - **A unit in a heading.** In round or square brackets it counts whatever its capitals, with or
-  without a space before it. The exception is `(s)` joined to a word, which may be a plural. If a chart
-  is read by `--unit`, each line of its heading with another unit that wasn't taken, as in `Latency(s)`,
-  `sec | count` or `Response time, minutes`, is pointed out. *Limit:* `Alpha (US)` and `Latency in us
-  east` are in microseconds, `Count (M)` is in minutes and `@h:` is in hours. There's no note for a
-  number's own unit, as in `last 5 min`, or for `s`, `m`, `h`, `us`, `min` or `second` among other
-  words, as in `for us`. Sizes, as under `@bytes:`, are read as times.
+  without a space before it. The exception is `(s)` joined to a word, which may be a plural. If a
+  chart is read by `--unit`, each line of its heading with another unit that wasn't taken, as in
+  `Latency(s)`, `sec | count` or `Response time, minutes`, is pointed out. *Limit:* `Alpha (US)` and
+  `Latency in us east` are in microseconds, `Count (M)` is in minutes and `@h:` is in hours. There's
+  no note for a number's own unit, as in `last 5 min`, or for `s`, `m`, `h`, `us`, `min` or `second`
+  among other words, as in `for us`. Sizes, as under `@bytes:`, are read as times.
 - **A warning.** The warnings are `cumulative`, `running total`, `CDF`, `log scale`, `log-scale`,
   `logarithmic`, `in thousands`, `in millions`, `(thousands`, `(millions` and `x1000`. One doesn't
-  count if its own sentence is a question, or if `not`, `not a`, `non` or a word ending in `n't` comes
-  just before it. A sentence ends at `.`, `!` or `?`, unless a small letter or a digit is joined on, as
-  in `a.org`. *Limit:* other wordings, such as `Cum.` and `×1000`, are missed. So are the warnings in
-  `Cumulative, can anyone compare?` and `not cumulative then, but cumulative now`, which are each one
-  sentence. `e.g.` ends a sentence, so a question that has it may leave a chart out.
+  count if its own sentence is a question, or if `not`, `not a`, `non` or a word ending in `n't`
+  comes just before it. A sentence ends at `.`, `!` or `?`, unless a small letter or a digit is
+  joined on, as in `a.org`. *Limit:* other wordings, such as `Cum.` and `×1000`, are missed. So are
+  the warnings in `Cumulative, can anyone compare?` and `not cumulative then, but cumulative now`,
+  which are each one sentence. `e.g.` ends a sentence, so a question that has it may leave a chart
+  out.
 - **A title further up.** A line such as `Cumulative` only leaves out the chart that it heads. If
   another paragraph comes between them, the chart is counted and the line is pointed out. *Limit:*
   the search stops at the chart before, so one title over several charts only reaches the first.
@@ -165,17 +170,18 @@ Each of these goes by one simple rule. Past its limit, the bounds can be wrong w
   and are all one star long, and those bars aren't checked. If one row has no star, or has only its
   range after it, every star is a mark.
 - **A bar that's cut short.** If a bar with no count ends in `…` or exactly three dots, the chart is
-  left out. But if another row's bar, even an empty one, ends in some other number of dots, they're all
-  padding. *Limit:* a bar is read as whole if it was cut in a padded chart or with any other number of
-  dots, or none. So is a cut bar that has a count, which can spoil a scale that's worked out from it.
-  A chart that's only padded with threes is left out.
+  left out. But if another row's bar, even an empty one, ends in some other number of dots, they're
+  all padding. *Limit:* a bar is read as whole if it was cut in a padded chart or with any other
+  number of dots, or none. So is a cut bar that has a count, which can spoil a scale that's worked
+  out from it. A chart that's only padded with threes is left out.
 - **Lines that can't be read.** Two or more lines together that aren't rows or scales are a chart if
-  each has a number and then a bar of any mark, as `100 |==== 40` has. So they are if each has a range
-  with its unit and another whole number, as `40 requests in 100-200ms` has. The chart is left out,
-  with any rows that touch it. *Limit:* chat can fit, as two lines like `I see 10-20ms on server 2` do.
-  Such a line may be missed if neither of its neighbors is of its kind, as when they're blank or have
-  an empty bar. A bar of one mark, or of up to three such as `-` or `.`, has to come just after a `|`,
-  or between spaces with no word after it. If all are like `server 1 = 40`, they're chat.
+  each has a number and then a bar of any mark, as `100 |==== 40` has. So they are if each has a
+  range with its unit and another whole number, as `40 requests in 100-200ms` has. The chart is left
+  out, with any rows that touch it. *Limit:* chat can fit, as two lines like
+  `I see 10-20ms on server 2` do. Such a line may be missed if neither of its neighbors is of its
+  kind, as when they're blank or have an empty bar. A bar of one mark, or of up to three such as `-`
+  or `.`, has to come just after a `|`, or between spaces with no word after it. If all are like
+  `server 1 = 40`, they're chat.
 - **A Prometheus list.** Two or more lines together, each with the label `le=` and a number at its
   end, as in `le=10 40`, are a chart, which is left out as cumulative. *Limit:* one such line by
   itself is chat, and so is a list that's double-spaced or has anything after its numbers.
@@ -201,18 +207,43 @@ are wrong.
 - A row with no bar that's labeled like a summary, such as `max | 2`.
 - A row with no count and no bar that's only a range, such as `40-50ms`, if other text parts it from
   the chart.
-- A whole list of bare numbers, such as `10 40` and `20 50`, and a line such as `le=10 40` that has
-  no other next to it, if they're set apart from every chart. A file with nothing else is named.
+- A row labeled like a speaker, such as `<timed out> ## 2`, just after a line that has a name.
+- These, if they're set apart from every chart. A file with nothing else is named.
+  - A whole list or table of bare numbers, such as `10 40`, `| 100 | 200 | 40 |` or `> 10  50`, or
+    one whose ranges have a hyphen that doesn't break (U+2011).
+  - A line such as `le=10 40`, `100 |==== 40` or `40 requests in 100-200ms` that has no other of its
+    kind next to it.
+  - A sideways table, with its ranges on one line and its counts on the next, or a chart that's all
+    on one line.
+
+## Known misreadings
+REVIEWS.md has an example of each. Most give wrong bounds with no warning.
+
+- A table of `<10`, `<50`, `<100` with a ruled line between its rows is a chart for each row. They're
+  added up though they may be cumulative, and the heading only reaches the first.
+- In a chart of such upper ends, a row with no unit may take that of the row above, and not the
+  heading's.
+- In `2s..  5` and `2s -  5`, the count is taken for the upper end.
+- A sliver `▏` is a whole mark, even where it stands for an empty row or an axis.
+- `<pre>` is a speaker, so it cuts a chart off from the unit and the scale above it.
+- Chat such as `one block is 4096 bytes` is read as a scale. Of two scales joined by `and`, the
+  second is used for everything.
+- A heading such as `Over 5 min, 60 requests:` is counted as a row, and so is a shell's `[1] 23456`.
+- A footer with no blank line before the next chart is that chart's heading. So its warning leaves
+  out the wrong chart, and its unit goes there too.
+- `@usecs[nginx]:` gives no unit.
+- A quoted blank line beside a plain one leaves the chart out, even between rows that meet.
 
 ## What's proved
 The proofs are about the arithmetic. **Reading the text and printing the report are only tested.** A
-chart that's missed or misread can make the bounds and verdicts wrong with no warning, and REVIEWS.md
-has examples. So check the report's list of charts against the message.
+chart that's missed or misread can make the bounds and verdicts wrong with no warning, as the
+sections above show. So check the report's list of charts against the message.
 
 The rules below are about the charts that were found. They don't rule out a crash. Where they speak
 of the real requests, they suppose that:
 - Each row's range, count and bar were read correctly, and so was any scale that's stated or given.
-- In a chart with a missing count, every bar is its count at one linear scale, rounded up or down.
+- In a chart with a missing count, every bar is whole, and is its count at one linear scale, rounded
+  up or down.
 - A range includes its start and not its end, however it's written. So a request in `<=50ms` is taken
   to be faster than one in `50-100ms`.
 
@@ -257,9 +288,10 @@ of the real requests, they suppose that:
 - That a chart which can be read isn't left out, and that none is lost or doubled when the charts of
   several files or speakers are gathered.
 - Telling rows and headings from chat, and noticing that a chart is cumulative or logarithmic. These
-  are guesses, and the two sections above and NOTES.md say where they stop.
-- The rules for where the text can't settle it, and their notes. That includes that a blank line
-  between rows that meet changes nothing, and that printing counts never moves a scale.
+  are guesses, and the three sections above and NOTES.md say where they stop.
+- The rules for where the text can't settle it, and their notes. That includes whose a chart is,
+  noticing a bar that's cut short, that a plain blank line between rows that meet changes nothing,
+  and that printing counts never moves a scale.
 - That a wrong bar is noticed at a rough or worked-out scale.
 - That a bar's counts are no wider than an exact scale allows.
 - Which name a chart gets, the order of servers and verdicts, that every pair of servers which can be
@@ -274,7 +306,8 @@ Two tests draw charts from known times, at exact, rough, worked-out and given sc
 or none of their counts. They check the printed total, rows and percentiles against those times.
 Another jumbles rows with chat, and checks that each is counted once or reported. One more draws
 charts for three servers, some left out or skipped, and checks the comparison against each server's
-own report and its real times. The last checks a rounded report against the full one, line by line.
+own report and its real times. Another checks a rounded report against the full one, line by line.
+Others draw speakers' posts, charts that can't be read, sentences, units, cut bars and lists.
 
 ## What's checked at run time
 Arithmetic never wraps, and a total that's too large is refused. A million rows take up to 20

@@ -1,5 +1,8 @@
 # Reviews
 
+Bugs 3, 10 and 11 have since been fixed, and so has the bar that was cut short. So have bug 1, but
+for its table, and bug 15, but for its sizes and `@h:`. The other findings still stand.
+
 ## 2027-01-08, after `--digits` (c99819e)
 
 ### What was tried

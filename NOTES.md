@@ -101,7 +101,8 @@ README.md lists the pastes that are still misread, which break some of these rul
   up to three other words, or words after a bar, is pointed out.
 - Spaces at the ends of a speaker's name aren't part of it.
 - Dots still end a bar if a space or a `|` comes between. A row with only `...` has an empty bar.
-- After a row with no speaker, `<timeout> ## 2` is a row and not a speaker's line.
+- After a row with no speaker, `<timeout> ## 2` is a row and not a speaker's line. So it is after a
+  speaker's row, if the name is only words about speed.
 - A chart whose bars are of an unknown mark, such as `+` or `▒`, is left out even if it has counts.
   Any sign after a range may be such a mark, so `under 50ms 🎉` is reported as a chart left out.
 - A summary beside a chart, such as `total | 40` or `p99: 18ms`, is ignored unless it has a bar.

@@ -207,7 +207,8 @@ are wrong.
 - A row with no bar that's labeled like a summary, such as `max | 2`.
 - A row with no count and no bar that's only a range, such as `40-50ms`, if other text parts it from
   the chart.
-- A row labeled like a speaker, such as `<timed out> ## 2`, just after a line that has a name.
+- A row labeled like a speaker, such as `<no reply> ## 2`, after a line that has a name. Just after a
+  row, a label about speed, like `<timed out>`, is noticed.
 - These, if they're set apart from every chart. A file with nothing else is named.
   - A whole list or table of bare numbers, such as `10 40`, `| 100 | 200 | 40 |` or `> 10  50`, or
     one whose ranges have a hyphen that doesn't break (U+2011).

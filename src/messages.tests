@@ -246,6 +246,8 @@ test "a chart isn't left out for words that don't change its counts" {
 }
 
 expect outcomes("0-10ms ### 30;10-20ms # 10;<timeout> ## 20") == "unreadable_row on 3"
+expect outcomes("<ann> 0-10ms ### 30;<timed out> ## 20") == "unreadable_row on 2"
+expect outcomes("<ann> 0-10ms ### 30;<Bob Smith> 20;<ann> 10-20ms # 10") == "40"
 expect outcomes("0-10ms | 30;10-20ms | 10;> max | 2") == "unreadable_row on 3"
 expect doubts("# = 10;0-10ms ####;10-20ms ##;no reply") == [4]
 

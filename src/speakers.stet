@@ -1,6 +1,7 @@
 // Splits a chat log by who is speaking, so that one person's remark doesn't cut another's chart in
 // two. Its lines begin as in "[12:01] <ann> ".
 import ./lines { has_digit, read_line, tally_in }
+import ./lookalikes { likeness }
 import ./numbers { digits }
 import ./quotes { leads_to }
 import ./symbols { simplify }
@@ -53,9 +54,11 @@ fn goes_on(speaker: Str, earlier: Str, last: Str, rest: [Str]) -> Bool {
   leads_to(last, next.text) or (leads_to(next.text, last) and not leads_to(earlier, last))
 }
 
-// After a row that has no speaker, "<timeout> ## 2" is one more row.
+// After a row that has no speaker, "<timeout> ## 2" is one more row. So it is after any row, if
+// the name is only words about speed.
 fn is_row_label(said: Said, previous: Said) -> Bool {
-  if said.speaker is none or previous.speaker is not none { return false }
+  name = said.speaker else return false
+  if previous.speaker is not none and likeness(name) != :label { return false }
   line = read_line(0, said.text)
   read_line(0, previous.text).kind is :row(_)
     and line.kind is not :legend(_)

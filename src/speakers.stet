@@ -58,11 +58,10 @@ fn goes_on(speaker: Str, earlier: Str, last: Str, rest: [Str]) -> Bool {
 // the name is only words about speed.
 fn is_row_label(said: Said, previous: Said) -> Bool {
   name = said.speaker else return false
-  if previous.speaker is not none and likeness(name) != :label { return false }
-  line = read_line(0, said.text)
-  read_line(0, previous.text).kind is :row(_)
-    and line.kind is not :legend(_)
-    and tally_in(line.text) is not none
+  tally_in(simplify(said.text)) is not none
+    and (previous.speaker is none or likeness(name) == :label)
+    and read_line(0, previous.text).kind is :row(_)
+    and read_line(0, said.text).kind is not :legend(_)
 }
 
 const stamp_characters = ascii_set("0123456789:-.TZ+ ")

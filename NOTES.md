@@ -29,6 +29,7 @@ README.md lists the pastes that are still misread, which break some of these rul
 14. `--digits` rounds outward: a lower end goes down, and an upper end goes up.
 15. A space in my name never changes whose a chart is.
 16. A warning still counts when another sentence follows it.
+17. Putting `(US)` after my server's name in a heading never changes my chart's times.
 
 ## Other rules
 - No rounding of bars is assumed. A bar stands for every count that is less than one mark away from
@@ -59,8 +60,10 @@ README.md lists the pastes that are still misread, which break some of these rul
   `a few seconds` and `back in seconds` are chat. In `duration (s): 60`, the unit is only that
   number's. A unit in a question isn't given, but one in another sentence of its line is.
 - If a chart is read by `--unit`, the report also points out the nearest line above it or in its
-  footer that plainly names another unit, as `(s)` and `seconds` do. `Latency(s)` and `sec` are only
-  noticed in its heading.
+  footer that plainly names another unit, as `(s)` and `seconds` do. `Latency(s)`, `Alpha (US)` and
+  `sec` are only noticed in its heading.
+- A country is also passed over in finding the heading. So `10.0.0.1 (US)` has no words to start a
+  paragraph with, and `Alpha: (US)` ends with a colon, except in settling a scale between two charts.
 - If the paragraph gives two units, the nearer is used, and the report points out the other.
 - A paragraph that touches the chart above, and is set apart from the one below, is no heading of
   the lower one, unless it ends with a colon.

@@ -143,13 +143,19 @@ Each of these goes by one simple rule. Past its limit, the bounds can be wrong w
   written `<10`, `<50`, are two charts unless every row is double-spaced. There's no note, and the
   lower has no heading. Two charts that happen to meet are one, and for this a range with no unit
   may be in any.
-- **A unit in a heading.** In round or square brackets it counts whatever its capitals, with or
-  without a space before it. The exception is `(s)` joined to a word, which may be a plural. If a
-  chart is read by `--unit`, each line of its heading with another unit that wasn't taken, as in
-  `Latency(s)`, `sec | count` or `Response time, minutes`, is pointed out. *Limit:* `Alpha (US)` and
-  `Latency in us east` are in microseconds, `Count (M)` is in minutes and `@h:` is in hours. There's
-  no note for a number's own unit, as in `last 5 min`, or for `s`, `m`, `h`, `us`, `min` or `second`
-  among other words, as in `for us`. Sizes, as under `@bytes:`, are read as times.
+- **A unit in a heading.** In round or square brackets it counts with or without a space before it,
+  as in `Latency(us)`, `Latency (MS)` and `Time (SEC)`. The exceptions are `(s)` joined to a word,
+  which may be a plural, and the capitals below. If a chart is read by `--unit`, each line of its
+  heading with another unit that wasn't taken, as in `Latency(s)`, `Alpha (US)`, `sec | count` or
+  `Response time, minutes`, is pointed out. *Limit:* `Latency in us east` is in microseconds and
+  `@h:` is in hours. There's no note for a number's own unit, as in `last 5 min`, or for `s`, `m`,
+  `h`, `us`, `min` or `second` among other words, as in `for us`. Sizes, as under `@bytes:`, are
+  read as times.
+- **A country after a name.** A word of one or two capitals in round or square brackets gives no
+  unit, except for `MS`. So under `Alpha (US)` or `Count (M)`, a chart gets its unit as if the word
+  weren't there, or is left out for having none. *Limit:* `LATENCY (US)` needs `--unit us`. A name
+  that would be taken for a row by itself, as in `Fast | count` or `> 42`, is no longer taken for
+  one when it has a country.
 - **A warning.** The warnings are `cumulative`, `running total`, `CDF`, `log scale`, `log-scale`,
   `logarithmic`, `in thousands`, `in millions`, `(thousands`, `(millions` and `x1000`. One doesn't
   count if its own sentence is a question, or if `not`, `not a`, `non` or a word ending in `n't`
@@ -308,7 +314,8 @@ or none of their counts. They check the printed total, rows and percentiles agai
 Another jumbles rows with chat, and checks that each is counted once or reported. One more draws
 charts for three servers, some left out or skipped, and checks the comparison against each server's
 own report and its real times. Another checks a rounded report against the full one, line by line.
-Others draw speakers' posts, charts that can't be read, sentences, units, cut bars and lists.
+Others draw speakers' posts, charts that can't be read, sentences, units, cut bars and lists, and
+headings with and without a country.
 
 ## What's checked at run time
 Arithmetic never wraps, and a total that's too large is refused. A million rows take up to 20

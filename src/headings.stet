@@ -1,6 +1,7 @@
 // Finds the unit that a chart's heading gives its times, as in "latency (ms)" or "@usecs:".
 import scan
-import ./lines { Line }
+import ./initials { are_initials, introduces, without_initials }
+import ./lines { Line, read_line }
 import ./lookalikes { ends_in_word }
 import ./numbers { letters, read_number }
 import ./rows { count_words }
@@ -16,16 +17,18 @@ pub fn heading_of(above: [Line], follows_chart: Bool) -> [Line] {
   lines[(lines[..prose].find_last_where(line => line.kind is :blank) else 0)..]
 }
 
+// "10.0.0.1 (US)" has no more prose than "10.0.0.1" has.
 fn has_prose(line: Line) -> Bool {
-  line.kind is :prose and line.text.find_in(letters) is not none
+  text = without_initials(line.text)
+  kind = if text == line.text { line.kind } else { read_line(line.number, text).kind }
+  kind is :prose and text.find_in(letters) is not none
 }
 
 // `below` is the lines between the chart and the next. The footer is those in the chart's own
 // paragraph, unless they lead into the next chart.
 pub fn footer_of(below: [Line], is_last: Bool) -> [Line] {
   end = below.find_where(line => line.kind is :blank) else return if is_last { below } else { [] }
-  introduces = below[..end].last() is some(line) and line.text.trim_end().ends_with(":")
-  if introduces { [] } else { below[..end] }
+  if below[..end].last() is some(line) and introduces(line.text) { [] } else { below[..end] }
 }
 
 // The nearest line that gives a unit decides.
@@ -41,7 +44,9 @@ pub fn heading_unit(heading: [Line]) -> Unit? {
 
 // The units that the line gives as a heading would.
 pub fn units_given(line: Line) -> List<Unit> {
-  mentions(line.text).filter(mention => mention.force == :given).map(mention => mention.unit)
+  mentions(without_initials(line.text))
+    .filter(mention => mention.force == :given)
+    .map(mention => mention.unit)
 }
 
 // Whether the line speaks of some other unit, even in passing.
@@ -57,7 +62,7 @@ pub fn may_mean_other_unit(line: Line, unit: Unit) -> Bool {
 type Force =
   | given       // "latency (s)"
   | in_passing  // "a few seconds"
-  | possible    // "latency(s)", which may be a plural
+  | possible    // "latency(s)", which may be a plural, or "Alpha (US)"
 
 data Mention { unit: Unit, force: Force }
 
@@ -89,9 +94,12 @@ const plain_names: List<Str> = [
   "microsecs", "microseconds", "nsec", "nsecs", "nanos", "nanoseconds", "secs", "seconds",
 ]
 
-// Tells a unit from "every 5 seconds", "Bob's", "send us", "server(s)" and "in us-east".
+// Tells a unit from "every 5 seconds", "Bob's", "send us", "server(s)", "(US)" and "in us-east".
 fn names_unit(before: Str, word: Str, after: Str) -> Bool {
-  if is_bracketed(before, after) { return not may_be_plural(before, word, after) }
+  if is_bracketed(before, after) {
+    return not are_initials(word) and not may_be_plural(before, word, after)
+  }
+
   if belongs_to_neighbor(before, after) { return false }
   if plain_names.has(word.lower_ascii()) { return word is not "Ms" | "MS" }
   word == word.lower_ascii()
@@ -118,7 +126,7 @@ fn is_bracketed(before: Str, after: Str) -> Bool {
 }
 
 fn may_be_plural(before: Str, word: Str, after: Str) -> Bool {
-  word is "s" | "S" and after.starts_with(")") and ends_in_word(before.strip_suffix("(") else "")
+  word == "s" and after.starts_with(")") and ends_in_word(before.strip_suffix("(") else "")
 }
 
 // The word is a number's unit, or the start of a name.

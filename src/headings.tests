@@ -35,7 +35,8 @@ test unit_in {
   "Ms Lee's second server(s), for us, in us-east, last 60 seconds" => none
   "CAFÉ(S)"                               => none
   "Latency[s]"                            => :s
-  "Alpha (US)"                            => :us
+  "Alpha (US)"                            => none
+  "Latency (US) in seconds"               => :s
 }
 
 expect unit_in("Response time (ms);Test duration (s): 60") == :ms

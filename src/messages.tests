@@ -720,12 +720,12 @@ fn writings(unit: Unit) -> List<Text> {
   })
 }
 
-test "a unit in brackets outranks --unit, however it's spaced, spelled and capitalized" {
+test "a unit in brackets outranks --unit, unless it may be a plural or a country" {
   unit = each(Unit.all)
   layout = each("Latency (U)", "Latency(U)", "Alpha[U]:", "(U)", "p99 ( U ) | count", "|(U)|n|")
   for word in writings(unit) {
     heading = layout.replace("U", word)
-    if heading.lower_ascii() == "latency(s)" { continue }
+    if heading == "Latency(s)" or word is "NS" | "US" | "S" | "M" | "H" | "HR" { continue }
     expect read_under(heading, if unit == :ms { :s } else { :ms }) == (2 * unit.nanos, [])
   }
 }

@@ -1,5 +1,6 @@
 // Splits a chat log by who is speaking, so that one person's remark doesn't cut another's chart in
 // two. Its lines begin as in "[12:01] <ann> ".
+import ./initials { introduces }
 import ./lines { has_digit, read_line, tally_in }
 import ./lookalikes { likeness }
 import ./numbers { digits }
@@ -25,7 +26,7 @@ pub fn split_threads(message: Str) -> List<Thread> {
 
     if said.speaker is not none {
       current = said.speaker
-      awaits_chart = simplify(said.text).trim_end().ends_with(":")
+      awaits_chart = introduces(simplify(said.text))
     } else if awaits_chart {
       awaits_chart = not read_line(0, line).may_be_in_chart()
     }

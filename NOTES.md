@@ -29,7 +29,8 @@ README.md lists the pastes that are still misread, which break some of these rul
 14. `--digits` rounds outward: a lower end goes down, and an upper end goes up.
 15. A space in my name never changes whose a chart is.
 16. A warning still counts when another sentence follows it.
-17. Putting `(US)` after my server's name in a heading never changes my chart's times.
+17. Putting `(US)` after my server's name in a heading never changes my chart's times. Rule 1
+    outranks this where the heading would be mistaken for a row without it.
 
 ## Other rules
 - No rounding of bars is assumed. A bar stands for every count that is less than one mark away from

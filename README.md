@@ -153,9 +153,9 @@ Each of these goes by one simple rule. Past its limit, the bounds can be wrong w
   read as times.
 - **A country after a name.** A word of one or two capitals in round or square brackets gives no
   unit, except for `MS`. So under `Alpha (US)` or `Count (M)`, a chart gets its unit as if the word
-  weren't there, or is left out for having none. *Limit:* `LATENCY (US)` needs `--unit us`. A name
-  that would be taken for a row by itself, as in `Fast | count` or `> 42`, is no longer taken for
-  one when it has a country.
+  weren't there, or is left out for having none. *Limit:* `LATENCY (US)` needs `--unit us`. A
+  heading that's mistaken for a row, as `Fast | count` and `> 42` are, may not be when it has a
+  country, and then its chart is read differently.
 - **A warning.** The warnings are `cumulative`, `running total`, `CDF`, `log scale`, `log-scale`,
   `logarithmic`, `in thousands`, `in millions`, `(thousands`, `(millions` and `x1000`. One doesn't
   count if its own sentence is a question, or if `not`, `not a`, `non` or a word ending in `n't`

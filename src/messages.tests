@@ -918,12 +918,13 @@ table Caption | pattern: Str {
 
 type Captions = List<(Caption, Host)> where 1 <= it.size <= 4
 
+fn Caption.filled(self, host: Host, country: Str) -> Text {
+  @pattern.replace("C", country).replace("N", host.written)
+}
+
 // Returns the rows of each chart, or none for one that's left out.
 fn rows_under(captions: Captions, country: Str, assumed: Unit?) -> List<List<Bucket>?> {
-  lines = captions.map(((caption, host)) => {
-    caption.pattern.replace("C", country).replace("N", host.written)
-  })
-
+  lines = captions.map(((caption, host)) => caption.filled(host, country))
   findings = read_message("{lines.join("\n")}\n0-1 30\n1-2 10", none, Fallbacks { unit: assumed })
   findings.map(finding => finding.chart()?.buckets())
 }
@@ -936,11 +937,25 @@ test "a country after a server's name never changes a chart's times" (
   captions: Captions,
   assumed: Unit?,
 ) {
-  plain = rows_under(captions, "", assumed)
+  // A heading that looks like a row may be misread with no country, which is README.md's limit.
+  // There the standard is a country that can't be a unit.
+  looks_like_row = captions.any(((caption, host)) => {
+    caption != :chart and read_line(0, caption.filled(host, "")).may_be_in_chart()
+  })
+
+  plain = rows_under(captions, if looks_like_row { " (EU)" } else { "" }, assumed)
   for country in countries { expect rows_under(captions, country, assumed) == plain }
 }
 
-test "nor does it where a blank line parts the name from a unit or a chart" {
+test "a heading that only looks like a row without its country is read correctly with it" {
+  (bare, tagged) = ("10.0.0.1 # = 10", "10.0.0.1 (US) # = 10")
+  expect read_under("{bare}\n{bare}", :ms) == (none, [])
+  expect read_under("{tagged}\n{tagged}", :ms) == (2 * Unit.ms.nanos, [1, 2])
+  expect read_under("<ann> Latency (s):\n{bare}\n", :ms) == (2 * Unit.ms.nanos, [])
+  expect read_under("<ann> Latency (s):\n{tagged}\n", :ms) == (2 * Unit.s.nanos, [])
+}
+
+test "a country changes no times where a blank line parts the name from a unit or a chart" {
   named = (each(Caption.all), each(Host.all))
   blank = (Caption.blank, Host.named)
   layouts: List<Captions> = [

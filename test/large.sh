@@ -67,3 +67,11 @@ grep -qxF 'Combined: exactly 3,000,000 requests from only 20000 of 40000 charts'
 awk 'BEGIN { for (at = 0; at < 300000; at++) printf "(1"; print "\n\n0-1ms 3" }' > brackets
 "$PROGRAM" brackets > out
 grep -qxF 'Combined: exactly 3 requests from 1 chart' out
+
+# Every chart's heading has a country, and the first has a great many.
+awk 'BEGIN {
+  for (at = 0; at < 100000; at++) printf "Alpha (US) "
+  for (chart = 0; chart < 20000; chart++) print "Mine [HR] in seconds\n0-1 30\n1-2 10\n"
+}' > countries
+"$PROGRAM" countries > out
+[ "$(grep -c '40 requests as printed, in rows from 0 to 2 s' out)" = 20000 ]

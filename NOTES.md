@@ -1,8 +1,5 @@
 # Notes
 
-## Open questions
-There are none.
-
 ## Rules that must always hold
 README.md lists the pastes that are still misread, which break some of these rules and those below.
 
@@ -33,95 +30,94 @@ README.md lists the pastes that are still misread, which break some of these rul
     outranks this where the heading would be mistaken for a row without it.
 
 ## Other rules
-- No rounding of bars is assumed. A bar stands for every count that is less than one mark away from
-  it. Nor must one chart round every row the same way, so at 10 for each mark, `#### 31` beside
-  `### 39` is no disagreement.
-- A percentile is the nearest rank: p90 is the time of the fastest request that at least 90% of the
-  requests are no slower than. Nothing is interpolated.
-- One unreadable chart doesn't stop the rest. It's left out whole, and they're combined.
-- A chart that appears twice is counted twice, since it may be another server's, and the report
-  points out the repeat, unless one of the two is skipped.
-- A disagreement doesn't discredit a stated scale. Rows with no count are still read by it.
-- `no reply 2` below a chart isn't a row, since it can't be told from a heading such as `server 2`.
-  The chart is counted without it, the report names the line, and the exit code stays 0.
-- `5-10 min` just below a chart is a row with an empty bar, though it may be chat. The bounds stay
-  true, but they widen, and the total is no longer exact.
-- A request that took exactly a boundary's time is taken to be in the slower row.
-  Percentile bounds include both ends, so they hold whichever side a tool put it on.
-- In a chart such as `0-9`, `10-19` or `4 -> 7`, each row goes on for one more unit of its last
-  digit, but never into the next row. So does a single value such as `[1]`.
-- `<10`, `<50`, `<100` are read as consecutive rows only if a count or a bar falls somewhere among
-  them. Otherwise the chart may be cumulative, and is left out.
+These add to what SPEC.md and README.md say.
+
+### Rows
 - Stars that pair up as Markdown's emphasis does, as in `**# = 10**`, aren't marks.
 - A remark after `<-` on a row is ignored, unless it's only a count and the row has no other.
 - In brackets, K, M and G are powers of 1,024, as bpftrace has them.
-- A row's unit comes from the row, then the paragraph above the chart, then the other rows if they
-  agree, and last from `--unit`.
-- The paragraph only gives a unit as a heading would: `(ms)`, `times in seconds`, `usecs : count`.
-  `a few seconds` and `back in seconds` are chat. In `duration (s): 60`, the unit is only that
-  number's. A unit in a question isn't given, but one in another sentence of its line is.
-- If a chart is read by `--unit`, the report also points out the nearest line above it or in its
-  footer that plainly names another unit, as `(s)` and `seconds` do. `Latency(s)`, `Alpha (US)` and
-  `sec` are only noticed in its heading.
-- A country is also passed over in finding the heading. So `10.0.0.1 (US)` has no words to start a
-  paragraph with, and `Alpha: (US)` ends with a colon, except in settling a scale between two charts.
-- If the paragraph gives two units, the nearer is used, and the report points out the other.
-- A paragraph that touches the chart above, and is set apart from the one below, is no heading of
-  the lower one, unless it ends with a colon.
-- A chart is left out if the paragraph above it, the lines that touch it below or its scale's line
-  have one of the warnings that README.md lists. `log scale` and the like only count if a row has no
-  count.
-- Such words further up are pointed out to the next chart in the file, whoever wrote them, and to
-  their own speaker's next chart. Those in the footer or the scale's line of the chart before aren't.
-- Other bars are taken to be linear. With no stated scale, they're checked against the scale that
-  most of the printed counts agree with. That scale stands in for a missing count only if all agree.
-- A rough scale such as `# = about 12` may be off by half of its last digit. `roughly` or `approx`
-  anywhere on its line makes it rough.
-- A scale has to start its phrase, or follow a word such as `each` or `with`. So `Alpha: # = 10` is
-  one, but `build # = 10`, `two # = 10` and `at least 10 per #` aren't.
-- A scale serves one chart. Between two, it goes to the lower if its line ends with a colon, then to
-  the only one in its paragraph, and then to the only one that has no scale. If that doesn't settle
-  it, neither gets it.
-- If a chart is read by `--scale`, the report points out any line near it that seems to give a scale
-  and wasn't used, because it can't be read or may be another chart's.
-- A blank line ends a chart, unless the rows on its two sides meet, or every row is double-spaced.
-  So do times that start again. A ruled line or `...` doesn't, if the times go on past it. The report
-  points out `...` in or beside a chart, since it may stand for rows.
-- A row with no speaker that meets the row above it is that speaker's, even past a blank line.
+- A row that goes on past its written end, as `0-9` does before `10-19` and as `4 -> 7` does, goes on
+  for one more unit of its last digit, but never into the next row. So does a single value such as
+  `[1]`.
+- `<10`, `<50`, `<100` are read as consecutive rows only if a count or a bar falls somewhere among
+  them. Otherwise the chart may be cumulative, and is left out.
+- Dots still end a bar if a space or a `|` comes between. A row with only `...` has an empty bar.
+- Times are whole nanoseconds, up to 292 years, and counts and their total are below 2^63.
+
+### Where a chart begins and ends
+- A blank line ends a chart, but for the cases that README.md gives, and so do times that start
+  again. A ruled line or `...` doesn't, if the times go on past it. The report points out `...` in or
+  beside a chart, since it may stand for rows.
 - A line that touches a chart and looks like a row leaves the chart out. That's one with a bar of
   known marks, or whose label is only a range, or times and words about speed, as `timed out` is.
-  Below a chart, it's also a wrapped bar or count, or any label with a `|` and a count.
+  Below a chart, it's also a wrapped bar or count, or any label with a `|` and a count. A label alone,
+  such as `too slow`, only does so if the row above it has no count. A summary, such as `total | 40`
+  or `p99: 18ms`, is ignored unless it has a bar, but `> max` and `p99+` aren't summaries.
+- `5-10 min` just below a chart is a row with an empty bar, though it may be chat. The bounds stay
+  true, but they widen, and the total is no longer exact.
 - The report points out the nearest line below a chart if it has a count or a range and was taken
   for chat, or if it looks like a row but is set apart by a blank line. It does the same above a
-  chart whose first row doesn't start at zero.
-- Two lines together that can't be read as rows are also a chart left out if each ends with a range
-  and a count, even with no unit, or has a bar before a number. Lines with no speaker aren't together
-  if somebody's message parts them.
-- In such lines, `web2`, `v1.2`, `2nd`, `5%` and `12:01` aren't whole numbers, and the signs around
-  `== Week 2 ==` aren't a bar.
+  chart whose first row doesn't start at zero. Just below a row with no count, it also points out a
+  line of up to three words, or words after a bar. None of this changes the exit code.
+- Any sign after a range may be a bar of an unknown mark, which leaves its chart out even if it has
+  counts. So `under 50ms 🎉` is reported as a chart left out.
+- Two lines together that can't be read are also a chart left out if each ends with a range and a
+  count, even with no unit, or has a bar before a number. Lines with no speaker aren't together if
+  somebody's message parts them. In README.md's rule for such lines, `web2`, `v1.2`, `2nd`, `5%` and
+  `12:01` aren't whole numbers, and the signs around `== Week 2 ==` aren't a bar.
 - A list of `le=` buckets is a chart by itself, even where it touches another. A line of it needs a
   number after the label's own value, so `le=10` alone isn't one.
-- A label alone, such as `too slow`, is only a row if the row above it has no count. There, a line of
-  up to three other words, or words after a bar, is pointed out.
+
+### Speakers
 - Spaces at the ends of a speaker's name aren't part of it.
-- Dots still end a bar if a space or a `|` comes between. A row with only `...` has an empty bar.
+- A row with no speaker that meets the row above it is that speaker's, even past a blank line.
 - After a row with no speaker, `<timeout> ## 2` is a row and not a speaker's line. So it is after a
   speaker's row, if the name is only words about speed.
-- A chart whose bars are of an unknown mark, such as `+` or `▒`, is left out even if it has counts.
-  Any sign after a range may be such a mark, so `under 50ms 🎉` is reported as a chart left out.
-- A summary beside a chart, such as `total | 40` or `p99: 18ms`, is ignored unless it has a bar.
-  `> max` and `p99+` aren't summaries.
+
+### Headings, units and warnings
+- A chart's heading is the paragraph above it. One that touches the chart above, and is set apart
+  from the one below, is no heading of the lower one, unless it ends with a colon. A country is
+  passed over here, so `10.0.0.1 (US)` has no words to start a paragraph with, and `Alpha: (US)` ends
+  with a colon.
+- A row's unit comes from the row, then the heading, then the other rows if they agree, and last from
+  `--unit`. A heading gives one as in `(ms)`, `times in seconds` or `usecs : count`, but not as in
+  `a few seconds`, `back in seconds` or `duration (s): 60`, nor in a sentence that's a question. If
+  it gives two, the nearer is used, and the report points out the other.
+- If a chart is read by `--unit`, the report also points out the nearest line above it, and the
+  nearest in its own paragraph below it, that plainly names another unit, as `(s)` and `seconds` do.
+  `Latency(s)`, `Alpha (US)` and `sec` are only noticed in its heading.
+- A warning leaves a chart out if it's in the heading, the lines that touch the chart below or its
+  scale's line. One further up is pointed out to the next chart in the file, whoever wrote it, and to
+  its own speaker's next chart, unless it's in the footer or the scale's line of the chart before.
+  `log scale` and the like only count if a row has no count.
+
+### Bars and scales
+- A bar stands for every count that is less than one mark away from it. One chart needn't round
+  every row the same way, so at 10 for each mark, `#### 31` beside `### 39` is no disagreement.
+- A disagreement doesn't discredit a stated scale, and rows with no count are still read by it. With
+  no stated scale, bars are checked against the scale that most of the printed counts agree with.
+  That one stands in for a missing count only if all agree.
+- A scale has to start its phrase, or follow a word such as `each` or `with`. So `Alpha: # = 10` is
+  one, but `build # = 10`, `two # = 10` and `at least 10 per #` aren't.
+- A rough scale such as `# = about 12` may be off by half of its last digit. `roughly` or `approx`
+  anywhere on its line makes it rough.
+- A scale serves one chart. Between two, the layout gives it to the lower if its line ends with a
+  colon that has no country after it, or else to the only one in its paragraph.
+- If a chart is read by `--scale`, the report points out any line near it that seems to give a scale
+  and wasn't used, because it can't be read or may be another chart's.
+
+### The report and the options
+- A percentile is the nearest rank: p90 is the time of the fastest request that at least 90% of the
+  requests are no slower than. Nothing is interpolated.
+- A percentile's bounds include both ends, so they hold whichever side of a boundary a tool put a
+  request on. But `50-100ms` is slower than `<=50ms`, by `0 to 100 ms`, though both may have taken
+  exactly 50 ms.
 - The new histogram has at most 30 rows unless `-e` is given, and omits empty rows at its ends.
-- There are no percentiles unless at least one request is certain.
-- Times are whole nanoseconds, up to 292 years, and counts and their total are below 2^63.
-- `This may be the rest of chart 1.` stays when chart 1 is skipped.
 - A skipped chart doesn't give its server a place in the order, or count toward the 20 servers. A
-  server that can't be compared does count.
+  server that can't be compared does count, and a file with no chart is no server.
 - Names are pooled wherever they came from, so `--server 'server 2=1'` puts chart 1 with an unnamed
-  chart 2. Capitals and spaces matter. A file with no chart is no server.
-- A chart that's given two names is an error even if it's skipped.
+  chart 2. A chart that's given two names is an error even if it's skipped.
 - The numbers for `--skip` and `--server` may have spaces around them. A wrong number, or too many
   servers, exits with 2 even if no chart was found or the total is too large.
-- `50-100ms` is slower than `<=50ms`, by `0 to 100 ms`, though both may have taken exactly 50 ms.
-- The number for `--digits` may have zeros before it, but no sign, point or spaces.
-- An upper end may be rounded up past the longest time that can be read, as to `10000000000 s`.
+- The number for `--digits` may have zeros before it, but no sign, point or spaces. It may round an
+  upper end up past the longest time that can be read, as to `10000000000 s`.

@@ -1432,3 +1432,243 @@ test "a chart under Count (M) is left out for having no unit" with scenarios {
       == CommandResult { exit_code: 1, stdout: expected, stderr: "histmerge: left out 1 chart\n" }
   })
 }
+
+test "bcc's rows go on for one more unit, in the unit of their column" with scenarios {
+  input = """
+         usecs               : count     distribution
+             0 -> 1          : 0        |                    |
+             2 -> 3          : 5        |**                  |
+             4 -> 7          : 40       |********************|
+             8 -> 15         : 10       |*****               |
+
+    """
+  expected = """
+    Chart 1 (lines 2-5): 55 requests as printed, in rows from 0 to 16 us
+
+    Combined: exactly 55 requests from 1 chart
+
+     2 us to 4 us   5  |#####
+     4 us to 8 us  40  |########################################
+    8 us to 16 us  10  |##########
+    Each # is 1 request, rounded up.
+
+    median   at least 4 us  at most 8 us
+    slowest  at least 8 us  at most 16 us
+
+    """
+  with_tool(() => {
+    expect run_command("-p 50,100", input: input) == CommandResult { stdout: expected }
+  })
+}
+
+test "vegeta's rows are read, and their percentages ignored" with scenarios {
+  input = """
+    Bucket           #   %       Histogram
+    [0s,     10ms]   60  60.00%  ############
+    [10ms,   50ms]   30  30.00%  ######
+    [50ms,   +Inf]   10  10.00%  ##
+
+    """
+  expected = """
+    Chart 1 (lines 2-4): 100 requests as printed, in rows from 0 up
+
+    Combined: exactly 100 requests from 1 chart
+
+        0 to 10 ms  60  |##############################
+    10 ms to 50 ms  30  |###############
+     50 ms or more  10  |#####
+    Each # is 2 requests, rounded up.
+
+    median   at least 0      at most 10 ms
+    slowest  at least 50 ms  no upper bound
+
+    """
+  with_tool(() => {
+    expect run_command("-p 50,100", input: input) == CommandResult { stdout: expected }
+  })
+}
+
+test "--scale only serves a chart that has no scale of its own" with scenarios {
+  input = """
+    Alpha, each # = 100:
+    0-10ms ##
+    10-20ms #
+
+    Beta, scale unknown
+    0-10ms ####
+    10-20ms ##
+
+    """
+  expected = """
+    Chart 1 (lines 2-3): 102 to 498 requests by the scale on line 1, in rows from 0 to 20 ms
+    Chart 2 (lines 6-7): 42 to 78 requests by --scale, in rows from 0 to 20 ms
+      line 5 was taken for chat, but may belong to this chart.
+
+    Combined: 144 to 576 requests from 2 charts
+
+        0 to 10 ms  132 to 348  |###############????????????????????????
+    10 ms to 20 ms   12 to 228  |##????????????????????????
+    Each # is 9 requests, rounded up. A ? is the same, for requests that may be in that row.
+
+    median   at least 0      at most 20 ms
+    slowest  at least 10 ms  at most 20 ms
+
+    """
+  with_tool(() => {
+    expect run_command("--scale 10 -p 50,100", input: input) == CommandResult { stdout: expected }
+  })
+}
+
+test "a rough scale may be off by half of its last digit" with scenarios {
+  input = """
+    each # = about 12
+    0-10ms ####
+    10-20ms ##
+
+    """
+  expected = """
+    Chart 1 (lines 2-3): 47 to 99 requests by the scale on line 1, in rows from 0 to 20 ms
+
+    Combined: 47 to 99 requests from 1 chart
+
+        0 to 10 ms  35 to 62  |##################?????????????
+    10 ms to 20 ms  12 to 37  |######?????????????
+    Each # is 2 requests, rounded up. A ? is the same, for requests that may be in that row.
+
+    median   at least 0      at most 20 ms
+    slowest  at least 10 ms  at most 20 ms
+
+    """
+  with_tool(() => {
+    expect run_command("-p 50,100", input: input) == CommandResult { stdout: expected }
+  })
+}
+
+test "a missing count is worked out from the chart's other rows" with scenarios {
+  input = """
+    0-10ms ######## 80
+    10-20ms #### 40
+    20-30ms ##
+
+    """
+  expected = """
+    Chart 1 (lines 1-3): 129 to 154 requests by the scale of the chart's other rows, in rows from 0 to 30 ms
+
+    Combined: 129 to 154 requests from 1 chart
+
+        0 to 10 ms       80  |########################################
+    10 ms to 20 ms       40  |####################
+    20 ms to 30 ms  9 to 34  |#####????????????
+    Each # is 2 requests, rounded up. A ? is the same, for requests that may be in that row.
+
+    median   at least 0      at most 10 ms
+    slowest  at least 20 ms  at most 30 ms
+
+    """
+  with_tool(() => {
+    expect run_command("-p 50,100", input: input) == CommandResult { stdout: expected }
+  })
+}
+
+test "each bar that disagrees with a stated scale is reported, and its count is used"
+    with scenarios {
+  input = """
+    Alpha, each # = 10:
+    0-10ms ###### 30
+    10-20ms ## 20
+    20-30ms # 90
+    no reply 2
+
+    """
+  expected = """
+    Chart 1 (lines 2-4): 140 requests as printed, in rows from 0 to 30 ms
+      line 2 disagrees: a bar of 6 marks is too long for 30 by the scale on line 1. The count is used.
+      line 4 disagrees: a bar of 1 mark is too short for 90 by the scale on line 1. The count is used.
+      line 5 was taken for chat, but may belong to this chart.
+
+    Combined: exactly 140 requests from 1 chart
+
+        0 to 10 ms  30  |##########
+    10 ms to 20 ms  20  |#######
+    20 ms to 30 ms  90  |##############################
+    Each # is 3 requests, rounded up.
+
+    median   at least 20 ms  at most 30 ms
+    slowest  at least 20 ms  at most 30 ms
+
+    """
+  with_tool(() => {
+    expect run_command("-p 50,100", input: input) == CommandResult { stdout: expected }
+  })
+}
+
+test "rows that overlap are left out, and so are upper ends whose counts never fall"
+    with scenarios {
+  input = """
+    0-20ms 30
+    10-30ms 10
+
+    Beta
+    <10ms 5
+    <50ms 20
+    <100ms 25
+
+    Gamma
+    <10ms 5
+    <50ms 20
+    <100ms 4
+
+    """
+  expected = """
+    Chart 1 (lines 1-2): LEFT OUT
+      line 2: the range overlaps another row's, so the chart may be cumulative
+    Chart 2 (lines 5-7): LEFT OUT
+      line 6: the range overlaps another row's, so the chart may be cumulative
+    Chart 3 (lines 10-12): 29 requests as printed, in rows from 0 to 100 ms
+
+    Combined: exactly 29 requests from only 1 of 3 charts
+
+         0 to 10 ms   5  |#####
+     10 ms to 50 ms  20  |####################
+    50 ms to 100 ms   4  |####
+    Each # is 1 request, rounded up.
+
+    median   at least 10 ms  at most 50 ms
+    slowest  at least 50 ms  at most 100 ms
+
+    """
+  with_tool(() => {
+    expect run_command("-p 50,100", input: input)
+      == CommandResult { exit_code: 1, stdout: expected, stderr: "histmerge: left out 2 charts\n" }
+  })
+}
+
+test "a speaker's chart goes on past a reply, and its dots are pointed out" with scenarios {
+  input = """
+    [12:01] <ann> 0-10ms ### 30
+    [12:01] <bob> is that last night?
+    [12:02] <ann> 10-20ms # 10
+    [12:02] <ann> ...
+    [12:02] <ann> 50-100ms # 10
+
+    """
+  expected = """
+    Chart 1 (lines 1-5, from ann): 50 requests as printed, in rows from 0 to 100 ms
+      line 4 was taken for chat, but may belong to this chart.
+
+    Combined: exactly 50 requests from 1 chart
+
+         0 to 10 ms  30  |##############################
+     10 ms to 20 ms  10  |##########
+     20 ms to 50 ms   0  |
+    50 ms to 100 ms  10  |##########
+    Each # is 1 request, rounded up.
+
+    median   at least 0      at most 10 ms
+    slowest  at least 50 ms  at most 100 ms
+
+    """
+  with_tool(() => {
+    expect run_command("-p 50,100", input: input) == CommandResult { stdout: expected }
+  })
+}

@@ -1,8 +1,8 @@
 // Finds the words beside a chart which say that its rows aren't plain counts and linear bars.
 import ./lines { Line }
-import ./lookalikes { ends_in_word }
 import ./problems { Problem, Reason }
 import ./sentences { split_sentences }
+import ./words { ends_in_word }
 
 const caveats: List<(Str, Reason)> = [
   ("cumulative", :cumulative),

@@ -2,11 +2,11 @@
 import scan
 import ./initials { are_initials, introduces, without_initials }
 import ./lines { Line, read_line }
-import ./lookalikes { ends_in_word }
-import ./numbers { letters, read_number }
+import ./numbers { read_number }
 import ./rows { count_words }
 import ./sentences { split_sentences }
 import ./times { Unit, unit_named }
+import ./words { ends_in_word, has_letter, letters }
 
 // `above` is the lines between the chart and the one before it. The heading starts with their last
 // paragraph of prose, unless that belongs to the other chart.
@@ -21,7 +21,7 @@ pub fn heading_of(above: [Line], follows_chart: Bool) -> [Line] {
 fn has_prose(line: Line) -> Bool {
   text = without_initials(line.text)
   kind = if text == line.text { line.kind } else { read_line(line.number, text).kind }
-  kind is :prose and text.find_in(letters) is not none
+  kind is :prose and has_letter(text)
 }
 
 // `below` is the lines between the chart and the next. The footer is those in the chart's own

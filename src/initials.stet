@@ -1,7 +1,6 @@
 // One or two capitals in brackets, as in "Alpha (US)" and "Count (M)", are seldom a unit. So they
 // have no say in which unit a chart gets.
-import ./lookalikes { ends_in_word }
-import ./numbers { letters }
+import ./words { ends_in_word, letters }
 
 pub fn are_initials(word: Str) -> Bool {
   1 <= word.size <= 2 and word.bytes.all(letter => letter is 'A'..='Z') and word != "MS"

@@ -1,9 +1,10 @@
 // Reads a scale out of a line such as "each # = 10 requests" or "2.5 per mark".
 import scan
 import ./bars { Rate, Scale }
-import ./numbers { Number, letters, read_number }
+import ./numbers { Number, read_number }
 import ./rows { count_words }
 import ./times { unit_named }
+import ./words { letters }
 
 // A word is in lower case, and may also be one sign.
 type Token = word(Text) | number(Number) | marks(Size)

@@ -3,12 +3,12 @@ import scan
 import ./bars { Scale }
 import ./legends { read_legend, speaks_of_scale }
 import ./lookalikes { ends_like_row, likeness }
-import ./numbers { digits }
 import ./outlines { Bar, bar_after_number, has_range_and_count }
 import ./prometheus { is_bucket_entry }
 import ./ranges { Range, read_range }
 import ./rows { Row, Tally, read_leading_marks, read_row, read_tally }
 import ./symbols { simplify }
+import ./words { has_digit }
 
 pub type Kind =
   | blank
@@ -150,8 +150,6 @@ fn classify(text: Str) -> Kind {
 fn may_rule(symbol: Char) -> Bool {
   symbol is ' ' | '-' | '=' | '_' | '+' | '|' | ':' | '~' | '.' | '[' | ']' | '─'..='╿'
 }
-
-pub fn has_digit(text: Str) -> Bool { text.find_in(digits) is not none }
 
 pub fn tally_in(text: Str) -> Tally? {
   var scanner = scan.new(text)

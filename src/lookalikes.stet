@@ -2,10 +2,10 @@
 // made of, so that it doesn't depend on knowing each way to word a label.
 import scan { Scanner }
 import unicode
-import ./numbers { digits, eat_any }
 import ./ranges { read_range }
 import ./rows { count_words }
 import ./times { read_time }
+import ./words { digits, eat_any, is_in_word }
 
 pub type Likeness =
   | chat
@@ -134,12 +134,6 @@ fn read_piece(edit scanner: Scanner, is_past_label: Bool) -> Piece? {
   _ = scanner.eat_chars_while(symbol => may_be_mark(symbol))
   if scanner.peek() is some(next) and unicode.is_letter(next) { none } else { :bar }
 }
-
-pub fn is_in_word(symbol: Char) -> Bool { unicode.is_letter(symbol) or symbol.is_digit() }
-
-pub fn ends_in_word(text: Str) -> Bool { is_in_word(last_char(text) else ' ') }
-
-pub fn last_char(text: Str) -> Char? { text.last_bytes(4).char_list().last() }
 
 fn may_be_mark(symbol: Char) -> Bool {
   not is_in_word(symbol) and symbol is not ' ' | '|' | '[' | '('

@@ -3,11 +3,11 @@
 import unicode
 import ./headings { may_mean_other_unit, mentions_other_unit, units_given }
 import ./legends { speaks_of_scale }
-import ./lines { Line, has_digit }
+import ./lines { Line }
 import ./lookalikes { likeness }
-import ./numbers { letters }
 import ./spans { Label, shared_unit }
 import ./times { Unit }
+import ./words { has_digit, has_letter }
 
 // `above` and `below` are the lines between the chart and the ones before and after it.
 pub fn doubtful_neighbors(above: [Line], chart: [Line], below: [Line]) -> List<Int> {
@@ -104,5 +104,5 @@ fn nearest_doubt(lines: [Line]) -> Int? {
 
 // A ruled line or a code fence has none.
 fn has_text(line: Line) -> Bool {
-  line.text.find_in(letters) is not none or has_digit(line.text) or line.text.has('#')
+  has_letter(line.text) or has_digit(line.text) or line.text.has('#')
 }

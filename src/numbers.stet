@@ -1,8 +1,6 @@
 // Decimal numbers as people write them. They're kept as digits, so nothing is ever rounded.
 import scan { Scanner }
-
-pub const digits = ascii_set("0123456789")
-pub const letters = ascii_set_where(c => c is 'a'..='z' | 'A'..='Z')
+import ./words { digits }
 
 // "1,024.50" has the digits "102450" and two places.
 pub data Number { digits: Text, places: Size = 0 }
@@ -46,29 +44,3 @@ pub fn Number.times(self, factor: Int) -> Int? {
 
 // One unit of the number's last digit.
 pub fn Number.step(self) -> Number { Number { digits: "1", places: @places } }
-
-// Skips spaces and reads the first of the choices that comes next, in capitals or not. If none
-// does, it reads nothing. A choice that ends with a letter has to end a word.
-pub fn eat_any(edit scanner: Scanner, choices: [Str]) -> Bool {
-  for choice in choices {
-    var ahead = copy scanner
-    ahead.skip_while(" ")
-    if not eat_no_case(edit ahead, choice) { continue }
-    if is_letter(choice.bytes.last()) and is_letter(ahead.peek_byte()) { continue }
-    scanner = ahead
-    return true
-  }
-
-  false
-}
-
-fn eat_no_case(edit scanner: Scanner, lower: Str) -> Bool {
-  for wanted in lower.chars {
-    found = scanner.next() else return false
-    if found.lower_ascii() != wanted { return false }
-  }
-
-  true
-}
-
-fn is_letter(byte: u8?) -> Bool { byte is some(present) and present.is_letter() }

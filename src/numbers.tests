@@ -18,9 +18,3 @@ test hundredths {
   "99999999999999999999" => (none, "")
   "-1"                   => (none, "-1")
 }
-
-test "a word is only read whole" {
-  var scanner = scan.new("  Total")
-  expect not eat_any(edit scanner, ["to"]) and scanner.offset() == 0
-  expect eat_any(edit scanner, ["to", "total"]) and scanner.is_at_end()
-}

@@ -2,18 +2,18 @@
 // often has such an outline too, so it takes two of these lines together to make a chart.
 import scan { Scanner }
 import unicode
-import ./lookalikes { eat_joined_digits, is_in_word, last_char }
-import ./numbers { digits }
+import ./lookalikes { eat_joined_digits }
 import ./ranges { read_range }
 import ./rows { count_words }
 import ./symbols { simplify }
 import ./times { read_time }
+import ./words { digits, has_digit, is_in_word, last_char }
 
 // As in "40 requests in 100-200ms". The line has to be simplified first.
 pub fn has_range_and_count(line: Str) -> Bool {
   // Looking for a range at every word is slow, and most chat has fewer than two numbers.
   first = line.find_in(digits) else return false
-  if line[line.skip(first, digits)..].find_in(digits) is none { return false }
+  if not has_digit(line[line.skip(first, digits)..]) { return false }
 
   var scanner = scan.new(line), has_range = false, has_count = false
   while scanner.peek() is some(symbol) {
@@ -66,7 +66,7 @@ pub type Bar =
 // Looks for a number and then a bar, as in "100 |==== 40". It takes the line as it was written,
 // since simplifying blanks some marks.
 pub fn bar_after_number(written: Str) -> Bar {
-  if written.find_in(digits) is none { return :missing }
+  if not has_digit(written) { return :missing }
 
   line = simplify(written.replace("░", "▒").replace("·", "•").replace("\u{fe0f}", "")).trim()
   var scanner = scan.new(line), has_number = false, has_word = false, found = Bar.missing

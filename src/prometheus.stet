@@ -1,7 +1,6 @@
 // Recognizes a line of a Prometheus histogram, such as `http_seconds_bucket{le="0.1"} 40`. Each
 // counts all of the faster requests again.
-import unicode
-import ./numbers { digits }
+import ./words { digits, ends_in_word }
 
 const in_value = ascii_set("0123456789.+")
 
@@ -10,14 +9,10 @@ pub fn is_bucket_entry(text: Str) -> Bool {
   var rest = text
   loop {
     (before, some(after)) = rest.cut_text("le=") else return false
-    is_in_word = before.char_list().last() is some(last) and is_in_name(last)
-    if not is_in_word { return ends_with_number(after.trim_start_chars(in_value)) }
+    is_in_name = ends_in_word(before) or before.ends_with("_")
+    if not is_in_name { return ends_with_number(after.trim_start_chars(in_value)) }
     rest = after
   }
-}
-
-fn is_in_name(symbol: Char) -> Bool {
-  unicode.is_letter(symbol) or symbol.is_digit() or symbol == '_'
 }
 
 const in_number = ascii_set("0123456789.,eE")

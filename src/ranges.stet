@@ -1,7 +1,7 @@
 // The range of times that labels a row, in the forms that tools and people write it.
 import scan { Scanner }
-import ./numbers { eat_any }
 import ./times { Time, Unit, read_time, read_unit }
+import ./words { eat_any }
 
 // What the notation says about where the range ends.
 pub type Ending =

@@ -1,7 +1,8 @@
 // One row of a chart: a range of times, with a bar, a count, both or neither.
 import scan { Scanner }
-import ./numbers { Number, eat_any, read_number }
+import ./numbers { Number, read_number }
 import ./ranges { Range, read_range }
+import ./words { eat_any }
 
 // `dots` are those that the bar ends in, or that stand in the place of an empty one.
 pub data Row { range: Range, marks: Size, dots: Size, count: Number? }

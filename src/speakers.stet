@@ -1,11 +1,11 @@
 // Splits a chat log by who is speaking, so that one person's remark doesn't cut another's chart in
 // two. Its lines begin as in "[12:01] <ann> ".
 import ./initials { introduces }
-import ./lines { has_digit, read_line, tally_in }
+import ./lines { read_line, tally_in }
 import ./lookalikes { likeness }
-import ./numbers { digits }
 import ./quotes { leads_to }
 import ./symbols { simplify }
+import ./words { digits, has_digit }
 
 pub data Pasted { number: Int, text: Str }
 pub data Thread { speaker: Str?, lines: List<Pasted> }

@@ -1,8 +1,9 @@
 // Reading and printing lengths of time.
 import scan { Scanner }
 import ./buckets { Nanos, Span }
-import ./numbers { Number, letters, read_number }
+import ./numbers { Number, read_number }
 import ./rounding { Digits, round_outward }
+import ./words { letters }
 
 pub table Unit | nanos: Int        | spellings: Str {
   ns           | 1                 | "ns nsec nsecs nanos nanosecond nanoseconds"

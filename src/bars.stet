@@ -15,7 +15,8 @@ pub data Scale { low: Rate, high: Rate? }
 // A row that has both a bar and a printed count.
 pub data Sample { marks: Size, count: Requests }
 
-pub type Verdict = agrees | too_long | too_short
+// How a bar's length suits its count.
+pub type Fit = agrees | too_long | too_short
 
 pub type Uncountable = no_upper_bound | no_whole_count | too_large
 
@@ -25,8 +26,7 @@ fn Rate.is_below(self, other: Rate) -> Bool {
   i128(@requests) * other.marks < i128(other.requests) * @marks
 }
 
-// Says whether the bar's length suits the count.
-pub fn Scale.judge(self, sample: Sample) -> Verdict {
+pub fn Scale.judge(self, sample: Sample) -> Fit {
   // At an exact scale, a bar disagrees just when no rounding of the count draws it.
   claim if @high == @low and @low.requests > 0 {
     (result == :agrees) == draws(sample.count, @low, sample.marks)

@@ -1,5 +1,5 @@
 // Turns the rows of one chart into buckets, and checks its bars against its counts.
-import ./bars { Rate, Requests, Sample, Scale, Verdict, draws, infer_scale }
+import ./bars { Fit, Rate, Requests, Sample, Scale, draws, infer_scale }
 import ./buckets { Bucket, Count, Span }
 import ./ladders { fill_lower_ends }
 import ./problems { Problem, Reason }
@@ -25,7 +25,7 @@ pub type Counted { pub readonly printed: Requests?, pub readonly bucket: Bucket 
   // A printed count outranks the bar.
   claim if @printed is some(count) { @bucket.count.least == count and @bucket.count.most == count }
 
-pub data Disagreement { line: Int, sample: Sample, verdict: Verdict }
+pub data Disagreement { line: Int, sample: Sample, fit: Fit }
 
 // The bars were read and checked by `scale`.
 pub data Chart {
@@ -60,8 +60,8 @@ pub fn read_chart(draft: Draft, fallbacks: Fallbacks) -> Chart {
 
   claim if succeeds {
     every item in result.disagreements {
-      item.verdict != :agrees
-        and item.verdict == result.scale.judge(item.sample)
+      item.fit != :agrees
+        and item.fit == result.scale.judge(item.sample)
         and draft.rows.any(
           numbered => numbered.line == item.line and numbered.sample() == item.sample
         )
@@ -199,8 +199,8 @@ fn count(entry: Entry, scale: Scale) -> Counted {
 
 fn disagreement(entry: Entry, scale: Scale) -> Disagreement? {
   sample = try entry.sample()
-  verdict = scale.judge(sample)
-  if verdict == :agrees { none } else { Disagreement { line: entry.line, sample, verdict } }
+  fit = scale.judge(sample)
+  if fit == :agrees { none } else { Disagreement { line: entry.line, sample, fit } }
 }
 
 // The claims above use these terms.

@@ -20,8 +20,7 @@ fn counts(chart: Chart) -> List<(Int, Int)> {
 test "a printed count outranks its bar, and the disagreement is kept" {
   chart = read_chart(draft("0-1ms ### 30; 1-2ms ##### 7; 2-3ms # 90", [10]), Fallbacks {})
   expect counts(chart) == [(30, 30), (7, 7), (90, 90)]
-  expect chart.disagreements.map(item => (item.line, item.verdict))
-    == [(2, :too_long), (3, :too_short)]
+  expect chart.disagreements.map(item => (item.line, item.fit)) == [(2, :too_long), (3, :too_short)]
 }
 
 test "with no scale, a bar is checked against the others" {

@@ -5,26 +5,26 @@ import ./charts { Legend }
 import ./lines { Line }
 
 // `disputed[i]` is a legend between charts i - 1 and i that the layout doesn't settle.
-data Claims { owned: List<List<Legend>>, disputed: List<Legend?> }
+data Allotment { owned: List<List<Legend>>, disputed: List<Legend?> }
 
 // Returns the legends of each block. One that gets two different scales can't use either.
 pub fn assign_legends(lines: [Line], blocks: [Block]) -> List<List<Legend>> {
   first = blocks.first() else return []
   last = blocks[blocks.size - 1]
-  var claims = Claims {
+  var allotment = Allotment {
     owned: List.filled(blocks.size, List<Legend>()),
     disputed: List.filled_by(blocks.size, _ => none),
   }
 
-  claims.owned[0].extend(legends_in(lines[..first.start]))
+  allotment.owned[0].extend(legends_in(lines[..first.start]))
   for below in 1..blocks.size {
-    claims.share_gap(below, lines[blocks[below - 1].end..blocks[below].start])
+    allotment.share_gap(below, lines[blocks[below - 1].end..blocks[below].start])
   }
 
-  claims.owned[blocks.size - 1].extend(legends_in(lines[last.end..]))
+  allotment.owned[blocks.size - 1].extend(legends_in(lines[last.end..]))
 
-  claims.settle()
-  claims.owned
+  allotment.settle()
+  allotment.owned
 }
 
 fn legend_of(line: Line) -> Legend? {
@@ -34,7 +34,7 @@ fn legend_of(line: Line) -> Legend? {
 fn legends_in(lines: [Line]) -> List<Legend> { lines.filter_map(line => legend_of(line)) }
 
 // A legend goes with the chart that it introduces, or else the only one in its paragraph.
-fn Claims.share_gap(edit self, below: Int, gap: [Line]) {
+fn Allotment.share_gap(edit self, below: Int, gap: [Line]) {
   first_blank = gap.find_where(line => line.kind is :blank) else gap.size
   last_blank = gap.find_last_where(line => line.kind is :blank) else -1
   var unsettled = List<Legend>()
@@ -61,7 +61,7 @@ fn Claims.share_gap(edit self, below: Int, gap: [Line]) {
 
 // Gives a disputed legend to a chart that wants one, if the chart on its other side doesn't or has
 // been served. It goes down and then up, so a chart that could take either of two gets both.
-fn Claims.settle(edit self) {
+fn Allotment.settle(edit self) {
   // A chart that prints its counts may state a scale too, so it wants one like any other.
   wants = @owned.map(legends => legends.is_empty())
   var awards = List<(Int, Int)>(), is_served = false

@@ -101,7 +101,7 @@ fn describe_basis(basis: Basis) -> Text {
 fn describe_disagreement(item: Disagreement, basis: Basis) -> Text {
   count = item.sample.count.with_commas()
   bar = "a bar of {item.sample.marks.with_noun("mark")}"
-  length = if item.verdict == :too_long { "long" } else { "short" }
+  length = if item.fit == :too_long { "long" } else { "short" }
   "  line {item.line} disagrees: {bar} is too {length} for {count} by {describe_basis(basis)}."
     + " The count is used.\n"
 }

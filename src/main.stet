@@ -6,32 +6,7 @@ import cli
 import io
 import system
 import ./merge { Message }
-import ./options { read_settings }
-import ./times { Unit }
-
-// Combines the text histograms in pasted messages, and bounds their percentiles.
-data Options {
-  files: List<cli.FileOrDash>,  // the messages (standard input if there are none)
-  percentiles: Text?,  // which to bound, in place of 50,90,95,99,100
-  edges: Text?,  // the new histogram's boundaries, as in 10ms,50ms,1s
-  scale: Text?,  // requests for each mark, in a chart that has no counts and no scale
-  unit: Unit?,  // the unit of time, in a chart that names none
-  skips: List<Text>,  // charts to set aside, as in 3,5
-  compare: Bool,  // bound each server by itself, and say which is surely slower
-  servers: List<Text>,  // name the server of some charts, as in alpha=1,3, and compare
-  digits: Text?,  // round percentiles and gaps outward to N significant digits, from 1 to 9
-}
-
-Options is cli.Cli {
-  files as "FILE",
-  percentiles as "-p --percentiles LIST",
-  edges as "-e --edges LIST",
-  scale as "--scale N",
-  unit as "--unit",
-  skips as "--skip LIST",
-  servers as "--server NAME=LIST",
-  digits as "--digits N"
-}
+import ./options { Options, read_settings }
 
 // A stray byte in the chat around a chart is no reason to refuse the chart.
 fn read_text(take reader: io.Reader) -> Text { reader.read_all().utf8_lossy() }
@@ -53,12 +28,7 @@ fn report_error(exit_code: u8, message: Str) -> u8 {
 
 fn main() -> u8 {
   given = cli.read<Options>("histmerge") catch e { return cli.report(e) }
-  settings = read_settings(
-    given.percentiles, given.edges, given.scale, given.unit, given.skips, given.compare,
-    given.servers, given.digits,
-  ) catch e {
-    return cli.report(cli.invalid("histmerge", e.message))
-  }
+  settings = read_settings(given) catch e { return cli.report(cli.invalid("histmerge", e.message)) }
 
   pasted = read_messages(given.files) catch e { return report_error(2, "{e}") }
   report = merge.merge(pasted, settings) catch e { return report_error(e.exit_code, e.message) }

@@ -1,6 +1,6 @@
 // These tests start from real times, draw them as tools would, and check the printed report
 // against the times. They use none of the program's own arithmetic.
-import ./options { read_settings }
+import ./options { Options, read_settings }
 
 type Millis = Int where 0 <= it <= 60
 type Width = Int where 1 <= it <= 20
@@ -148,7 +148,7 @@ fn check_percentile(line: Str, percent: Int, sorted: [Int]) {
 // Those that rely on --scale must all be drawn at `option`.
 fn check_report(servers: [Server], option: Tenths, edges: [Millis]) {
   drawn = servers.map(server => draw(server, draw_rows(server)))
-  var settings = read_settings(none, none, in_decimal(option), none)
+  var settings = read_settings(Options { scale: in_decimal(option) })
   settings.edges = edges.map(millis => millis * 1_000_000)
   report = merge([Message { source: none, text: drawn.join("\n") }], settings)
   expect report.charts_left_out == 0 and not report.text.contains("disagrees")

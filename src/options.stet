@@ -1,4 +1,5 @@
-// Reads the values of the command's options.
+// The command's options, and the settings that they stand for.
+import cli
 import scan
 import ./bars { Scale }
 import ./buckets { Nanos }
@@ -11,6 +12,30 @@ import ./rounding { Digits }
 import ./symbols { simplify }
 import ./times { Unit, read_time }
 
+// Combines the text histograms in pasted messages, and bounds their percentiles.
+pub data Options {
+  files: List<cli.FileOrDash> = [],  // the messages (standard input if there are none)
+  percentiles: Text? = none,  // which to bound, in place of 50,90,95,99,100
+  edges: Text? = none,  // the new histogram's boundaries, as in 10ms,50ms,1s
+  scale: Text? = none,  // requests for each mark, in a chart that has no counts and no scale
+  unit: Unit? = none,  // the unit of time, in a chart that names none
+  skips: List<Text> = [],  // charts to set aside, as in 3,5
+  compare: Bool = false,  // bound each server by itself, and say which is surely slower
+  servers: List<Text> = [],  // name the server of some charts, as in alpha=1,3, and compare
+  digits: Text? = none,  // round percentiles and gaps outward to N significant digits, from 1 to 9
+}
+
+pub Options is cli.Cli {
+  files as "FILE",
+  percentiles as "-p --percentiles LIST",
+  edges as "-e --edges LIST",
+  scale as "--scale N",
+  unit as "--unit",
+  skips as "--skip LIST",
+  servers as "--server NAME=LIST",
+  digits as "--digits N"
+}
+
 pub table BadOption | message: LogLine {
   percentiles       | "--percentiles takes numbers above 0 and up to 100, with at most 4 places, as in 50,99.9"
   edges             | "--edges takes times with their units, as in 10ms,50ms,1s"
@@ -21,42 +46,33 @@ pub table BadOption | message: LogLine {
   digits            | "--digits takes a whole number from 1 to 9"
 }
 
-pub fn read_settings(
-  percentiles: Str?,
-  edges: Str?,
-  scale: Str?,
-  unit: Unit?,
-  skips: [Text] = [],
-  compares: Bool = false,
-  servers: [Text] = [],
-  digits: Str? = none,
-) -> Settings {
+pub fn read_settings(given: Options) -> Settings {
   var settings = Settings {
-    fallbacks: Fallbacks { unit },
-    compares: compares or not servers.is_empty(),
+    fallbacks: Fallbacks { unit: given.unit },
+    compares: given.compare or not given.servers.is_empty(),
   }
 
-  if percentiles is some(list) {
+  if given.percentiles is some(list) {
     settings.shares = list.split(',').map(item => read_share(item) else fail BadOption.percentiles)
   }
 
-  if edges is some(list) {
+  if given.edges is some(list) {
     settings.edges = list.split(',').map(item => read_edge(item) else fail BadOption.edges)
   }
 
-  if scale is some(text) {
+  if given.scale is some(text) {
     settings.fallbacks.scale = read_scale(text) else fail BadOption.scale
   }
 
-  if digits is some(text) {
+  if given.digits is some(text) {
     settings.digits = read_digits(text) else fail BadOption.digits
   }
 
-  for list in skips {
+  for list in given.skips {
     settings.skipped.extend(read_charts(list) else fail BadOption.skip)
   }
 
-  settings.server_names = read_server_names(servers)
+  settings.server_names = read_server_names(given.servers)
   settings
 }
 

@@ -23,7 +23,7 @@ test read_digits {
   "02" => 2
 }
 
-expect read_settings(none, none, none, none) == Settings {}
-expect read_settings("50,,90", none, none, none) fails :percentiles
-expect read_settings(none, "1,000ms", none, none) fails :edges
-expect read_settings(none, none, each("0", "-1", "x", "1,5"), none) fails :scale
+expect read_settings(Options {}) == Settings {}
+expect read_settings(Options { percentiles: "50,,90" }) fails :percentiles
+expect read_settings(Options { edges: "1,000ms" }) fails :edges
+expect read_settings(Options { scale: each("0", "-1", "x", "1,5") }) fails :scale

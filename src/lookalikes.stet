@@ -2,10 +2,9 @@
 // made of, so that it doesn't depend on knowing each way to word a label.
 import scan { Scanner }
 import unicode
-import ./ranges { read_range }
+import ./figures { eat_loose_range, read_loose_figure }
 import ./rows { count_words }
-import ./times { read_time }
-import ./words { digits, eat_any, is_in_word }
+import ./words { is_in_word }
 
 pub type Likeness =
   | chat
@@ -121,9 +120,12 @@ fn split(line: Str) -> List<Piece> {
 fn read_piece(edit scanner: Scanner, is_past_label: Bool) -> Piece? {
   if not scanner.eat_while(punctuation).is_empty() { return none }
   if scanner.eat("|") { return :divider }
-  if eat_range(edit scanner) { return :range }
-  if read_time(edit scanner) is some(time) {
-    return if time.unit is none { read_number_tail(edit scanner) } else { :time }
+  if eat_loose_range(edit scanner) { return :range }
+  match read_loose_figure(edit scanner) {
+    some(:time) => return :time
+    some(:count) => return :count
+    some(:other) => return :figure
+    none => {}
   }
 
   word = scanner.eat_chars_while(symbol => is_in_word(symbol))
@@ -137,31 +139,6 @@ fn read_piece(edit scanner: Scanner, is_past_label: Bool) -> Piece? {
 
 fn may_be_mark(symbol: Char) -> Bool {
   not is_in_word(symbol) and symbol is not ' ' | '|' | '[' | '('
-}
-
-// Here "(2)" is a count, and "2027-01-08" and "10-20%" are figures.
-fn eat_range(edit scanner: Scanner) -> Bool {
-  var ahead = copy scanner
-  range = read_range(edit ahead) else return false
-  is_percentage = range.unit() is none and ahead.eat("%")
-  if range.low == range.high or is_percentage or eat_joined_digits(edit ahead) { return false }
-  scanner = ahead
-  true
-}
-
-const joiners = ascii_set("-:/.")
-
-pub fn eat_joined_digits(edit scanner: Scanner) -> Bool {
-  var ahead = copy scanner
-  if ahead.eat_while(joiners).size != 1 or ahead.eat_while(digits).is_empty() { return false }
-  scanner = ahead
-  true
-}
-
-fn read_number_tail(edit scanner: Scanner) -> Piece {
-  var is_figure = false
-  while eat_joined_digits(edit scanner) { is_figure = true }
-  if eat_any(edit scanner, ["%"]) or is_figure { :figure } else { :count }
 }
 
 // "over 24h: 12 requests" may be a row, but "12 requests over 24h" is a heading.

@@ -1,9 +1,8 @@
 // Recognizes the outline of a row in a line that can't be read, whatever else is on the line. Chat
 // often has such an outline too, so it takes two of these lines together to make a chart.
-import scan { Scanner }
+import scan
 import unicode
-import ./lookalikes { eat_joined_digits }
-import ./ranges { read_range }
+import ./figures { eat_strict_range, eat_word, read_strict_figure }
 import ./rows { count_words }
 import ./symbols { simplify }
 import ./times { read_time }
@@ -17,10 +16,10 @@ pub fn has_range_and_count(line: Str) -> Bool {
 
   var scanner = scan.new(line), has_range = false, has_count = false
   while scanner.peek() is some(symbol) {
-    if symbol != ' ' and eat_range_with_unit(edit scanner) {
+    if symbol != ' ' and eat_strict_range(edit scanner) {
       has_range = true
     } else if symbol.is_digit() {
-      if read_whole_number(edit scanner) { has_count = true }
+      if read_strict_figure(edit scanner) == :count { has_count = true }
     } else if is_in_word(symbol) {
       _ = eat_word(edit scanner)
     } else {
@@ -29,33 +28,6 @@ pub fn has_range_and_count(line: Str) -> Bool {
   }
 
   has_range and has_count
-}
-
-fn eat_range_with_unit(edit scanner: Scanner) -> Bool {
-  var ahead = copy scanner
-  range = read_range(edit ahead) else return false
-  if range.unit() is none or range.low == range.high { return false }
-  scanner = ahead
-  true
-}
-
-// Reads any number, and returns false if it's one such as "1.5", "5 ms", "5%", "12:01" or "2nd".
-fn read_whole_number(edit scanner: Scanner) -> Bool {
-  time = read_time(edit scanner) else panic("a digit comes next")
-  var is_whole = time.unit is none and time.number.places == 0
-  while eat_joined_digits(edit scanner) { is_whole = false }
-  suffix = eat_word(edit scanner).lower_ascii()
-  is_whole and not scanner.eat("%") and (suffix is "" | "k" or count_words.has(suffix))
-}
-
-// The digits in "web2" and "v1.2" aren't numbers.
-fn eat_word(edit scanner: Scanner) -> Text {
-  word: Text = scanner.eat_chars_while(symbol => is_in_word(symbol))
-  if word.bytes.last() is some('0'..='9') {
-    while eat_joined_digits(edit scanner) {}
-  }
-
-  word
 }
 
 pub type Bar =

@@ -1,15 +1,17 @@
 // Finds the stretches of a message that are each one chart.
-import ./lines { Line }
+import ./lines { Line, Transcript }
 import ./ranges { Range }
 import ./times { Time, Unit }
 
 // The lines at the positions `start..end`.
 pub data Block { start: Size, end: Size } where start < end
 
-pub fn find_blocks(lines: [Line]) -> List<Block> {
+pub fn find_blocks(transcript: Transcript) -> List<Block> {
+  lines = transcript.lines
+
   // Rows that meet are joined first, so that the later rules see the same charts with or without a
   // blank line there. Only whole pieces show whether a chart has its slowest row first.
-  rising = join_where(find_runs(lines), (above, below) => {
+  rising = join_where(find_runs(transcript), (above, below) => {
     is_blank_between(lines, above, below) and lines[above.end - 1].leads_to(lines[below.start])
   })
 
@@ -18,7 +20,7 @@ pub fn find_blocks(lines: [Line]) -> List<Block> {
   })
 
   join_where(pieces, (above, below) => {
-    are_spaced_rows(lines, above, below) or are_ruled_rows(lines, above, below)
+    are_spaced_rows(transcript, above, below) or are_ruled_rows(transcript, above, below)
   })
     .filter(block => block.end - block.start > 1 or lines[block.start].stands_alone())
     .flat_map(block => split_at_restarts(lines, block))
@@ -49,7 +51,8 @@ fn rises(lines: [Line], block: Block) -> Bool {
   ranges.size.any_below(at => at > 0 and starts_again(ranges[at], ranges[at - 1]))
 }
 
-fn find_runs(lines: [Line]) -> List<Block> {
+fn find_runs(transcript: Transcript) -> List<Block> {
+  lines = transcript.lines
   var runs = List<Block>()
   for at, line in lines {
     if line.kind is :blank | :ruled | :legend(_) | :prose { continue }
@@ -57,7 +60,7 @@ fn find_runs(lines: [Line]) -> List<Block> {
     // A list of buckets is a chart by itself, even where it touches another.
     if edit runs.last() is some(run)
         and run.end == at
-        and not line.follows_message
+        and not transcript.is_interrupted(at - 1, at)
         and (line.kind is :bucket_entry) == (lines[at - 1].kind is :bucket_entry) {
       if line.kind is not :label or not lines[at - 1].has_count() { run.end = at + 1 }
     } else if line.kind is not :stray | :label {
@@ -85,16 +88,13 @@ fn is_blank_between(lines: [Line], above: Block, below: Block) -> Bool {
   lines[above.end..below.start].all(line => line.kind is :blank)
 }
 
-fn has_message_between(lines: [Line], above: Block, below: Block) -> Bool {
-  lines[above.end..=below.start].any(line => line.follows_message)
-}
-
 // Some mail programs put a blank line after every line.
-fn are_spaced_rows(lines: [Line], above: Block, below: Block) -> Bool {
+fn are_spaced_rows(transcript: Transcript, above: Block, below: Block) -> Bool {
+  lines = transcript.lines
   both = lines[above.start..below.end]
   below.start == above.end + 1
     and lines[above.end].kind is :blank
-    and not has_message_between(lines, above, below)
+    and not transcript.is_interrupted(above.end - 1, below.start)
     and not (both.size - 1).any_below(
       at => both[at].kind is not :blank and both[at + 1].kind is not :blank
     )
@@ -102,12 +102,14 @@ fn are_spaced_rows(lines: [Line], above: Block, below: Block) -> Bool {
 
 // A ruled line is inside a chart if the times go on past it. With a blank line or a message too,
 // they must meet.
-fn are_ruled_rows(lines: [Line], above: Block, below: Block) -> Bool {
+fn are_ruled_rows(transcript: Transcript, above: Block, below: Block) -> Bool {
+  lines = transcript.lines
   :row(last) = lines[above.end - 1].kind else return false
   :row(next) = lines[below.start].kind else return false
   end = last.range.high else return false
   gap = lines[above.end..below.start]
-  if gap.all(line => line.kind is :ruled) and not has_message_between(lines, above, below) {
+  if gap.all(line => line.kind is :ruled)
+      and not transcript.is_interrupted(above.end - 1, below.start) {
     return not starts_before(next.range, end, last.range.unit())
   }
 

@@ -3,7 +3,8 @@ import ./lines { read_line }
 // Returns each chart's first and last line. Semicolons end the lines.
 fn extents(message: Str) -> List<(Int, Int)> {
   lines = message.split(';').map(text => read_line(0, text))
-  find_blocks(lines).map(block => (block.start + 1, Int(block.end)))
+  find_blocks(Transcript { lines, has_speaker: false })
+    .map(block => (block.start + 1, Int(block.end)))
 }
 
 test extents {

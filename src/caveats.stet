@@ -37,6 +37,14 @@ pub fn find_caveat(around: [Line], needs_bars: Bool) -> Problem? {
   none
 }
 
+// A line that would leave out a chart if it headed it.
+pub data Title { line: Int, is_only_about_bars: Bool }
+
+pub fn title_on(line: Line) -> Title? {
+  if find_caveat([line], needs_bars: true) is none { return none }
+  Title { line: line.number, is_only_about_bars: find_caveat([line], needs_bars: false) is none }
+}
+
 fn states(statement: Str, phrase: Str) -> Bool {
   (before, some(_)) = statement.cut_text(phrase) else return false
   lead = before.trim_end_chars(gaps)

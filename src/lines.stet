@@ -2,9 +2,7 @@
 import scan
 import ./bars { Scale }
 import ./legends { read_legend, speaks_of_scale }
-import ./lookalikes { ends_like_row, likeness }
-import ./outlines { Bar, bar_after_number, has_range_and_count }
-import ./prometheus { is_bucket_entry }
+import ./lookalikes { likeness }
 import ./ranges { Range, read_range }
 import ./rows { Row, Tally, read_leading_marks, read_row, read_tally }
 import ./symbols { simplify }
@@ -21,30 +19,29 @@ pub type Kind =
   | legend(Scale)
   | prose
 
-fn Kind.is_unread(self) -> Bool { self is :broken_row | :stray | :label | :prose }
+// `written` still has the signs that simplifying changes or blanks in `text`.
+pub data Line { number: Int, written: Str, text: Text, kind: Kind }
 
-pub data Line {
-  number: Int,
-  text: Text,  // simplified
-  kind: Kind,
-  has_bullet: Bool = false,       // It's a row, whose first star wasn't taken for a mark.
-  unread_bar: Bar = :missing,     // after a number, if the line isn't a row
-  follows_message: Bool = false,  // It has no speaker, and somebody has just spoken.
+// The lines of one speaker, or those that have none.
+pub data Transcript { lines: List<Line>, has_speaker: Bool }
+
+// Whether somebody's message parts the lines at these two positions. It never parts a speaker's
+// own.
+pub fn Transcript.is_interrupted(self, upper: Int, lower: Int) -> Bool {
+  not @has_speaker and @lines[lower].number - @lines[upper].number > lower - upper
 }
 
 pub fn read_line(number: Int, written: Str) -> Line {
   text = simplify(written)
-  if row_after_bullet(written, text) is some(row) {
-    return Line { number, text, kind: :row(row), has_bullet: true }
+  kind: Kind = if row_after_bullet(written, text) is some(row) {
+    :row(row)
+  } else if written.is_blank() {
+    :blank
+  } else {
+    classify(text)
   }
 
-  kind: Kind = if written.is_blank() { :blank } else { classify(text) }
-  Line {
-    number,
-    text,
-    kind,
-    unread_bar: if kind.is_unread() { bar_after_number(written) } else { :missing },
-  }
+  Line { number, written, text, kind }
 }
 
 // A star and a space may be a bullet if the row has a count or another bar. In `text`, which is
@@ -54,80 +51,15 @@ fn row_after_bullet(written: Str, text: Str) -> Row? {
   (margin, some(_)) = written.cut('*') else return none
   if not simplify(margin).is_blank() { return none }
   row = try read_row(item)
-  if row.count is not none or row.marks > 0 { row } else { none }
+  if row.count is not none or row.marks > 0 { Row { ..row, has_bullet: true } } else { none }
 }
 
 // Stars are only bullets if every row of the chart has one. Otherwise they're read again as marks.
 pub fn settle_bullets(edit chart: [Line]) {
-  if chart.all(line => line.has_bullet or line.kind is not :row(_)) { return }
+  if not chart.any(line => line.kind is :row(row) and not row.has_bullet) { return }
   for edit line in chart {
-    if line.has_bullet {
-      line = Line { ..line, kind: classify(line.text), has_bullet: false }
-    }
+    if line.kind is :row(row) and row.has_bullet { line.kind = classify(line.text) }
   }
-}
-
-// `lines` are those with no speaker, so any that are missing from them are somebody's.
-pub fn mark_messages_between(edit lines: [Line]) {
-  for at in 1..lines.size {
-    lines[at].follows_message = lines[at].number > lines[at - 1].number + 1
-  }
-}
-
-// One line that's somewhat like a row may be chat or a heading, but two together are a chart.
-pub fn mark_row_pairs(edit lines: [Line]) {
-  mark_pairs(
-    edit lines,
-    :bucket_entry,
-    line => line.kind is not :row(_) and is_bucket_entry(line.text),
-  )
-  mark_pairs(edit lines, :broken_row, line => line.may_be_row())
-  mark_barred_lines(edit lines)
-  mark_pairs(
-    edit lines,
-    :broken_row,
-    line => line.kind.is_unread() and has_range_and_count(line.text),
-  )
-}
-
-fn mark_pairs(edit lines: [Line], kind: Kind, is_suspect: fn(Line) -> Bool) {
-  suspects = lines.map(line => is_suspect(line))
-  for at in 1..lines.size {
-    if suspects[at - 1] and suspects[at] and not lines[at].follows_message {
-      lines[at - 1].kind = kind
-      lines[at].kind = kind
-    }
-  }
-}
-
-// Among lines that each have a bar, one that's sure vouches for the rest.
-fn mark_barred_lines(edit lines: [Line]) {
-  barred = lines.map(line => line.kind.is_unread() and line.unread_bar != :missing)
-  var start = 0
-  for end in 1..=lines.size {
-    if barred[end - 1] and barred.get(end) == true and not lines[end].follows_message { continue }
-    if end - start > 1 and lines[start..end].any(line => line.unread_bar == :sure) {
-      for edit line in lines[start..end] { line.kind = :broken_row }
-    }
-
-    start = end
-  }
-}
-
-// Whether it's like a row, or would be taken for one beside another such line.
-pub fn Line.may_be_in_chart(self) -> Bool {
-  match @kind {
-    :row(_) | :broken_row | :bucket_entry | :stray | :label => true
-    :prose => {
-      @may_be_row() or is_bucket_entry(@text) or @unread_bar == :sure or has_range_and_count(@text)
-    }
-    :blank | :ruled | :legend(_) => false
-  }
-}
-
-fn Line.may_be_row(self) -> Bool {
-  if @kind is not :prose | :stray or not has_digit(@text) { return false }
-  (@kind is :stray and @text.has('#')) or ends_like_row(@text)
 }
 
 fn classify(text: Str) -> Kind {

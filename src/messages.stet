@@ -1,12 +1,11 @@
 // Reads every chart in a pasted message.
 import ./blocks { Block, continued_block, find_blocks }
-import ./caveats { find_caveat }
+import ./caveats { Title, find_caveat, title_on }
 import ./charts { Chart, Draft, Fallbacks, Legend, NumberedRow, read_chart }
 import ./headings { footer_of, heading_of, heading_unit }
-import ./lines {
-  Line, lacks_counts, mark_messages_between, mark_row_pairs, read_line, settle_bullets,
-}
+import ./lines { Line, Transcript, lacks_counts, read_line, settle_bullets }
 import ./neighbors { doubtful_neighbors, doubtful_scales, doubtful_units, rival_headings }
+import ./outlines { mark_outlined_charts }
 import ./ownership { assign_legends }
 import ./problems { Problem }
 import ./quotes { unquote }
@@ -30,12 +29,11 @@ pub fn Finding.chart(self) -> Chart? {
   if @outcome is :read(chart) { chart } else { none }
 }
 
-// `titles` are the lines that would leave out a chart if they headed it, and that don't belong to
-// the chart above them.
-data Reading { findings: List<Finding>, titles: List<Line> }
+// `titles` are those that don't belong to the chart above them.
+data Reading { findings: List<Finding>, titles: List<Title> }
 
 pub fn read_message(message: Str, source: Str?, fallbacks: Fallbacks) -> List<Finding> {
-  var findings = List<Finding>(), titles = List<Line>()
+  var findings = List<Finding>(), titles = List<Title>()
   for thread in split_threads(message) {
     Reading { findings: found, titles: seen } = read_thread(thread, source, fallbacks)
     findings.append(found)
@@ -43,12 +41,12 @@ pub fn read_message(message: Str, source: Str?, fallbacks: Fallbacks) -> List<Fi
   }
 
   findings.sort_by(finding => finding.first_line)
-  titles.sort_by(title => title.number)
+  titles.sort_by(title => title.line)
 
   // A title has reached its own speaker's next chart. It may also be meant for anyone's.
   var start = 0
   for edit finding in findings {
-    end = titles.partition_point(title => title.number < finding.first_line)
+    end = titles.partition_point(title => title.line < finding.first_line)
     finding.point_out(titles[start..end])
     start = end
   }
@@ -56,11 +54,11 @@ pub fn read_message(message: Str, source: Str?, fallbacks: Fallbacks) -> List<Fi
   findings
 }
 
-fn Finding.point_out(edit self, titles: [Line]) {
+fn Finding.point_out(edit self, titles: [Title]) {
   :read(chart) = @outcome else return
   needs_bars = chart.rows.any(row => row.printed is none)
   for title in titles {
-    if find_caveat([title], needs_bars) is not none { @doubtful_lines.push(title.number) }
+    if needs_bars or not title.is_only_about_bars { @doubtful_lines.push(title.line) }
   }
 
   @doubtful_lines.sort()
@@ -68,11 +66,18 @@ fn Finding.point_out(edit self, titles: [Line]) {
 }
 
 fn read_thread(thread: Thread, source: Str?, fallbacks: Fallbacks) -> Reading {
-  var lines = unquote(thread.lines).map(line => read_line(line.number, line.text))
-  if thread.speaker is none { mark_messages_between(edit lines) }
-  mark_row_pairs(edit lines)
-  found = find_blocks(lines)
-  for block in found { settle_bullets(edit lines[block.start..block.end]) }
+  var transcript = Transcript {
+    lines: unquote(thread.lines).map(line => read_line(line.number, line.text)),
+    has_speaker: thread.speaker is not none,
+  }
+
+  mark_outlined_charts(edit transcript)
+  found = find_blocks(transcript)
+  for block in found {
+    settle_bullets(edit transcript.lines[block.start..block.end])
+  }
+
+  lines = transcript.lines
   legends = assign_legends(lines, found)
   owned = Set.of(legends.flat_map(given => given.map(legend => legend.line)))
   titles = List.filled_by(found.size + 1, at => titles_above(at, lines, found, legends))
@@ -124,13 +129,11 @@ fn read_thread(thread: Thread, source: Str?, fallbacks: Fallbacks) -> Reading {
 }
 
 // Finds the titles above the chart `at`, or below the last chart if there's no such one.
-fn titles_above(at: Int, lines: [Line], found: [Block], legends: [List<Legend>]) -> List<Line> {
+fn titles_above(at: Int, lines: [Line], found: [Block], legends: [List<Legend>]) -> List<Title> {
   gap = lines[(found.get(at - 1)?.end else 0)..(found.get(at)?.start else lines.size)]
   footer = if at == 0 { 0 } else { footer_of(gap, is_last: at == found.size).size }
   scales = Set.of(if at == 0 { List<Int>() } else { legends[at - 1].map(legend => legend.line) })
-  gap[footer..].filter(
-    line => not scales.has(line.number) and find_caveat([line], needs_bars: true) is not none
-  )
+  gap[footer..].filter_map(line => title_on(line)).filter(title => not scales.has(title.line))
 }
 
 fn lines_of(legends: [Legend], lines: [Line]) -> List<Line> {

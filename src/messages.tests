@@ -1,5 +1,6 @@
 import ./bars { Rate, Scale }
 import ./buckets { Bucket, total }
+import ./outlines { may_be_in_chart }
 import ./times { Unit }
 
 // Returns each chart's total, or its problem. Semicolons end the lines.
@@ -940,7 +941,7 @@ test "a country after a server's name never changes a chart's times" (
   // A heading that looks like a row may be misread with no country, which is README.md's limit.
   // There the standard is a country that can't be a unit.
   looks_like_row = captions.any(((caption, host)) => {
-    caption != :chart and read_line(0, caption.filled(host, "")).may_be_in_chart()
+    caption != :chart and may_be_in_chart(read_line(0, caption.filled(host, "")))
   })
 
   plain = rows_under(captions, if looks_like_row { " (EU)" } else { "" }, assumed)

@@ -4,8 +4,9 @@ import ./numbers { Number, read_number }
 import ./ranges { Range, read_range }
 import ./words { eat_any }
 
-// `dots` are those that the bar ends in, or that stand in the place of an empty one.
-pub data Row { range: Range, marks: Size, dots: Size, count: Number? }
+// `dots` are those that the bar ends in, or that stand in the place of an empty one. A bullet
+// is a star before the row that isn't among its marks.
+pub data Row { range: Range, marks: Size, dots: Size, count: Number?, has_bullet: Bool = false }
 
 // What stands beside a range.
 pub data Tally { marks: Size = 0, dots: Size = 0, count: Number? = none }

@@ -3,6 +3,7 @@
 import ./initials { introduces }
 import ./lines { read_line, tally_in }
 import ./lookalikes { likeness }
+import ./outlines { may_be_in_chart }
 import ./quotes { leads_to }
 import ./symbols { simplify }
 import ./words { digits, has_digit }
@@ -28,7 +29,7 @@ pub fn split_threads(message: Str) -> List<Thread> {
       current = said.speaker
       awaits_chart = introduces(simplify(said.text))
     } else if awaits_chart {
-      awaits_chart = not read_line(0, line).may_be_in_chart()
+      awaits_chart = not may_be_in_chart(read_line(0, line))
     }
 
     if not line.is_blank() {

@@ -1,5 +1,6 @@
 // Finds the stretches of a message that are each one chart.
 import ./lines { Line, Transcript }
+import ./lookalikes { stands_alone }
 import ./ranges { Range }
 import ./times { Time, Unit }
 
@@ -22,7 +23,7 @@ pub fn find_blocks(transcript: Transcript) -> List<Block> {
   join_where(pieces, (above, below) => {
     are_spaced_rows(transcript, above, below) or are_ruled_rows(transcript, above, below)
   })
-    .filter(block => block.end - block.start > 1 or lines[block.start].stands_alone())
+    .filter(block => block.end - block.start > 1 or stands_alone(lines[block.start]))
     .flat_map(block => split_at_restarts(lines, block))
 }
 

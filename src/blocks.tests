@@ -1,4 +1,4 @@
-import ./lines { read_line }
+import ./kinds { read_line }
 
 // Returns each chart's first and last line. Semicolons end the lines.
 fn extents(message: Str) -> List<(Int, Int)> {

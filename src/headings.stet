@@ -1,7 +1,8 @@
 // Finds the unit that a chart's heading gives its times, as in "latency (ms)" or "@usecs:".
 import scan
 import ./initials { are_initials, introduces, without_initials }
-import ./lines { Line, read_line }
+import ./kinds { read_line }
+import ./lines { Line }
 import ./numbers { read_number }
 import ./rows { count_words }
 import ./sentences { split_sentences }

@@ -1,4 +1,4 @@
-import ./lines { read_line }
+import ./kinds { read_line }
 
 fn unit_in(heading: Str) -> Unit? {
   lines = heading.split(';').map(text => read_line(0, text))

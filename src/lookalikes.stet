@@ -1,10 +1,69 @@
-// Judges how much a line that can't be read as a row looks like one. It goes by what the line is
-// made of, so that it doesn't depend on knowing each way to word a label.
+// Judges how much one line that can't be read as a row looks like one. What it takes two lines to
+// show is in outlines.stet.
 import scan { Scanner }
 import unicode
 import ./figures { eat_loose_range, read_loose_figure }
-import ./rows { count_words }
-import ./words { is_in_word }
+import ./legends { speaks_of_scale }
+import ./lines { Kind, Line }
+import ./ranges { read_range }
+import ./rows { count_words, read_leading_marks, read_row, tally_in }
+import ./words { has_digit, is_in_word }
+
+// The kind of a line that isn't a row, a ruled line or a scale. It has to be simplified first.
+pub fn kind_by_looks(text: Str) -> Kind {
+  looks = likeness(text)
+  if looks is :row | :chart or has_labeled_row(text) { return :broken_row }
+  if has_labeled_bar(text) {
+    // Above a chart, the one mark in "time | # requests" only names a column.
+    return if text.count("#") == 1 and not has_digit(text) { :stray } else { :broken_row }
+  }
+
+  if looks == :last_row or (tally_in(text) is some(tally) and tally.marks > 0) { return :stray }
+  if looks == :label { :label } else { :prose }
+}
+
+// Whether the line is worth a report even with no other row beside it.
+pub fn stands_alone(line: Line) -> Bool {
+  match line.kind {
+    :row(row) => row.marks > 0 or row.count is not none or line.text.has('|')
+    :broken_row => {
+      starts_like_row(line.text)
+        or (line.text.has('#') and has_digit(line.text))
+        or likeness(line.text) == :chart
+    }
+    :blank | :ruled | :bucket_entry | :stray | :label | :legend(_) | :prose => false
+  }
+}
+
+const before_count = ascii_set(" :([")
+
+// A range, and then something that may be a bar or a count.
+pub fn starts_like_row(text: Str) -> Bool {
+  var scanner = scan.new(text)
+  _ = read_leading_marks(edit scanner)
+  if read_range(edit scanner) is none { return false }
+
+  rest = text[scanner.offset()..]
+  scanner.skip_while(before_count)
+  if rest.starts_with("-") { return false }  // It's a date.
+  rest.has('#') or rest.has('|') or rest.contains("==") or scanner.peek_byte() is some('0'..='9')
+}
+
+// A bar after something that isn't a range. Markdown, "#12", "#channel" and "C#" aren't bars.
+fn has_labeled_bar(text: Str) -> Bool {
+  start = text.find('#') else return false
+  end = text.skip(start, "#")
+  if text[..start].is_blank() or text[start - 1].is_letter() { return false }
+  if text.get(end) is some(next) and (next.is_letter() or next.is_digit()) { return false }
+  end - start > 1
+    or (not speaks_of_scale(text) and not text.has('=') and tally_in(text[start..]) is not none)
+}
+
+// A row with a word in front of it.
+fn has_labeled_row(text: Str) -> Bool {
+  (_, some(after_word)) = text.trim().cut(' ') else return false
+  read_row(after_word) is some(row) and row.count is not none
+}
 
 pub type Likeness =
   | chat
@@ -45,7 +104,8 @@ const summary_words: List<Str> = [
   "totals",
 ]
 
-// The line has to be simplified first.
+// This goes by what the line is made of, so that it doesn't depend on knowing each way to word a
+// label. The line has to be simplified first.
 pub fn likeness(line: Str) -> Likeness {
   pieces = split(line)
   if pieces == [:count] { return :last_row }  // It may have been wrapped off the row above.

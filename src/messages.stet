@@ -1,11 +1,11 @@
 // Reads every chart in a pasted message.
-import ./blocks { Block, continued_block, find_blocks }
+import ./blocks { Block, continued_block }
 import ./caveats { Title, find_caveat, title_on }
 import ./charts { Chart, Draft, Fallbacks, Legend, NumberedRow, read_chart }
 import ./headings { footer_of, heading_of, heading_unit }
-import ./lines { Line, Transcript, lacks_counts, read_line, settle_bullets }
+import ./kinds { sort_lines }
+import ./lines { Line, lacks_counts }
 import ./neighbors { doubtful_neighbors, doubtful_scales, doubtful_units, rival_headings }
-import ./outlines { mark_outlined_charts }
 import ./ownership { assign_legends }
 import ./problems { Problem }
 import ./quotes { unquote }
@@ -66,18 +66,7 @@ fn Finding.point_out(edit self, titles: [Title]) {
 }
 
 fn read_thread(thread: Thread, source: Str?, fallbacks: Fallbacks) -> Reading {
-  var transcript = Transcript {
-    lines: unquote(thread.lines).map(line => read_line(line.number, line.text)),
-    has_speaker: thread.speaker is not none,
-  }
-
-  mark_outlined_charts(edit transcript)
-  found = find_blocks(transcript)
-  for block in found {
-    settle_bullets(edit transcript.lines[block.start..block.end])
-  }
-
-  lines = transcript.lines
+  (lines, found) = sort_lines(unquote(thread.lines), has_speaker: thread.speaker is not none)
   legends = assign_legends(lines, found)
   owned = Set.of(legends.flat_map(given => given.map(legend => legend.line)))
   titles = List.filled_by(found.size + 1, at => titles_above(at, lines, found, legends))

@@ -1,5 +1,6 @@
 import ./bars { Rate, Scale }
 import ./buckets { Bucket, total }
+import ./kinds { read_line }
 import ./outlines { may_be_in_chart }
 import ./times { Unit }
 

@@ -1,5 +1,6 @@
 import ./blocks { find_blocks }
-import ./lines { Transcript, read_line }
+import ./kinds { read_line }
+import ./lines { Transcript }
 
 // In the sketch, B is a chart of bars, C a chart with counts, a digit that scale, a dot a blank
 // line and a colon a scale of 9 that introduces a chart. Returns each chart's scales.

@@ -1,6 +1,5 @@
 // Takes the "> " off the lines of a quoted reply.
-import ./lines { leading_range }
-import ./speakers { Pasted }
+import ./lines { Pasted, leading_range }
 import ./symbols { simplify }
 
 // A row may itself begin with "> 500ms", so a ">" only quotes if a line beside it is quoted as

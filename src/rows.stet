@@ -82,6 +82,11 @@ pub fn read_tally(edit scanner: Scanner, take so_far: Tally) -> Tally? {
   }
 }
 
+pub fn tally_in(text: Str) -> Tally? {
+  var scanner = scan.new(text)
+  read_tally(edit scanner, Tally {})
+}
+
 fn dots_ahead(scanner: Scanner) -> Size { scanner.rest.trim_start_chars(punctuation).skip(0, ".") }
 
 const padding = ascii_set(".,-")

@@ -1,14 +1,15 @@
 // Splits a chat log by who is speaking, so that one person's remark doesn't cut another's chart in
 // two. Its lines begin as in "[12:01] <ann> ".
 import ./initials { introduces }
-import ./lines { read_line, tally_in }
+import ./kinds { read_line }
+import ./lines { Pasted }
 import ./lookalikes { likeness }
 import ./outlines { may_be_in_chart }
 import ./quotes { leads_to }
+import ./rows { tally_in }
 import ./symbols { simplify }
 import ./words { digits, has_digit }
 
-pub data Pasted { number: Int, text: Str }
 pub data Thread { speaker: Str?, lines: List<Pasted> }
 
 data Said { speaker: Str?, text: Str }

@@ -1,7 +1,7 @@
 // Finds the stretches of a message that are each one chart.
 import ./lines { Line, Transcript }
 import ./lookalikes { stands_alone }
-import ./ranges { Range }
+import ./ranges { Range, rows_meet }
 import ./times { Time, Unit }
 
 // The lines at the positions `start..end`.
@@ -13,7 +13,7 @@ pub fn find_blocks(transcript: Transcript) -> List<Block> {
   // Rows that meet are joined first, so that the later rules see the same charts with or without a
   // blank line there. Only whole pieces show whether a chart has its slowest row first.
   rising = join_where(find_runs(transcript), (above, below) => {
-    is_blank_between(lines, above, below) and lines[above.end - 1].leads_to(lines[below.start])
+    is_blank_between(lines, above, below) and meet_rising(lines, above, below)
   })
 
   pieces = join_where(rising, (above, below) => {
@@ -38,13 +38,17 @@ fn last_range(lines: [Line], block: Block) -> Range? {
   (try lines[block.start..block.end].last_where(line => line.range() is not none)).range()
 }
 
-// Whether the last row of `above` meets the first of `below`. If the lower row is the faster, the
-// times may just be starting again, so neither block may have its times going up.
+// Whether the line that ends `above` meets the first of `below`, with the times going up.
+fn meet_rising(lines: [Line], above: Block, below: Block) -> Bool {
+  last = lines[above.end - 1].range() else return false
+  lines[below.start].range() is some(next) and last.leads_to(next)
+}
+
+// Whether the last range in `above` meets the first row of `below`, either way.
 fn meet(lines: [Line], above: Block, below: Block) -> Bool {
   last = last_range(lines, above) else return false
   next = lines[below.start].range() else return false
-  last.leads_to(next)
-    or (next.leads_to(last) and not rises(lines, above) and not rises(lines, below))
+  rows_meet(last, next, may_fall: () => not rises(lines, above) and not rises(lines, below))
 }
 
 fn rises(lines: [Line], block: Block) -> Bool {

@@ -43,10 +43,6 @@ pub fn leading_range(text: Str) -> Range? {
   read_range(edit scanner)
 }
 
-pub fn Line.leads_to(self, next: Line) -> Bool {
-  @range() is some(range) and next.range() is some(later) and range.leads_to(later)
-}
-
 // Dots may stand for rows that were cut out.
 pub fn Line.is_ellipsis(self) -> Bool { @kind is :ruled and @text.has('.') }
 

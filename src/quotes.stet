@@ -1,5 +1,6 @@
 // Takes the "> " off the lines of a quoted reply.
 import ./lines { Pasted, leading_range }
+import ./ranges { Range, rows_meet }
 import ./symbols { simplify }
 
 // A row may itself begin with "> 500ms", so a ">" only quotes if a line beside it is quoted as
@@ -11,9 +12,7 @@ pub fn unquote(lines: [Pasted]) -> List<Pasted> {
     if line.text.is_blank() { continue }
     if previous is some(above) {
       depth = min(ends[above].size, ends[at].size)
-      upper = lines[above].text
-      if depth > 0
-          and (above == at - 1 or leads_to(upper, line.text) or leads_to(line.text, upper)) {
+      if depth > 0 and (above == at - 1 or meet_either_way(lines[above].text, line.text)) {
         depths[above] = max(depths[above], depth)
         depths[at] = depth
       }
@@ -27,13 +26,17 @@ pub fn unquote(lines: [Pasted]) -> List<Pasted> {
   })
 }
 
-// Whether `next` starts where `text` ends, once the quotation marks that they share are off.
-pub fn leads_to(text: Str, next: Str) -> Bool {
+fn meet_either_way(text: Str, next: Str) -> Bool {
+  ranges_past_quotes(text, next) is some((upper, lower))
+    and rows_meet(upper, lower, may_fall: () => true)
+}
+
+// The ranges that two lines begin with, once the quotation marks that they share are off.
+pub fn ranges_past_quotes(text: Str, next: Str) -> (Range, Range)? {
   (ends, next_ends) = (quote_ends(text), quote_ends(next))
   upper = past_quotes(text, ends.first_items(next_ends.size))
   lower = past_quotes(next, next_ends.first_items(ends.size))
-  range = leading_range(simplify(upper)) else return false
-  leading_range(simplify(lower)) is some(later) and range.leads_to(later)
+  (try leading_range(simplify(upper)), try leading_range(simplify(lower)))
 }
 
 fn past_quotes(text: Str, ends: [Int]) -> Str { text[(ends.last() else 0)..] }

@@ -44,6 +44,13 @@ pub fn Range.leads_to(self, next: Range) -> Bool {
   })
 }
 
+// Whether a chart may go on from the row `upper` to the row `lower`. If the lower is the faster,
+// the times may just be starting again, so `may_fall` says whether the chart can have its slowest
+// first.
+pub fn rows_meet(upper: Range, lower: Range, may_fall: fn() -> Bool) -> Bool {
+  upper.leads_to(lower) or (lower.leads_to(upper) and may_fall())
+}
+
 fn read_bare(edit scanner: Scanner) -> Range? {
   if eat_any(edit scanner, ["<=", "up to"]) {
     return Range { low: none, high: try read_time(edit scanner) }

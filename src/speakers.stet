@@ -5,7 +5,8 @@ import ./kinds { read_line }
 import ./lines { Pasted }
 import ./lookalikes { likeness }
 import ./outlines { may_be_in_chart }
-import ./quotes { leads_to }
+import ./quotes { ranges_past_quotes }
+import ./ranges { rows_meet }
 import ./rows { tally_in }
 import ./symbols { simplify }
 import ./words { digits, has_digit }
@@ -54,7 +55,13 @@ pub fn split_threads(message: Str) -> List<Thread> {
 fn goes_on(speaker: Str, earlier: Str, last: Str, rest: [Str]) -> Bool {
   next = split_speaker(rest.first_where(line => not line.is_blank()) else return false)
   if (next.speaker else speaker) != speaker { return false }
-  leads_to(last, next.text) or (leads_to(next.text, last) and not leads_to(earlier, last))
+  (upper, lower) = ranges_past_quotes(last, next.text) else return false
+  rows_meet(upper, lower, may_fall: () => not rises(earlier, last))
+}
+
+// The chart hasn't been found yet, so its last two lines have to show which way its times go.
+fn rises(earlier: Str, last: Str) -> Bool {
+  ranges_past_quotes(earlier, last) is some((upper, lower)) and upper.leads_to(lower)
 }
 
 // After a row that has no speaker, "<timeout> ## 2" is one more row. So it is after any row, if

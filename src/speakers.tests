@@ -1,5 +1,5 @@
 fn split(line: Str) -> Text {
-  said = split_speaker(line)
+  said = split_speaker(Pasted { number: 1, text: line })
   "{said.speaker else "nobody"}:{said.text}"
 }
 

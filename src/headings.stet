@@ -1,36 +1,12 @@
 // Finds the unit that a chart's heading gives its times, as in "latency (ms)" or "@usecs:".
 import scan
-import ./initials { are_initials, introduces, without_initials }
-import ./kinds { read_line }
+import ./initials { are_initials, without_initials }
 import ./lines { Line }
 import ./numbers { read_number }
 import ./rows { count_words }
 import ./sentences { split_sentences }
 import ./times { Unit, unit_named }
-import ./words { ends_in_word, has_letter, letters }
-
-// `above` is the lines between the chart and the one before it. The heading starts with their last
-// paragraph of prose, unless that belongs to the other chart.
-pub fn heading_of(above: [Line], follows_chart: Bool) -> [Line] {
-  start = if follows_chart { footer_of(above, is_last: false).size } else { 0 }
-  lines = above[start..]
-  prose = lines.find_last_where(line => has_prose(line)) else return lines
-  lines[(lines[..prose].find_last_where(line => line.kind is :blank) else 0)..]
-}
-
-// "10.0.0.1 (US)" has no more prose than "10.0.0.1" has.
-fn has_prose(line: Line) -> Bool {
-  text = without_initials(line.text)
-  kind = if text == line.text { line.kind } else { read_line(line.number, text).kind }
-  kind is :prose and has_letter(text)
-}
-
-// `below` is the lines between the chart and the next. The footer is those in the chart's own
-// paragraph, unless they lead into the next chart.
-pub fn footer_of(below: [Line], is_last: Bool) -> [Line] {
-  end = below.find_where(line => line.kind is :blank) else return if is_last { below } else { [] }
-  if below[..end].last() is some(line) and introduces(line.text) { [] } else { below[..end] }
-}
+import ./words { ends_in_word, letters }
 
 // The nearest line that gives a unit decides.
 pub fn heading_unit(heading: [Line]) -> Unit? {

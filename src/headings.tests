@@ -1,8 +1,9 @@
 import ./kinds { read_line }
+import ./paragraphs { heading_of }
 
 fn unit_in(heading: Str) -> Unit? {
   lines = heading.split(';').map(text => read_line(0, text))
-  heading_unit(heading_of(lines, follows_chart: false))
+  heading_unit(heading_of(lines))
 }
 
 test unit_in {

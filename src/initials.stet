@@ -1,5 +1,6 @@
-// One or two capitals in brackets, as in "Alpha (US)" and "Count (M)", are seldom a unit. So they
-// have no say in which unit a chart gets.
+// One or two capitals in brackets, as in "Alpha (US)" and "Count (M)", are usually a country and
+// seldom a unit. So whatever decides a chart's unit reads the line without them: paragraphs.stet in
+// finding the heading, and headings.stet in reading it. Everything else takes the line as written.
 import ./words { ends_in_word, letters }
 
 pub fn are_initials(word: Str) -> Bool {
@@ -31,6 +32,3 @@ fn size_before_initials(text: Str) -> Size? {
   opened = before.trim_end()
   (try (opened.strip_suffix("(") else opened.strip_suffix("["))).trim_end().size
 }
-
-// Whether the line leads into what's below it. It has to be simplified first.
-pub fn introduces(line: Str) -> Bool { without_initials(line).trim_end().ends_with(":") }

@@ -60,7 +60,7 @@ fn settle_bullets(edit chart: [Line]) {
 }
 
 // The text has to be simplified first. The first test that fits decides.
-fn classify(text: Str) -> Kind {
+pub fn classify(text: Str) -> Kind {
   if read_row(text) is some(row) { return :row(row) }
   if not text.is_blank() and text.chars.all(symbol => may_rule(symbol)) { return :ruled }
   if starts_like_row(text) { return :broken_row }  // A scale on a row's line doesn't hide the row.

@@ -1,12 +1,13 @@
 // Reads every chart in a pasted message.
-import ./blocks { Block, continued_block }
+import ./blocks { continued_block }
 import ./caveats { Title, find_caveat, title_on }
 import ./charts { Chart, Draft, Fallbacks, Legend, NumberedRow, read_chart }
-import ./headings { footer_of, heading_of, heading_unit }
+import ./headings { heading_unit }
 import ./kinds { sort_lines }
 import ./lines { Line, lacks_counts }
 import ./neighbors { doubtful_neighbors, doubtful_scales, doubtful_units, rival_headings }
 import ./ownership { assign_legends }
+import ./paragraphs { Gap, find_gaps }
 import ./problems { Problem }
 import ./quotes { unquote }
 import ./speakers { Thread, split_threads }
@@ -67,19 +68,18 @@ fn Finding.point_out(edit self, titles: [Title]) {
 
 fn read_thread(thread: Thread, source: Str?, fallbacks: Fallbacks) -> Reading {
   (lines, found) = sort_lines(unquote(thread.lines), has_speaker: thread.speaker is not none)
-  legends = assign_legends(lines, found)
+  gaps = find_gaps(lines, found)
+  legends = assign_legends(gaps)
   owned = Set.of(legends.flat_map(given => given.map(legend => legend.line)))
-  titles = List.filled_by(found.size + 1, at => titles_above(at, lines, found, legends))
+  titles = List.filled_by(gaps.size, at => titles_in(gaps[at], legends.get(at - 1) else []))
   findings = List.filled_by(found.size, at => {
     block = found[at]
-    above = lines[if at == 0 { 0 } else { found[at - 1].end }..block.start]
-    below = lines[block.end..found.get(at + 1)?.start else lines.size]
+    above = gaps[at].lines
+    below = gaps[at + 1].lines
     own = lines[block.start..block.end]
-    heading = heading_of(above, follows_chart: at > 0)
+    heading = gaps[at].heading
     context = Draft { rows: [], unit: heading_unit(heading), legends: legends[at] }
-    around = heading
-      + footer_of(below, is_last: at == found.size - 1)
-      + lines_of(legends[at], above + below)
+    around = heading + gaps[at + 1].footer + lines_of(legends[at], above + below)
     outcome: Outcome = if own[0].kind is :bucket_entry {
       :left_out(Problem { line: own[0].number, reason: :cumulative })
     } else if find_caveat(around, needs_bars: lacks_counts(own)) is some(problem) {
@@ -117,12 +117,12 @@ fn read_thread(thread: Thread, source: Str?, fallbacks: Fallbacks) -> Reading {
   Reading { findings, titles: titles.join([]) }
 }
 
-// Finds the titles above the chart `at`, or below the last chart if there's no such one.
-fn titles_above(at: Int, lines: [Line], found: [Block], legends: [List<Legend>]) -> List<Title> {
-  gap = lines[(found.get(at - 1)?.end else 0)..(found.get(at)?.start else lines.size)]
-  footer = if at == 0 { 0 } else { footer_of(gap, is_last: at == found.size).size }
-  scales = Set.of(if at == 0 { List<Int>() } else { legends[at - 1].map(legend => legend.line) })
-  gap[footer..].filter_map(line => title_on(line)).filter(title => not scales.has(title.line))
+// Those in the footer of the chart above, or on the lines of its `legends`, are that chart's.
+fn titles_in(gap: Gap, legends: [Legend]) -> List<Title> {
+  scales = Set.of(legends.map(legend => legend.line))
+  gap.lines[gap.footer.size..]
+    .filter_map(line => title_on(line))
+    .filter(title => not scales.has(title.line))
 }
 
 fn lines_of(legends: [Legend], lines: [Line]) -> List<Line> {

@@ -5,6 +5,7 @@ import ./headings { may_mean_other_unit, mentions_other_unit, units_given }
 import ./legends { speaks_of_scale }
 import ./lines { Line }
 import ./lookalikes { likeness }
+import ./paragraphs { first_paragraph }
 import ./spans { Label, shared_unit }
 import ./times { Unit }
 import ./words { has_digit, has_letter }
@@ -43,13 +44,14 @@ pub fn doubtful_units(
 ) -> List<Int> {
   if not needs_assumed_unit(chart) { return [] }
 
-  footer = below[..below.find_where(line => line.kind is :blank) else below.size]
   var found = heading.filter(line => may_mean_other_unit(line, assumed)).map(line => line.number)
   if above.last_where(line => mentions_other_unit(line, assumed)) is some(line) {
     found.push(line.number)
   }
 
-  if footer.first_where(line => mentions_other_unit(line, assumed)) is some(line) {
+  // This is more than the footer. Lines that lead into the next chart give this one no unit, but
+  // they still touch it, and a note does no harm.
+  if first_paragraph(below).first_where(line => mentions_other_unit(line, assumed)) is some(line) {
     found.push(line.number)
   }
 

@@ -1,27 +1,26 @@
 // Decides which chart each stated scale belongs to. Some tools print it above and some below, so
 // one that's between two charts may be either's. A chart never borrows another's scale.
-import ./blocks { Block }
 import ./charts { Legend }
 import ./lines { Line }
+import ./paragraphs { Gap, ends_with_colon, first_paragraph }
 
 // `disputed[i]` is a legend between charts i - 1 and i that the layout doesn't settle.
 data Allotment { owned: List<List<Legend>>, disputed: List<Legend?> }
 
-// Returns the legends of each block. One that gets two different scales can't use either.
-pub fn assign_legends(lines: [Line], blocks: [Block]) -> List<List<Legend>> {
-  first = blocks.first() else return []
-  last = blocks[blocks.size - 1]
+// Returns the legends of each chart, given the gaps around them. One that gets two different scales
+// can't use either.
+pub fn assign_legends(gaps: [Gap]) -> List<List<Legend>> {
+  charts = gaps.size - 1
+  if charts == 0 { return [] }
+
   var allotment = Allotment {
-    owned: List.filled(blocks.size, List<Legend>()),
-    disputed: List.filled_by(blocks.size, _ => none),
+    owned: List.filled(charts, List<Legend>()),
+    disputed: List.filled_by(charts, _ => none),
   }
 
-  allotment.owned[0].extend(legends_in(lines[..first.start]))
-  for below in 1..blocks.size {
-    allotment.share_gap(below, lines[blocks[below - 1].end..blocks[below].start])
-  }
-
-  allotment.owned[blocks.size - 1].extend(legends_in(lines[last.end..]))
+  allotment.owned[0].extend(legends_in(gaps[0].lines))
+  for below in 1..charts { allotment.share_gap(below, gaps[below].lines) }
+  allotment.owned[charts - 1].extend(legends_in(gaps[charts].lines))
 
   allotment.settle()
   allotment.owned
@@ -35,14 +34,14 @@ fn legends_in(lines: [Line]) -> List<Legend> { lines.filter_map(line => legend_o
 
 // A legend goes with the chart that it introduces, or else the only one in its paragraph.
 fn Allotment.share_gap(edit self, below: Int, gap: [Line]) {
-  first_blank = gap.find_where(line => line.kind is :blank) else gap.size
+  first_blank = first_paragraph(gap).size
   last_blank = gap.find_last_where(line => line.kind is :blank) else -1
   var unsettled = List<Legend>()
   for at, line in gap {
     legend = legend_of(line) else continue
     touches_above = at < first_blank
     touches_below = at > last_blank
-    if line.text.trim_end().ends_with(":") or (touches_below and not touches_above) {
+    if ends_with_colon(line.text) or (touches_below and not touches_above) {
       @owned[below].push(legend)
     } else if touches_above and not touches_below {
       @owned[below - 1].push(legend)

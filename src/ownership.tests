@@ -1,13 +1,14 @@
 import ./blocks { find_blocks }
 import ./kinds { read_line }
 import ./lines { Transcript }
+import ./paragraphs { find_gaps }
 
 // In the sketch, B is a chart of bars, C a chart with counts, a digit that scale, a dot a blank
 // line and a colon a scale of 9 that introduces a chart. Returns each chart's scales.
 fn owners(sketch: Str) -> Text {
   message = sketch.char_list().map(part => expand(part)).join("\n")
   lines = message.split('\n').map(text => read_line(0, text))
-  assign_legends(lines, find_blocks(Transcript { lines, has_speaker: false }))
+  assign_legends(find_gaps(lines, find_blocks(Transcript { lines, has_speaker: false })))
     .map(legends => "[{legends.map(legend => "{legend.scale.low.requests}").join("")}]")
     .join("")
 }

@@ -1,10 +1,10 @@
 // Splits a chat log by who is speaking, so that one person's remark doesn't cut another's chart in
 // two. Its lines begin as in "[12:01] <ann> ".
-import ./initials { introduces }
 import ./kinds { read_line }
 import ./lines { Pasted }
 import ./lookalikes { likeness }
 import ./outlines { may_be_in_chart }
+import ./paragraphs { introduces }
 import ./quotes { ranges_past_quotes }
 import ./ranges { rows_meet }
 import ./rows { tally_in }

@@ -1,13 +1,10 @@
 // Reads every chart in a pasted message.
-import ./blocks { continued_block }
-import ./caveats { Title, find_caveat, title_on }
-import ./charts { Chart, Draft, Fallbacks, Legend, NumberedRow, read_chart }
-import ./headings { heading_unit }
+import ./caveats { Title }
+import ./charts { Chart, Draft, Fallbacks, NumberedRow, read_chart }
+import ./excerpts { Cuttings, Excerpt, cut_out }
 import ./kinds { sort_lines }
-import ./lines { Line, lacks_counts }
-import ./neighbors { doubtful_neighbors, doubtful_scales, doubtful_units, rival_headings }
-import ./ownership { assign_legends }
-import ./paragraphs { Gap, find_gaps }
+import ./lines { Line }
+import ./neighbors { find_doubts }
 import ./problems { Problem }
 import ./quotes { unquote }
 import ./speakers { Thread, split_threads }
@@ -45,14 +42,39 @@ pub fn read_message(message: Str, source: Str?, fallbacks: Fallbacks) -> List<Fi
   titles.sort_by(title => title.line)
 
   // A title has reached its own speaker's next chart. It may also be meant for anyone's.
+  point_out_titles(edit findings, titles)
+  findings
+}
+
+fn read_thread(thread: Thread, source: Str?, fallbacks: Fallbacks) -> Reading {
+  (lines, blocks) = sort_lines(unquote(thread.lines), has_speaker: thread.speaker is not none)
+  Cuttings { excerpts, titles, owned_scales } = cut_out(lines, blocks)
+  var findings = excerpts.map(excerpt => {
+    outcome = outcome_of(excerpt, fallbacks)
+    is_scale_assumed = outcome is :read(chart) and chart.basis == :fallback
+    Finding {
+      source,
+      speaker: thread.speaker,
+      first_line: excerpt.lines[0].number,
+      last_line: excerpt.lines[excerpt.lines.size - 1].number,
+      outcome,
+      doubtful_lines: find_doubts(excerpt, fallbacks.unit, is_scale_assumed, owned_scales),
+      may_continue: excerpt.may_continue,
+    }
+  })
+
+  point_out_titles(edit findings, titles)
+  Reading { findings, titles }
+}
+
+// Points out each title to the next chart below it. Both come in the order of their lines.
+fn point_out_titles(edit findings: [Finding], titles: [Title]) {
   var start = 0
   for edit finding in findings {
     end = titles.partition_point(title => title.line < finding.first_line)
     finding.point_out(titles[start..end])
     start = end
   }
-
-  findings
 }
 
 fn Finding.point_out(edit self, titles: [Title]) {
@@ -66,68 +88,15 @@ fn Finding.point_out(edit self, titles: [Title]) {
   @doubtful_lines.dedup()
 }
 
-fn read_thread(thread: Thread, source: Str?, fallbacks: Fallbacks) -> Reading {
-  (lines, found) = sort_lines(unquote(thread.lines), has_speaker: thread.speaker is not none)
-  gaps = find_gaps(lines, found)
-  legends = assign_legends(gaps)
-  owned = Set.of(legends.flat_map(given => given.map(legend => legend.line)))
-  titles = List.filled_by(gaps.size, at => titles_in(gaps[at], legends.get(at - 1) else []))
-  findings = List.filled_by(found.size, at => {
-    block = found[at]
-    above = gaps[at].lines
-    below = gaps[at + 1].lines
-    own = lines[block.start..block.end]
-    heading = gaps[at].heading
-    context = Draft { rows: [], unit: heading_unit(heading), legends: legends[at] }
-    around = heading + gaps[at + 1].footer + lines_of(legends[at], above + below)
-    outcome: Outcome = if own[0].kind is :bucket_entry {
-      :left_out(Problem { line: own[0].number, reason: :cumulative })
-    } else if find_caveat(around, needs_bars: lacks_counts(own)) is some(problem) {
-      :left_out(problem)
-    } else {
-      read_block(own, context, fallbacks)
-    }
+fn outcome_of(excerpt: Excerpt, fallbacks: Fallbacks) -> Outcome {
+  first = excerpt.lines[0]
+  if first.kind is :bucket_entry {
+    return :left_out(Problem { line: first.number, reason: :cumulative })
+  }
 
-    var doubtful_lines = doubtful_neighbors(above, own, below)
-    if context.unit is some(unit) {
-      doubtful_lines += rival_headings(heading, own, unit)
-    } else if fallbacks.unit is some(assumed) {
-      doubtful_lines += doubtful_units(above, heading, own, below, assumed)
-    }
-
-    if outcome is :read(chart) and chart.basis == :fallback {
-      doubtful_lines += doubtful_scales(above, below, owned)
-    }
-
-    var finding = Finding {
-      source,
-      speaker: thread.speaker,
-      first_line: lines[block.start].number,
-      last_line: lines[block.end - 1].number,
-      outcome,
-      doubtful_lines,
-      may_continue: continued_block(lines, found[..at], block)
-        .map(upper => lines[upper.start].number),
-    }
-
-    finding.point_out(titles[at])
-    finding
-  })
-
-  Reading { findings, titles: titles.join([]) }
-}
-
-// Those in the footer of the chart above, or on the lines of its `legends`, are that chart's.
-fn titles_in(gap: Gap, legends: [Legend]) -> List<Title> {
-  scales = Set.of(legends.map(legend => legend.line))
-  gap.lines[gap.footer.size..]
-    .filter_map(line => title_on(line))
-    .filter(title => not scales.has(title.line))
-}
-
-fn lines_of(legends: [Legend], lines: [Line]) -> List<Line> {
-  numbers = Set.of(legends.map(legend => legend.line))
-  lines.filter(line => numbers.has(line.number))
+  if excerpt.caveat() is some(problem) { return :left_out(problem) }
+  context = Draft { rows: [], unit: excerpt.unit, legends: excerpt.legends }
+  read_block(excerpt.lines, context, fallbacks)
 }
 
 // A chart is read whole or not at all, since the row that's missing may be the slowest.

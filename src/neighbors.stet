@@ -1,6 +1,7 @@
 // Finds the lines beside a chart that weren't read as part of it, but might be. Nothing tells
 // "no reply 2" from "server 2", so the reader is left to judge.
 import unicode
+import ./excerpts { Excerpt }
 import ./headings { may_mean_other_unit, mentions_other_unit, units_given }
 import ./legends { speaks_of_scale }
 import ./lines { Line }
@@ -10,8 +11,27 @@ import ./spans { Label, shared_unit }
 import ./times { Unit }
 import ./words { has_digit, has_letter }
 
-// `above` and `below` are the lines between the chart and the ones before and after it.
-pub fn doubtful_neighbors(above: [Line], chart: [Line], below: [Line]) -> List<Int> {
+// The numbers of those lines, in no order. `assumed` is the unit that --unit gives.
+pub fn find_doubts(
+  excerpt: Excerpt,
+  assumed: Unit?,
+  is_scale_assumed: Bool,
+  owned_scales: Set<Int>,
+) -> List<Int> {
+  var found = doubtful_rows(excerpt)
+  if excerpt.unit is some(unit) {
+    found += rival_headings(excerpt, unit)
+  } else if assumed is some(unit) {
+    found += doubtful_units(excerpt, unit)
+  }
+
+  if is_scale_assumed { found += doubtful_scales(excerpt, owned_scales) }
+  found
+}
+
+// Finds the lines that may be, or stand for, more of the chart's rows.
+fn doubtful_rows(excerpt: Excerpt) -> List<Int> {
+  (above, chart, below) = (excerpt.above.lines, excerpt.lines, excerpt.below.lines)
   var found = chart.filter(line => line.is_ellipsis()).map(line => line.number)
   if not starts_at_zero(chart[0]) and nearest_doubt(above.reversed()) is some(number) {
     found.push(number)
@@ -35,23 +55,20 @@ fn may_be_label(line: Line) -> Bool {
 
 // For a chart that's read in the `assumed` unit, finds the lines that may have meant to give
 // another.
-pub fn doubtful_units(
-  above: [Line],
-  heading: [Line],
-  chart: [Line],
-  below: [Line],
-  assumed: Unit,
-) -> List<Int> {
-  if not needs_assumed_unit(chart) { return [] }
+fn doubtful_units(excerpt: Excerpt, assumed: Unit) -> List<Int> {
+  if not needs_assumed_unit(excerpt.lines) { return [] }
 
-  var found = heading.filter(line => may_mean_other_unit(line, assumed)).map(line => line.number)
-  if above.last_where(line => mentions_other_unit(line, assumed)) is some(line) {
+  var found = excerpt.above.heading
+    .filter(line => may_mean_other_unit(line, assumed))
+    .map(line => line.number)
+  if excerpt.above.lines.last_where(line => mentions_other_unit(line, assumed)) is some(line) {
     found.push(line.number)
   }
 
   // This is more than the footer. Lines that lead into the next chart give this one no unit, but
   // they still touch it, and a note does no harm.
-  if first_paragraph(below).first_where(line => mentions_other_unit(line, assumed)) is some(line) {
+  touching = first_paragraph(excerpt.below.lines)
+  if touching.first_where(line => mentions_other_unit(line, assumed)) is some(line) {
     found.push(line.number)
   }
 
@@ -65,17 +82,21 @@ fn needs_assumed_unit(chart: [Line]) -> Bool {
 }
 
 // For a chart that takes `unit` from its heading, finds the lines there that give another.
-pub fn rival_headings(heading: [Line], chart: [Line], unit: Unit) -> List<Int> {
-  if not chart.any(line => line.kind is :row(row) and row.range.unit() is none) { return [] }
+fn rival_headings(excerpt: Excerpt, unit: Unit) -> List<Int> {
+  if not excerpt.lines.any(line => line.kind is :row(row) and row.range.unit() is none) {
+    return []
+  }
 
-  heading.filter(line => units_given(line).any(given => given != unit)).map(line => line.number)
+  excerpt.above.heading
+    .filter(line => units_given(line).any(given => given != unit))
+    .map(line => line.number)
 }
 
 // For a chart that's read by --scale, finds the lines that may have meant to give its own scale.
 // `owned` has the numbers of those that were given to some chart.
-pub fn doubtful_scales(above: [Line], below: [Line], owned: Set<Int>) -> List<Int> {
+fn doubtful_scales(excerpt: Excerpt, owned: Set<Int>) -> List<Int> {
   var found = List<Int>()
-  for side in [above.reversed(), copy below] {
+  for side in [excerpt.above.lines.reversed(), copy excerpt.below.lines] {
     nearest = side.first_where(line => not owned.has(line.number) and speaks_of_scale(line.text))
     if nearest is some(line) { found.push(line.number) }
   }

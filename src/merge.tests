@@ -449,7 +449,7 @@ fn in_millis(micros: Int) -> Text {
   if micros == 0 { "0" } else { "{micros / 1000} ms" }
 }
 
-// Words the verdicts as the ticket does, and checks each against the real times.
+// Words the verdicts as the report should, and checks each against the real times.
 fn expected_verdicts(contenders: [Contender]) -> List<Text> {
   if contenders.size < 2 { return ["There aren't two servers to compare."] }
 

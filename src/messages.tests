@@ -1,25 +1,8 @@
-import ./bars { Rate, Scale }
-import ./buckets { Bucket, total }
+import ./buckets { Bucket }
 import ./kinds { read_line }
 import ./outlines { may_be_in_chart }
+import ./tests/pastes { charts_in, describe, doubts, is_reported, outcomes, read_paste }
 import ./times { Unit }
-
-// Returns each chart's total, or its problem. Semicolons end the lines.
-fn outcomes(message: Str) -> Text {
-  findings = read_message(message.replace(";", "\n"), none, Fallbacks {})
-  findings.map(finding => describe(finding.outcome)).join(", ")
-}
-
-fn describe(outcome: Outcome) -> Text {
-  match outcome {
-    :read(chart) => {
-      count = total(chart.buckets())
-      if count.is_exact() { "{count.least}" } else { "{count.least}-{count.most}" }
-    }
-    :left_out(problem) => "{problem.reason.name} on {problem.line}"
-    :skipped => "skipped"
-  }
-}
 
 test outcomes {
   "hello"                                       => ""
@@ -90,12 +73,6 @@ test "a remark is only taken for a row if the row above it has no count" {
 
 expect outcomes("0-10ms #### 40;10-20ms ####;   45") == "unreadable_row on 3"
 
-fn doubts(message: Str) -> List<Int> {
-  fallbacks = Fallbacks { unit: :ms, scale: Scale.exactly(Rate { requests: 3, marks: 1 }) }
-  findings = read_message(message.replace(";", "\n"), none, fallbacks)
-  findings.flat_map(finding => finding.doubtful_lines)
-}
-
 test doubts {
   "0-1ms 4;1-2ms 2;no reply 3"           => [3]
   "0-1ms 4;1-2ms 2;-------;no reply 3"   => [4]
@@ -157,8 +134,7 @@ expect outcomes("0-1s 3;1-2s 1;times in seconds;;0-10 30;10-20 10") == "4, no_un
 
 // Whether the last chart, which ends at 20 ms, is read so or has some line pointed out.
 fn is_in_millis_or_doubted(message: Str) -> Bool {
-  findings = read_message(message.replace(";", "\n"), none, Fallbacks { unit: :ms })
-  last = findings.last() else return false
+  last = read_paste(message, Fallbacks { unit: :ms }).last() else return false
   chart = last.chart() else return false
   chart.buckets().last()?.span.high == 20_000_000 or not last.doubtful_lines.is_empty()
 }
@@ -176,11 +152,6 @@ test "another unit nearby never changes a chart's times in silence" {
       "0-1 3;1-2 1;{rival};;Latency (ms);{rows}",
     )
   )
-}
-
-fn charts_in(message: Str) -> List<List<Bucket>?> {
-  findings = read_message(message.replace(";", "\n"), none, Fallbacks { unit: :ns })
-  findings.map(finding => finding.chart().map(chart => chart.buckets()))
 }
 
 test "how a chart's rows are ruled, and which of them name a unit, changes nothing" {
@@ -252,15 +223,6 @@ expect outcomes("<ann> 0-10ms ### 30;<timed out> ## 20") == "unreadable_row on 2
 expect outcomes("<ann> 0-10ms ### 30;<Bob Smith> 20;<ann> 10-20ms # 10") == "40"
 expect outcomes("0-10ms | 30;10-20ms | 10;> max | 2") == "unreadable_row on 3"
 expect doubts("# = 10;0-10ms ####;10-20ms ##;no reply") == [4]
-
-// Whether the line is in a chart that's left out, or is pointed out.
-fn is_reported(message: Str, number: Int) -> Bool {
-  findings = read_message(message.replace(";", "\n"), none, Fallbacks {})
-  findings.any(finding => {
-    finding.doubtful_lines.has(number)
-      or (finding.chart() is none and finding.first_line <= number <= finding.last_line)
-  })
-}
 
 test "a last row that's laid out like the others is reported, whatever its label" {
   label = each(
@@ -385,7 +347,7 @@ test "however lines are jumbled, each row is counted once or is in a chart that'
   jumble: Jumble,
 ) {
   written = List.filled_by(jumble.size, at => write_part(jumble[at].0, jumble[at].1, at + 1))
-  findings = read_message(written.join("\n"), none, Fallbacks {})
+  findings = read_paste(written.join("\n"))
   counted = findings.filter_map(finding => finding.chart()).flat_map(chart => chart.rows)
   left_out = findings.filter(finding => finding.chart() is none)
   for at, (_, part) in jumble {
@@ -445,7 +407,7 @@ test "words that would leave a chart out are reported however far above it they 
   rows = "{prefix}0-10ms ### 30;{prefix}10-20ms ####"
   for title in ["Cumulative", "counts in thousands", "Log scale:"] {
     message = "{start}{prefix}{title};{write_fillers(prefix, fillers)}{rows}"
-    findings = read_message(message.replace(";", "\n"), none, Fallbacks {})
+    findings = read_paste(message)
     expect match findings[findings.size - 1].outcome {
       :read(_) => findings[findings.size - 1].doubtful_lines == [number]
       :left_out(problem) => problem.line == number
@@ -523,7 +485,7 @@ fn Turn.text(self, number: Int) -> Text {
 
 test "each chart is its speaker's, whatever their name and the time before it" (turns: Turns) {
   log = List.filled_by(turns.size, at => turns[at].text(at + 1)).join("")
-  findings = read_message(log, none, Fallbacks {})
+  findings = read_paste(log)
   expect findings.size == turns.size
   for at, finding in findings {
     expect finding.speaker == turns[at].nick.written and describe(finding.outcome) == "{at + 1}"
@@ -553,7 +515,7 @@ fn Post.text(self, blank: Str) -> Text {
 }
 
 fn read_posts(posts: [Post], blank: Str) -> List<Finding> {
-  read_message(posts.map(post => post.text(blank)).join(""), none, Fallbacks { unit: :ms })
+  read_paste(posts.map(post => post.text(blank)).join(""), Fallbacks { unit: :ms })
 }
 
 test "blank lines between a speaker's colon and their chart change nothing" (posts: Posts) {
@@ -582,8 +544,7 @@ test "rows with no speaker are only joined across a message if they meet" {
 }
 
 fn speakers(message: Str) -> List<Text> {
-  findings = read_message(message.replace(";", "\n"), none, Fallbacks {})
-  findings.map(finding => finding.speaker else "nobody")
+  read_paste(message).map(finding => finding.speaker else "nobody")
 }
 
 test speakers {
@@ -602,7 +563,7 @@ expect doubts("0-10ms ###;<bob> hi;;50-100ms") == [4]
 // The last line of each chart that's left out as unreadable from the first of `rows`, which are
 // pasted between two charts that can be read.
 fn unreadable_extents(rows: [Text]) -> List<Int> {
-  findings = read_message("0-5ms 3\n\nbeta\n{rows.join("\n")}\n\nmine\n0-5ms 4", none, Fallbacks {})
+  findings = read_paste("0-5ms 3\n\nbeta\n{rows.join("\n")}\n\nmine\n0-5ms 4")
   expect findings.filter_map(finding => finding.chart()).size == 2
   findings
     .filter(finding => finding.outcome == :left_out(Problem { line: 4, reason: :unreadable_row }))
@@ -711,7 +672,7 @@ test "a sentence may end with no space after it, or with a question in brackets"
 
 // Returns where a chart that ends at 2 is taken to end, and the lines that are pointed out.
 fn read_under(heading: Str, assumed: Unit) -> (Int?, List<Int>) {
-  findings = read_message("{heading}\n0-1 30\n1-2 10", none, Fallbacks { unit: assumed })
+  findings = read_paste("{heading}\n0-1 30\n1-2 10", Fallbacks { unit: assumed })
   (findings[0].chart()?.buckets().last()?.span.high, findings[0].doubtful_lines)
 }
 
@@ -790,7 +751,7 @@ test "however bars are cut to fit, the real counts are in bounds or the first cu
   for dots in ["...", "…", " ...", "……"] {
     bars =
       loads.map(load => "#".repeat(min(load / 10, room)) + if load / 10 > room { dots } else { "" })
-    match read_message(framed(bars, frame), none, Fallbacks {})[0].outcome {
+    match read_paste(framed(bars, frame))[0].outcome {
       :read(chart) => for at, row in chart.buckets() {
         expect first_cut is none and row.count.least <= loads[at] <= row.count.most
       }
@@ -803,14 +764,14 @@ test "however bars are cut to fit, the real counts are in bounds or the first cu
   }
 }
 
-test outcomes {
-  "# = 10;0-1ms ###... 5000;1-2ms #"    => "5001-5019"
-  "# = 10;0-1ms ###... <- 5000;1-2ms #" => "5001-5019"
-  "# = 10;0-1ms ###....;1-2ms ..."      => "21-48"
-  "# = 10;0-1ms ###...;1-2ms #..... 10" => "31-49"
-  "# = 10;0-1ms ###...;1-2ms ##..."     => "cut_short on 2"
-  "0-1ms # 10;1-2ms ###..."             => "cut_short on 2"
-  "0-1ms #;1-2ms ###…"                  => "cut_short on 2"
+test "a bar is only cut short if it has no count, and no row is padded" {
+  expect outcomes("# = 10;0-1ms ###... 5000;1-2ms #") == "5001-5019"
+  expect outcomes("# = 10;0-1ms ###... <- 5000;1-2ms #") == "5001-5019"
+  expect outcomes("# = 10;0-1ms ###....;1-2ms ...") == "21-48"
+  expect outcomes("# = 10;0-1ms ###...;1-2ms #..... 10") == "31-49"
+  expect outcomes("# = 10;0-1ms ###...;1-2ms ##...") == "cut_short on 2"
+  expect outcomes("0-1ms # 10;1-2ms ###...") == "cut_short on 2"
+  expect outcomes("0-1ms #;1-2ms ###…") == "cut_short on 2"
 }
 
 test "bars that are padded with dots are read as they are without them" (
@@ -859,7 +820,7 @@ fn read_list(items: [(Item, Parting)], margin: Margin, bullet: Str) -> List<Find
 
   // The times start again, in a chart whose marks are bars.
   text.add("{margin.written}# 0-1ms 10\n{margin.written}## 1-2ms 20")
-  read_message(text, none, Fallbacks {})
+  read_paste(text)
 }
 
 test "a list reads the same with stars as with dashes" (items: Items, margin: Margin) {
@@ -868,8 +829,7 @@ test "a list reads the same with stars as with dashes" (items: Items, margin: Ma
 
 // The number of marks in each row that disagrees with a scale of 10.
 fn wrong_bars(rows: Str) -> List<Int> {
-  findings = read_message("# = 10;{rows}".replace(";", "\n"), none, Fallbacks {})
-  chart = findings[0].chart() else panic("the chart can be read")
+  chart = read_paste("# = 10;{rows}")[0].chart() else panic("the chart can be read")
   chart.disagreements.map(item => Int(item.sample.marks))
 }
 
@@ -927,7 +887,7 @@ fn Caption.filled(self, host: Host, country: Str) -> Text {
 // Returns the rows of each chart, or none for one that's left out.
 fn rows_under(captions: Captions, country: Str, assumed: Unit?) -> List<List<Bucket>?> {
   lines = captions.map(((caption, host)) => caption.filled(host, country))
-  findings = read_message("{lines.join("\n")}\n0-1 30\n1-2 10", none, Fallbacks { unit: assumed })
+  findings = read_paste("{lines.join("\n")}\n0-1 30\n1-2 10", Fallbacks { unit: assumed })
   findings.map(finding => finding.chart()?.buckets())
 }
 

@@ -1,3 +1,6 @@
+// These tests run the real main on a simulated machine. Those in tests/ go by subject, and use the
+// same machine.
+
 // These tests run the real main on a simulated machine.
 import server/scenarios { CommandResult, run_command, start_command, write_file }
 
@@ -14,7 +17,8 @@ const beta = """
   [50ms, ...)    1
   """
 
-fn with_tool(scene: fn()) {
+// The machine has the files alpha and beta.
+pub fn with_tool(scene: fn()) {
   scenarios.run(main, autostart: false, files: [("alpha", alpha), ("beta", beta)], scene)
 }
 
@@ -96,21 +100,6 @@ test "options supply what a chart lacks, and choose the rows and percentiles" wi
 
     refused = run_command("-p 101 alpha")
     expect refused.exit_code == 2 and refused.stderr.contains("--percentiles takes numbers")
-  })
-}
-
-test "chat doesn't set a chart's unit" with scenarios {
-  input = "it hung for a few seconds last night\n0-10 ### 30\n10-20 # 10"
-  with_tool(() => {
-    refused = run_command("", input: input)
-    expect refused.exit_code == 1 and refused.stdout.contains("line 2: the times have no unit")
-
-    result = run_command("--unit ms", input: input)
-    expect result.exit_code == 0
-    expect result.stdout.starts_with(
-      "Chart 1 (lines 2-3): 40 requests as printed, in rows from 0 to 20 ms\n"
-        + "  line 1 was taken for chat, but may belong to this chart.\n"
-    )
   })
 }
 
@@ -447,9 +436,9 @@ test "a skipped chart isn't counted, and a repeat names the next that fits" with
   })
 }
 
-const two_charts = "0-10ms 20\n10-20ms 5\n\nand mine:\n0-40ms 2\n40-80ms 18\n"
+pub const two_charts = "0-10ms 20\n10-20ms 5\n\nand mine:\n0-40ms 2\n40-80ms 18\n"
 
-fn expect_refusal(arguments: Str, input: Str, option: Str) {
+pub fn expect_refusal(arguments: Str, input: Str, option: Str) {
   result = run_command(arguments, input: input)
   expect result.exit_code == 2 and result.stdout == "" and result.stderr.contains(option)
 }
@@ -1249,44 +1238,6 @@ test "a question only cancels a warning in its own sentence" with scenarios {
   with_tool(() => {
     expect run_command("-p 50,100", input: input)
       == CommandResult { exit_code: 1, stdout: expected, stderr: "histmerge: left out 1 chart\n" }
-  })
-}
-
-test "--unit doesn't override a unit in brackets, and a plural is pointed out" with scenarios {
-  input = """
-    Latency(us)
-    0-500 40
-    500-1000 10
-
-    Time (Sec)
-    0-1 3
-    1-2 2
-
-    Latency(s)
-    0-1 20
-    1-2 5
-    """
-  expected = """
-    Chart 1 (lines 2-3): 50 requests as printed, in rows from 0 to 1 ms
-    Chart 2 (lines 6-7): 5 requests as printed, in rows from 0 to 2 s
-    Chart 3 (lines 10-11): 25 requests as printed, in rows from 0 to 2 ms
-      line 9 was taken for chat, but may belong to this chart.
-
-    Combined: exactly 80 requests from 3 charts
-
-       0 to 500 us  40 to 63  |####################????????????
-    500 us to 1 ms  10 to 33  |#####????????????
-      1 ms to 2 ms    5 to 8  |###?
-       2 ms to 1 s    0 to 3  |??
-        1 s to 2 s         2  |#
-    Each # is 2 requests, rounded up. A ? is the same, for requests that may be in that row.
-
-    median   at least 0    at most 500 us
-    slowest  at least 1 s  at most 2 s
-
-    """
-  with_tool(() => {
-    expect run_command("--unit ms -p 50,100", input: input) == CommandResult { stdout: expected }
   })
 }
 

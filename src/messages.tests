@@ -2,6 +2,7 @@ import ./buckets { Bucket }
 import ./kinds { read_line }
 import ./outlines { may_be_in_chart }
 import ./tests/pastes { charts_in, describe, doubts, is_reported, outcomes, read_paste }
+import ./tests/units { read_under }
 import ./times { Unit }
 
 test outcomes {
@@ -13,7 +14,6 @@ test outcomes {
   "# = 10;0-1ms ###;1-2ms;;0-5ms ##"            => "21-48, no_scale on 5"
   "0-1ms ##;1-2ms #;0-5ms ##;5-9ms #;# = 1"     => "no_scale on 1, 3"
   "scale: 10;0-1ms .....;1-2ms .."              => "no_bars on 2"
-  "in ms;0-1 ## 4;1-2 # 2;;0-5 ## 3"            => "6, no_unit on 5"
   "<a> # = 10;<b> 0-5ms 7;<a> 0-1ms ##;<b> wow;<a> 1-2ms #" => "7, 12-48"
   "<a> # = 10;<a> 0-1ms ##;###;<a> 1-2ms #"     => "unreadable_row on 3"
   "> 1 # = 10;> 0-1ms ##;> > 1ms #;I agree"     => "12-48"
@@ -82,13 +82,6 @@ test doubts {
   "<a> 0-1ms 4;<b> 7 here;<a> dropped 3" => [3]
   "instant 3;1-2ms 4;2-3ms 2"            => [1]
   "no reply 3;1-2ms 4;0-1ms 2"           => [1]
-  "0-1 4;1-2 2;(seconds)"                => [3]
-  "Latency (s);;from Ann;0-1 4;1-2 2"    => [1]
-  "Latency (s);0-1 4;1-2 2"              => []
-  "(ms);0-1 4;1-2 2;(s);0-5 3;5-9 1"     => []
-  "0-1s 4;1-2s 2;In seconds:;;0-5 3"     => []
-  "a few ms;0-1 4;1-2 2;;(s);0-5 3"      => []
-  "a few seconds;0-1ms 4;1-2 2"          => []
   "server 2;0-1ms 4;1-2ms 2"             => []
   "0-1ms 4;1-2ms 2;;server 2;0-5ms 3"    => []
   "0-1ms 4;1-2ms 2;total: 6"             => []
@@ -128,30 +121,6 @@ test "a scale that no chart is read by is pointed out to those that fall back on
   expect doubts("{bars};;# = 50;;{bars}") == [4, 4]
   expect doubts("{bars};;# = 50;{bars}") == []
   expect doubts("see #12 in #ops;{bars}") == []
-}
-
-expect outcomes("0-1s 3;1-2s 1;times in seconds;;0-10 30;10-20 10") == "4, no_unit on 5"
-
-// Whether the last chart, which ends at 20 ms, is read so or has some line pointed out.
-fn is_in_millis_or_doubted(message: Str) -> Bool {
-  last = read_paste(message, Fallbacks { unit: :ms }).last() else return false
-  chart = last.chart() else return false
-  chart.buckets().last()?.span.high == 20_000_000 or not last.doubtful_lines.is_empty()
-}
-
-test "another unit nearby never changes a chart's times in silence" {
-  rival = each("Test duration (s): 60", "uptime_seconds 5000", "Window (s)", "times in seconds")
-  rows = "0-10 30;10-20 10"
-  expect is_in_millis_or_doubted(
-    each(
-      "Latency (ms);{rival};{rows}",
-      "{rival};Latency (ms);{rows}",
-      "Latency (ms);{rival};;{rows}",
-      "0-1 3;1-2 1;{rival};;{rows}",
-      "0-1 3;1-2 1;{rival};;```;{rows}",
-      "0-1 3;1-2 1;{rival};;Latency (ms);{rows}",
-    )
-  )
 }
 
 test "how a chart's rows are ruled, and which of them name a unit, changes nothing" {
@@ -669,57 +638,6 @@ test "a sentence may end with no space after it, or with a question in brackets"
   line = each("Cumulative.Anyone?", "Cumulative (ok?)", "Cumulative (ok?) Anyone?", "**CDF.** Ok?")
   expect outcomes("{line};0-10ms 20;10-20ms 21") == "cumulative on 1"
 }
-
-// Returns where a chart that ends at 2 is taken to end, and the lines that are pointed out.
-fn read_under(heading: Str, assumed: Unit) -> (Int?, List<Int>) {
-  findings = read_paste("{heading}\n0-1 30\n1-2 10", Fallbacks { unit: assumed })
-  (findings[0].chart()?.buckets().last()?.span.high, findings[0].doubtful_lines)
-}
-
-fn writings(unit: Unit) -> List<Text> {
-  unit.spellings.words().list().flat_map(word => {
-    cased: List<Text> = [word, word.upper_ascii(), word[..1].upper_ascii() + word[1..]]
-    cased
-  })
-}
-
-test "a unit in brackets outranks --unit, unless it may be a plural or a country" {
-  unit = each(Unit.all)
-  layout = each("Latency (U)", "Latency(U)", "Alpha[U]:", "(U)", "p99 ( U ) | count", "|(U)|n|")
-  for word in writings(unit) {
-    heading = layout.replace("U", word)
-    if heading == "Latency(s)" or word is "NS" | "US" | "S" | "M" | "H" | "HR" { continue }
-    expect read_under(heading, if unit == :ms { :s } else { :ms }) == (2 * unit.nanos, [])
-  }
-}
-
-test "--unit never replaces a heading's unit in silence" {
-  (unit, assumed) = (each(Unit.all), each(Unit.ms, :s))
-  layout = each(
-    "Latency(U)",
-    "U | count",
-    "U : count distribution",
-    "elapsed U   count",
-    "Response time, U",
-    "Latency in U",
-    "Latency/U",
-    "Time U:",
-    "Latency(U)\nfrom alpha",
-  )
-
-  // Outside brackets, a capital M is millions.
-  for word in writings(unit).filter(word => word != "M") {
-    found = read_under(layout.replace("U", word), assumed)
-    expect found == (2 * unit.nanos, []) or (unit != assumed and found == (2 * assumed.nanos, [1]))
-  }
-}
-
-test "words that only look like a unit aren't pointed out" {
-  heading = each("Bob's count", "I'm back, for us", "Ms Lee's second server", "req/s", "last 5 min")
-  expect read_under(heading, :ns) == (2, [])
-}
-
-expect doubts("Latency(s);0-500us 4;1-2 2;2-3s 1") == [1]
 
 type Load = Int where 10 <= it <= 200
 type Loads = List<Load> where 1 <= it.size <= 5

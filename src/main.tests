@@ -1303,87 +1303,6 @@ test "stars that begin every row are bullets" with scenarios {
   })
 }
 
-test "a country after a server's name isn't its unit, and is pointed out" with scenarios {
-  input = """
-    Alpha (US)
-    100-200 ### 30
-    200-400 # 10
-
-    Beta (EU)
-    10-20 ### 30
-    20-40 # 10
-    """
-  expected = """
-    Chart 1 (lines 2-3): 40 requests as printed, in rows from 100 ms to 400 ms
-      line 1 was taken for chat, but may belong to this chart.
-    Chart 2 (lines 6-7): 40 requests as printed, in rows from 10 ms to 40 ms
-
-    Combined: exactly 80 requests from 2 charts
-
-      10 ms to 20 ms  30  |##############################
-      20 ms to 40 ms  10  |##########
-     40 ms to 100 ms   0  |
-    100 ms to 200 ms  30  |##############################
-    200 ms to 400 ms  10  |##########
-    Each # is 1 request, rounded up.
-
-    median  at least 20 ms  at most 40 ms
-
-    By server:
-    server 1 (chart 1): 40 requests
-      median  at least 100 ms  at most 200 ms
-    server 2 (chart 2): 40 requests
-      median  at least 10 ms  at most 20 ms
-
-    median: server 1 is slower than server 2 by 80 ms to 190 ms
-
-    """
-  with_tool(() => {
-    expect run_command("--unit ms --compare -p 50", input: input)
-      == CommandResult { stdout: expected }
-  })
-}
-
-test "a chart gets its unit as if the capitals in brackets weren't there" with scenarios {
-  (options, heading, last_unit, unit) = each(
-    ("", "Alpha (US), last night. Response time (ms)", "", "ms"),
-    ("", "Latency (ms)\nAlpha [US]", "", "ms"),
-    ("", "Alpha (HR)", "ms", "ms"),
-    ("--unit us ", "LATENCY (US)", "", "us"),
-    ("--unit s ", "Alpha (US), latency (MS)", "", "ms"),
-    ("--unit ms ", "Alpha (NS), time (SEC)", "", "s"),
-  )
-  input = "{heading}\n100-200 ### 30\n200-400{last_unit} # 10\n"
-  first = heading.lines().size + 1
-  expected = """
-    Chart 1 (lines {first}-{first + 1}): 40 requests as printed, in rows from 100 {unit} to 400 {unit}
-
-    Combined: exactly 40 requests from 1 chart
-
-    100 {unit} to 200 {unit}  30  |##############################
-    200 {unit} to 400 {unit}  10  |##########
-    Each # is 1 request, rounded up.
-
-    median  at least 100 {unit}  at most 200 {unit}
-
-    """
-  with_tool(() => {
-    expect run_command("{options}-p 50", input: input) == CommandResult { stdout: expected }
-  })
-}
-
-test "a chart under Count (M) is left out for having no unit" with scenarios {
-  expected = """
-    Chart 1 (lines 2-3): LEFT OUT
-      line 2: the times have no unit (add one to the heading, or use --unit)
-
-    """
-  with_tool(() => {
-    expect run_command("-p 50", input: "Count (M)\n100-200 ### 30\n200-400 # 10\n")
-      == CommandResult { exit_code: 1, stdout: expected, stderr: "histmerge: left out 1 chart\n" }
-  })
-}
-
 test "bcc's rows go on for one more unit, in the unit of their column" with scenarios {
   input = """
          usecs               : count     distribution

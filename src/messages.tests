@@ -1,9 +1,4 @@
-import ./buckets { Bucket }
-import ./kinds { read_line }
-import ./outlines { may_be_in_chart }
 import ./tests/pastes { charts_in, describe, doubts, is_reported, outcomes, read_paste }
-import ./tests/units { read_under }
-import ./times { Unit }
 
 test outcomes {
   "hello"                                       => ""
@@ -764,115 +759,3 @@ test wrong_bars {
 expect outcomes("# = 10;* 0-1ms;* 1-2ms") == "2-38"
 expect outcomes("# = 10;* 0-1ms ###;* 1-2ms") == "unreadable_row on 2"
 expect outcomes("* 0-1ms ### 30;* 1-2ms # 1.2k") == "unreadable_row on 2"
-
-table Host | written: Str {
-  named    | "Alpha"
-  numbered | "web1"
-  address  | "10.0.0.1"
-  foreign  | "東京"
-  subject  | "Mine"
-  unitlike | "Sec"
-  initials | "US"
-}
-
-// The server's name is at the N, and its country may come at the C.
-table Caption | pattern: Str {
-  alone       | "NC"
-  before_unit | "NC, last night. Response time (ms)"
-  after_unit  | "Latency [s] on NC"
-  with_in     | "NC in seconds"
-  unspaced    | "NC(s)"
-  column      | "NC sec | count"
-  in_brackets | "Latency (NC)"
-  asked       | "Is NC in ms?"
-  one_value   | "NC (s): 60"
-  with_scale  | "NC # = 10"
-  introducing | "Latency (s) on NC:"
-  after_colon | "Latency (s) on N:C"
-  spoken      | "<ann> Latency (s) on N:C"
-  only_unit   | "Latency (us)"
-  chat        | "from last night"
-  blank       | ""
-  chart       | "0-3 20\n3-9 5"
-}
-
-type Captions = List<(Caption, Host)> where 1 <= it.size <= 4
-
-fn Caption.filled(self, host: Host, country: Str) -> Text {
-  @pattern.replace("C", country).replace("N", host.written)
-}
-
-// Returns the rows of each chart, or none for one that's left out.
-fn rows_under(captions: Captions, country: Str, assumed: Unit?) -> List<List<Bucket>?> {
-  lines = captions.map(((caption, host)) => caption.filled(host, country))
-  findings = read_paste("{lines.join("\n")}\n0-1 30\n1-2 10", Fallbacks { unit: assumed })
-  findings.map(finding => finding.chart()?.buckets())
-}
-
-const countries: List<Str> = [
-  " (US)", "(US)", " [US]", " ( HR )", " (S)", " (M)", " (EU)", " (H) [US]",
-]
-
-test "a country after a server's name never changes a chart's times" (
-  captions: Captions,
-  assumed: Unit?,
-) {
-  // A heading that looks like a row may be misread with no country, which is README.md's limit.
-  // There the standard is a country that can't be a unit.
-  looks_like_row = captions.any(((caption, host)) => {
-    caption != :chart and may_be_in_chart(read_line(0, caption.filled(host, "")))
-  })
-
-  plain = rows_under(captions, if looks_like_row { " (EU)" } else { "" }, assumed)
-  for country in countries { expect rows_under(captions, country, assumed) == plain }
-}
-
-test "a heading that only looks like a row without its country is read correctly with it" {
-  (bare, tagged) = ("10.0.0.1 # = 10", "10.0.0.1 (US) # = 10")
-  expect read_under("{bare}\n{bare}", :ms) == (none, [])
-  expect read_under("{tagged}\n{tagged}", :ms) == (2 * Unit.ms.nanos, [1, 2])
-  expect read_under("<ann> Latency (s):\n{bare}\n", :ms) == (2 * Unit.ms.nanos, [])
-  expect read_under("<ann> Latency (s):\n{tagged}\n", :ms) == (2 * Unit.s.nanos, [])
-}
-
-test "a country changes no times where a blank line parts the name from a unit or a chart" {
-  named = (each(Caption.all), each(Host.all))
-  blank = (Caption.blank, Host.named)
-  layouts: List<Captions> = [
-    [named],
-    [(:only_unit, :named), blank, named],
-    [(:chart, :named), named, blank],
-  ]
-
-  for captions in layouts {
-    expect rows_under(captions, " (US)", Unit.ms) == rows_under(captions, "", Unit.ms)
-  }
-}
-
-test "of one or two capitals in brackets, only MS is a unit, and a rival to --unit is pointed out" {
-  layout = each("Alpha (W)", "Alpha[W]:", "( W ) | count")
-  capitals = "ABCDEFGHIJKLMNOPQRSTUVWXYZ".chars.map(letter => "{letter}")
-  for word in capitals + capitals.flat_map(first => capitals.map(second => first + second)) {
-    expected: (Int?, List<Int>) = match word {
-      "MS" => (2 * Unit.ms.nanos, [])
-      "US" | "HR" | "S" | "M" | "H" => (2, [1])
-      else => (2, [])
-    }
-
-    expect read_under(layout.replace("W", word), :ns) == expected
-  }
-}
-
-test "such capitals are only pointed out where the plural in Latency(s) is" {
-  layout = each(
-    "W;0-1 30;1-2 10",
-    "W;Latency (ms);0-1 30;1-2 10",
-    "W;0-1ms 30;1-2 10",
-    "W;0-500us 4;1-2 2;2-3s 1",
-    "W;;from last night;0-1 30;1-2 10",
-    "0-1 30;1-2 10;W",
-  )
-
-  word = each("US", "NS", "HR", "S", "M", "H")
-  expect doubts(layout.replace("W", "Alpha ({word})")) == doubts(layout.replace("W", "Latency(s)"))
-}

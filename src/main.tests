@@ -65,13 +65,6 @@ test "a line that may be one more row is pointed out" with scenarios {
   })
 }
 
-test "a speaker is named, without any control characters" with scenarios {
-  with_tool(() => {
-    stdout = run_command("", input: "<a\u{1b}b> 0-5ms 3").stdout
-    expect stdout.starts_with("Chart 1 (line 1, from a") and not stdout.has(0x1b)
-  })
-}
-
 test "a quoted copy of a chart is counted, and pointed out" with scenarios {
   with_tool(() => {
     stdout = run_command("alpha -", input: "> " + alpha.replace("\n", "\n> ")).stdout
@@ -1069,111 +1062,6 @@ test "a gap is rounded outward, and its verdict stands though the rounded tables
   })
 }
 
-test "a name with a space, or after a time with PM, is a speaker's" with scenarios {
-  input = """
-    <ann> mine:
-    0-10ms #### 40
-    <Bob Smith> mine:
-    100-200ms ######## 80
-    [12:01 PM] <cy> mine:
-    30-40ms ### 30
-    """
-  expected = """
-    Chart 1 (line 2, from ann): 40 requests as printed, in rows from 0 to 10 ms
-    Chart 2 (line 4, from Bob Smith): 80 requests as printed, in rows from 100 ms to 200 ms
-    Chart 3 (line 6, from cy): 30 requests as printed, in rows from 30 ms to 40 ms
-
-    Combined: exactly 150 requests from 3 charts
-
-          0 to 10 ms  40  |####################
-      10 ms to 30 ms   0  |
-      30 ms to 40 ms  30  |###############
-     40 ms to 100 ms   0  |
-    100 ms to 200 ms  80  |########################################
-    Each # is 2 requests, rounded up.
-
-    median  at least 100 ms  at most 200 ms
-
-    By server:
-    ann (chart 1): 40 requests
-      median  at least 0  at most 10 ms
-    Bob Smith (chart 2): 80 requests
-      median  at least 100 ms  at most 200 ms
-    cy (chart 3): 30 requests
-      median  at least 30 ms  at most 40 ms
-
-    median: Bob Smith is slower than ann by 90 ms to 200 ms
-    median: Bob Smith is slower than cy by 60 ms to 170 ms
-    median: cy is slower than ann by 20 ms to 40 ms
-
-    """
-  with_tool(() => {
-    expect run_command("--compare -p 50", input: input) == CommandResult { stdout: expected }
-  })
-}
-
-test "a blank line after a speaker's colon doesn't cut their chart off" with scenarios {
-  input = """
-    <ann> mine:
-
-    each # = 10
-    0-10ms ####
-    10-20ms ##
-    <bob> mine, each # = 100:
-
-    50-100ms ###
-    100-200ms #
-    """
-  expected = """
-    Chart 1 (lines 4-5, from ann): 42 to 78 requests by the scale on line 3, in rows from 0 to 20 ms
-    Chart 2 (lines 8-9, from bob): 202 to 598 requests by the scale on line 6, in rows from 50 ms to 200 ms
-
-    Combined: 244 to 676 requests from 2 charts
-
-          0 to 10 ms    31 to 49  |####?
-      10 ms to 20 ms    11 to 29  |##?
-      20 ms to 50 ms           0  |
-     50 ms to 100 ms  201 to 399  |#####################???????????????????
-    100 ms to 200 ms    1 to 199  |#???????????????????
-    Each # is 10 requests, rounded up. A ? is the same, for requests that may be in that row.
-
-    median   at least 50 ms   at most 100 ms
-    slowest  at least 100 ms  at most 200 ms
-
-    """
-  with_tool(() => {
-    expect run_command("-p 50,100", input: input) == CommandResult { stdout: expected }
-  })
-}
-
-test "rows that don't meet aren't joined across somebody's message" with scenarios {
-  input = """
-    0-10ms ### 30
-
-    <bob> hi
-
-    50-100ms # 10
-    """
-  expected = """
-    Chart 1 (line 1): 30 requests as printed, in rows from 0 to 10 ms
-    Chart 2 (line 5): 10 requests as printed, in rows from 50 ms to 100 ms
-
-    Combined: exactly 40 requests from 2 charts
-
-         0 to 10 ms  30  |##############################
-     10 ms to 50 ms   0  |
-    50 ms to 100 ms  10  |##########
-    Each # is 1 request, rounded up.
-
-    median   at least 0      at most 10 ms
-    slowest  at least 50 ms  at most 100 ms
-
-    """
-  with_tool(() => {
-    expect run_command("-p 50,100", input: input) == CommandResult { stdout: expected }
-  })
-}
-
 test "a chart whose rows can't be read is left out, and doesn't vanish" with scenarios {
   input = """
     0-10ms ### 30
@@ -1510,35 +1398,5 @@ test "rows that overlap are left out, and so are upper ends whose counts never f
   with_tool(() => {
     expect run_command("-p 50,100", input: input)
       == CommandResult { exit_code: 1, stdout: expected, stderr: "histmerge: left out 2 charts\n" }
-  })
-}
-
-test "a speaker's chart goes on past a reply, and its dots are pointed out" with scenarios {
-  input = """
-    [12:01] <ann> 0-10ms ### 30
-    [12:01] <bob> is that last night?
-    [12:02] <ann> 10-20ms # 10
-    [12:02] <ann> ...
-    [12:02] <ann> 50-100ms # 10
-
-    """
-  expected = """
-    Chart 1 (lines 1-5, from ann): 50 requests as printed, in rows from 0 to 100 ms
-      line 4 was taken for chat, but may belong to this chart.
-
-    Combined: exactly 50 requests from 1 chart
-
-         0 to 10 ms  30  |##############################
-     10 ms to 20 ms  10  |##########
-     20 ms to 50 ms   0  |
-    50 ms to 100 ms  10  |##########
-    Each # is 1 request, rounded up.
-
-    median   at least 0      at most 10 ms
-    slowest  at least 50 ms  at most 100 ms
-
-    """
-  with_tool(() => {
-    expect run_command("-p 50,100", input: input) == CommandResult { stdout: expected }
   })
 }

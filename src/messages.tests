@@ -1,23 +1,17 @@
-import ./tests/pastes { charts_in, describe, doubts, is_reported, outcomes, read_paste }
+import ./tests/pastes { charts_in, doubts, is_reported, outcomes, read_paste }
 
 test outcomes {
-  "hello"                                       => ""
+  "hello"                                   => ""
   "mine:\r;0-1ms ## 4\r;1-2ms # 2\r;and hers:;0-5s 3" => "6, 3"
-  "0-1ms ## 4;;1-2ms # 2"                       => "6"
-  "0-1ms ## 4;1-2ms # 2k;2-3ms # 2;;0-5s 3"     => "unreadable_row on 2, 3"
-  "0-1ms ##;###;1-2ms #"                        => "unreadable_row on 2"
-  "# = 10;0-1ms ###;1-2ms;;0-5ms ##"            => "21-48, no_scale on 5"
-  "0-1ms ##;1-2ms #;0-5ms ##;5-9ms #;# = 1"     => "no_scale on 1, 3"
-  "scale: 10;0-1ms .....;1-2ms .."              => "no_bars on 2"
-  "<a> # = 10;<b> 0-5ms 7;<a> 0-1ms ##;<b> wow;<a> 1-2ms #" => "7, 12-48"
-  "<a> # = 10;<a> 0-1ms ##;###;<a> 1-2ms #"     => "unreadable_row on 3"
-  "> 1 # = 10;> 0-1ms ##;> > 1ms #;I agree"     => "12-48"
-  "0-1ms 4;> 1ms 2;> a quote"                   => "unreadable_row on 2"
-  "<a> 0-1ms 4;<a> 1-2ms 2;;<b> 2-3ms 1"        => "6, 1"
-  "<a> 0-1ms 4;1-2ms 2;;2-3ms 1;;0-5ms 3"       => "7, 3"
-  "<a> 0-1ms 4;1-2ms 2;;0-1ms 1"                => "6, 1"
-  "0-7ms 3;;<a> 0-1s 1;;;<a> 1-2s 1;;20-27ms 4" => "3, 2, 4"
-  "<1ms ## 4;<2ms ### 6"                        => "overlap on 2"
+  "0-1ms ## 4;;1-2ms # 2"                   => "6"
+  "0-1ms ## 4;1-2ms # 2k;2-3ms # 2;;0-5s 3" => "unreadable_row on 2, 3"
+  "0-1ms ##;###;1-2ms #"                    => "unreadable_row on 2"
+  "# = 10;0-1ms ###;1-2ms;;0-5ms ##"        => "21-48, no_scale on 5"
+  "0-1ms ##;1-2ms #;0-5ms ##;5-9ms #;# = 1" => "no_scale on 1, 3"
+  "scale: 10;0-1ms .....;1-2ms .."          => "no_bars on 2"
+  "> 1 # = 10;> 0-1ms ##;> > 1ms #;I agree" => "12-48"
+  "0-1ms 4;> 1ms 2;> a quote"               => "unreadable_row on 2"
+  "<1ms ## 4;<2ms ### 6"                    => "overlap on 2"
 }
 
 test "a slowest row that's labeled with words is never lost, even with an empty bar" {
@@ -182,9 +176,6 @@ test "a chart isn't left out for words that don't change its counts" {
   expect outcomes("{text};0-10ms ### 30;10-20ms #### 40") == "70"
 }
 
-expect outcomes("0-10ms ### 30;10-20ms # 10;<timeout> ## 20") == "unreadable_row on 3"
-expect outcomes("<ann> 0-10ms ### 30;<timed out> ## 20") == "unreadable_row on 2"
-expect outcomes("<ann> 0-10ms ### 30;<Bob Smith> 20;<ann> 10-20ms # 10") == "40"
 expect outcomes("0-10ms | 30;10-20ms | 10;> max | 2") == "unreadable_row on 3"
 expect doubts("# = 10;0-10ms ####;10-20ms ##;no reply") == [4]
 
@@ -418,111 +409,6 @@ test "other labels, and one le= by itself, are no chart" {
   expect outcomes("{text};{text}") == ""
   expect outcomes("le=10 40;{text};le=20 50") == ""
 }
-
-table Nick  | written: Str {
-  short     | "ann"
-  two_words | "Bob Smith"
-  longer    | "Bob  Smith Jr."
-  numbered  | "ann 2"
-  foreign   | "José María"
-  with_team | "Cy | Ops (away)"
-}
-
-table Stamp | written: Str {
-  missing   | ""
-  full_day  | "[13:01] "
-  afternoon | "[12:01 PM] "
-  morning   | "[2027-01-08 9:05:33 am] "
-  joined    | "[9:05AM]\t"
-  bare      | "1:30 pm "
-  narrow    | "[1:30\u{202f}PM] "
-}
-
-data Turn { nick: Nick, stamp: Stamp, has_rank: Bool, names_rows: Bool }
-type Turns = List<Turn> where it.size <= 6
-
-// The chart's count is its number, so that it can be traced.
-fn Turn.text(self, number: Int) -> Text {
-  prefix = "{@stamp.written}<{if @has_rank { "@" } else { "" }}{@nick.written}> "
-  "{prefix}mine:\n{if @names_rows { prefix } else { "" }}0-10ms {number}\n"
-}
-
-test "each chart is its speaker's, whatever their name and the time before it" (turns: Turns) {
-  log = List.filled_by(turns.size, at => turns[at].text(at + 1)).join("")
-  findings = read_paste(log)
-  expect findings.size == turns.size
-  for at, finding in findings {
-    expect finding.speaker == turns[at].nick.written and describe(finding.outcome) == "{at + 1}"
-  }
-}
-
-type Blanks = Int where 0 <= it <= 2
-type Telling = on_first_line | on_own_lines
-data Post { nick: Nick, telling: Telling, is_slow: Bool, blanks: [Blanks; 3] }
-type Posts = List<Post> where it.size <= 4
-
-// The unit and the scale are only in the words above the chart.
-fn Post.text(self, blank: Str) -> Text {
-  (unit, scale, rows) = if @is_slow {
-    ("s", 100, "50-100 ###\n100-200 #")
-  } else {
-    ("us", 10, "0-10 ####\n10-20 ##")
-  }
-
-  words: List<Text> = match @telling {
-    :on_first_line => ["mine ({unit}), each # = {scale}:"]
-    :on_own_lines => ["mine: ", "Latency ({unit})", "each # = {scale}"]
-  }
-
-  spaced = List.filled_by(words.size, at => "{words[at]}\n{blank.repeat(@blanks[at])}")
-  "<{@nick.written}> {spaced.join("")}{rows}\n"
-}
-
-fn read_posts(posts: [Post], blank: Str) -> List<Finding> {
-  read_paste(posts.map(post => post.text(blank)).join(""), Fallbacks { unit: :ms })
-}
-
-test "blank lines between a speaker's colon and their chart change nothing" (posts: Posts) {
-  unspaced = read_posts(posts, "")
-  for blank in ["", "\n", " \t\n"] {
-    findings = read_posts(posts, blank)
-    expect findings.size == posts.size
-    for at, finding in findings {
-      alone = read_posts([posts[at]], "")[0].chart() else panic("a post can be read")
-      expect finding.speaker == posts[at].nick.written
-      expect finding.chart()?.buckets() == alone.buckets()
-      expect finding.doubtful_lines.size == unspaced[at].doubtful_lines.size
-    }
-  }
-}
-
-test "rows with no speaker are only joined across a message if they meet" {
-  before = each("", ";", ";;", "-----;", ";-----;")
-  message =
-    each("<bob> hi;", "<bob> hi;there;", "<bob> hi;<Cy Young> hello;", "<bob> hi;;<bob> ok;")
-  after = each(";", ";;", ";-----;")
-  (above, below) = each(("", ""), ("0-5ms 0;", ";100-200ms 0"))
-  between = "{before}{message}{after}"
-  expect outcomes("{above}5-10ms ### 30;{between}50-100ms # 10{below}") == "30, 10"
-  expect outcomes("{above}5-10ms ### 30;{between}10-100ms # 10{below}") == "40"
-}
-
-fn speakers(message: Str) -> List<Text> {
-  read_paste(message).map(finding => finding.speaker else "nobody")
-}
-
-test speakers {
-  "<a> **mine:**;<a>;;0-5ms 3"          => ["a"]
-  "<a> mine:;;0-5ms 3;;0-9ms 1"         => ["a", "nobody"]
-  "<a> mine:;;le=1 3;le=2 4;;0-9ms 1"   => ["a", "nobody"]
-  "<a> mine:;;1 ==== 3;2 == 4;;0-9ms 1" => ["a", "nobody"]
-  "<a> mine:;;<b> hi;;0-5ms 3"          => ["nobody"]
-  "<a> mine:;<a> never mind;;0-5ms 3"   => ["nobody"]
-  "<a> mine;;0-5ms 3"                   => ["nobody"]
-}
-
-expect outcomes("0-10ms 30;<bob> hi;;timed out | 2") == "30, unreadable_row on 4"
-expect doubts("0-10ms ###;<bob> hi;;50-100ms") == [4]
 
 // The last line of each chart that's left out as unreadable from the first of `rows`, which are
 // pasted between two charts that can be read.

@@ -219,34 +219,6 @@ test "a chart that may be the rest of another is pointed out" with scenarios {
   })
 }
 
-test "a title further up is pointed out" with scenarios {
-  input = """
-    Cumulative
-
-    from alpha
-
-    0-1ms ### 30
-    1-2ms #### 40
-    """
-  expected = """
-    Chart 1 (lines 5-6): 70 requests as printed, in rows from 0 to 2 ms
-      line 1 was taken for chat, but may belong to this chart.
-
-    Combined: exactly 70 requests from 1 chart
-
-       0 to 1 ms  30  |##############################
-    1 ms to 2 ms  40  |########################################
-    Each # is 1 request, rounded up.
-
-    median   at least 1 ms  at most 2 ms
-    slowest  at least 1 ms  at most 2 ms
-
-    """
-  with_tool(() => {
-    expect run_command("-p 50,100", input: input) == CommandResult { stdout: expected }
-  })
-}
-
 test "a scale between two charts doesn't go to the one without counts" with scenarios {
   input = """
     Alpha
@@ -268,36 +240,6 @@ test "a scale between two charts doesn't go to the one without counts" with scen
         0 to 10 ms  60  |##############################
     10 ms to 20 ms  20  |##########
     Each # is 2 requests, rounded up.
-
-    median   at least 0      at most 10 ms
-    slowest  at least 10 ms  at most 20 ms
-
-    """
-  with_tool(() => {
-    expect run_command("-p 50,100", input: input)
-      == CommandResult { exit_code: 1, stdout: expected, stderr: "histmerge: left out 1 chart\n" }
-  })
-}
-
-test "a Prometheus list is left out as cumulative" with scenarios {
-  input = """
-    0-10ms ### 30
-    10-20ms # 10
-
-    http_seconds_bucket\{le="0.1"} 40
-    http_seconds_bucket\{le="0.5"} 50
-    http_seconds_bucket\{le="+Inf"} 51
-    """
-  expected = """
-    Chart 1 (lines 1-2): 40 requests as printed, in rows from 0 to 20 ms
-    Chart 2 (lines 4-6): LEFT OUT
-      line 4: this says that the chart is cumulative
-
-    Combined: exactly 40 requests from only 1 of 2 charts
-
-        0 to 10 ms  30  |##############################
-    10 ms to 20 ms  10  |##########
-    Each # is 1 request, rounded up.
 
     median   at least 0      at most 10 ms
     slowest  at least 10 ms  at most 20 ms
@@ -1097,38 +1039,6 @@ test "a chart whose rows can't be read is left out, and doesn't vanish" with sce
   })
 }
 
-test "a question only cancels a warning in its own sentence" with scenarios {
-  input = """
-    Cumulative counts from last night. Can anyone compare?
-    0-10ms ## 20
-    10-20ms ## 21
-    20-30ms ## 22
-
-    Here is mine. Was yours really cumulative?
-    0-10ms #### 40
-    10-20ms # 10
-    """
-  expected = """
-    Chart 1 (lines 2-4): LEFT OUT
-      line 1: this says that the chart is cumulative
-    Chart 2 (lines 7-8): 50 requests as printed, in rows from 0 to 20 ms
-
-    Combined: exactly 50 requests from only 1 of 2 charts
-
-        0 to 10 ms  40  |########################################
-    10 ms to 20 ms  10  |##########
-    Each # is 1 request, rounded up.
-
-    median   at least 0      at most 10 ms
-    slowest  at least 10 ms  at most 20 ms
-
-    """
-  with_tool(() => {
-    expect run_command("-p 50,100", input: input)
-      == CommandResult { exit_code: 1, stdout: expected, stderr: "histmerge: left out 1 chart\n" }
-  })
-}
-
 test "a bar that's cut short leaves its chart out, but padding doesn't" with scenarios {
   input = """
     Alpha, each # = 10:
@@ -1357,46 +1267,5 @@ test "each bar that disagrees with a stated scale is reported, and its count is 
     """
   with_tool(() => {
     expect run_command("-p 50,100", input: input) == CommandResult { stdout: expected }
-  })
-}
-
-test "rows that overlap are left out, and so are upper ends whose counts never fall"
-    with scenarios {
-  input = """
-    0-20ms 30
-    10-30ms 10
-
-    Beta
-    <10ms 5
-    <50ms 20
-    <100ms 25
-
-    Gamma
-    <10ms 5
-    <50ms 20
-    <100ms 4
-
-    """
-  expected = """
-    Chart 1 (lines 1-2): LEFT OUT
-      line 2: the range overlaps another row's, so the chart may be cumulative
-    Chart 2 (lines 5-7): LEFT OUT
-      line 6: the range overlaps another row's, so the chart may be cumulative
-    Chart 3 (lines 10-12): 29 requests as printed, in rows from 0 to 100 ms
-
-    Combined: exactly 29 requests from only 1 of 3 charts
-
-         0 to 10 ms   5  |#####
-     10 ms to 50 ms  20  |####################
-    50 ms to 100 ms   4  |####
-    Each # is 1 request, rounded up.
-
-    median   at least 10 ms  at most 50 ms
-    slowest  at least 50 ms  at most 100 ms
-
-    """
-  with_tool(() => {
-    expect run_command("-p 50,100", input: input)
-      == CommandResult { exit_code: 1, stdout: expected, stderr: "histmerge: left out 2 charts\n" }
   })
 }

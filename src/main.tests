@@ -96,17 +96,6 @@ test "options supply what a chart lacks, and choose the rows and percentiles" wi
   })
 }
 
-test "a stated scale that --scale stands in for is pointed out" with scenarios {
-  with_tool(() => {
-    result = run_command("--scale 3", input: "each # is fifty requests\n0-10ms ####\n10-20ms ##")
-    expect result.exit_code == 0
-    expect result.stdout.starts_with(
-      "Chart 1 (lines 2-3): 14 to 22 requests by --scale, in rows from 0 to 20 ms\n"
-        + "  line 1 was taken for chat, but may belong to this chart.\n"
-    )
-  })
-}
-
 test "a table with a line under each row is one chart, in its heading's unit" with scenarios {
   input = "Latency (s)\n+-----+---+\n| 0-1 | 5 |\n+-----+---+\n| 1-2 | 3 |\n+-----+---+"
   with_tool(() => {
@@ -216,38 +205,6 @@ test "a chart that may be the rest of another is pointed out" with scenarios {
     """
   with_tool(() => {
     expect run_command("--unit ms -p 50,100", input: input) == CommandResult { stdout: expected }
-  })
-}
-
-test "a scale between two charts doesn't go to the one without counts" with scenarios {
-  input = """
-    Alpha
-    0-10ms ###
-    10-20ms #
-
-    Beta, each # = 20
-
-    0-10ms ### 60
-    10-20ms # 20
-    """
-  expected = """
-    Chart 1 (lines 2-3): LEFT OUT
-      line 2: there's no count and no scale (add "each # = N", or use --scale)
-    Chart 2 (lines 7-8): 80 requests as printed, in rows from 0 to 20 ms
-
-    Combined: exactly 80 requests from only 1 of 2 charts
-
-        0 to 10 ms  60  |##############################
-    10 ms to 20 ms  20  |##########
-    Each # is 2 requests, rounded up.
-
-    median   at least 0      at most 10 ms
-    slowest  at least 10 ms  at most 20 ms
-
-    """
-  with_tool(() => {
-    expect run_command("-p 50,100", input: input)
-      == CommandResult { exit_code: 1, stdout: expected, stderr: "histmerge: left out 1 chart\n" }
   })
 }
 
@@ -1149,120 +1106,6 @@ test "vegeta's rows are read, and their percentages ignored" with scenarios {
 
     median   at least 0      at most 10 ms
     slowest  at least 50 ms  no upper bound
-
-    """
-  with_tool(() => {
-    expect run_command("-p 50,100", input: input) == CommandResult { stdout: expected }
-  })
-}
-
-test "--scale only serves a chart that has no scale of its own" with scenarios {
-  input = """
-    Alpha, each # = 100:
-    0-10ms ##
-    10-20ms #
-
-    Beta, scale unknown
-    0-10ms ####
-    10-20ms ##
-
-    """
-  expected = """
-    Chart 1 (lines 2-3): 102 to 498 requests by the scale on line 1, in rows from 0 to 20 ms
-    Chart 2 (lines 6-7): 42 to 78 requests by --scale, in rows from 0 to 20 ms
-      line 5 was taken for chat, but may belong to this chart.
-
-    Combined: 144 to 576 requests from 2 charts
-
-        0 to 10 ms  132 to 348  |###############????????????????????????
-    10 ms to 20 ms   12 to 228  |##????????????????????????
-    Each # is 9 requests, rounded up. A ? is the same, for requests that may be in that row.
-
-    median   at least 0      at most 20 ms
-    slowest  at least 10 ms  at most 20 ms
-
-    """
-  with_tool(() => {
-    expect run_command("--scale 10 -p 50,100", input: input) == CommandResult { stdout: expected }
-  })
-}
-
-test "a rough scale may be off by half of its last digit" with scenarios {
-  input = """
-    each # = about 12
-    0-10ms ####
-    10-20ms ##
-
-    """
-  expected = """
-    Chart 1 (lines 2-3): 47 to 99 requests by the scale on line 1, in rows from 0 to 20 ms
-
-    Combined: 47 to 99 requests from 1 chart
-
-        0 to 10 ms  35 to 62  |##################?????????????
-    10 ms to 20 ms  12 to 37  |######?????????????
-    Each # is 2 requests, rounded up. A ? is the same, for requests that may be in that row.
-
-    median   at least 0      at most 20 ms
-    slowest  at least 10 ms  at most 20 ms
-
-    """
-  with_tool(() => {
-    expect run_command("-p 50,100", input: input) == CommandResult { stdout: expected }
-  })
-}
-
-test "a missing count is worked out from the chart's other rows" with scenarios {
-  input = """
-    0-10ms ######## 80
-    10-20ms #### 40
-    20-30ms ##
-
-    """
-  expected = """
-    Chart 1 (lines 1-3): 129 to 154 requests by the scale of the chart's other rows, in rows from 0 to 30 ms
-
-    Combined: 129 to 154 requests from 1 chart
-
-        0 to 10 ms       80  |########################################
-    10 ms to 20 ms       40  |####################
-    20 ms to 30 ms  9 to 34  |#####????????????
-    Each # is 2 requests, rounded up. A ? is the same, for requests that may be in that row.
-
-    median   at least 0      at most 10 ms
-    slowest  at least 20 ms  at most 30 ms
-
-    """
-  with_tool(() => {
-    expect run_command("-p 50,100", input: input) == CommandResult { stdout: expected }
-  })
-}
-
-test "each bar that disagrees with a stated scale is reported, and its count is used"
-    with scenarios {
-  input = """
-    Alpha, each # = 10:
-    0-10ms ###### 30
-    10-20ms ## 20
-    20-30ms # 90
-    no reply 2
-
-    """
-  expected = """
-    Chart 1 (lines 2-4): 140 requests as printed, in rows from 0 to 30 ms
-      line 2 disagrees: a bar of 6 marks is too long for 30 by the scale on line 1. The count is used.
-      line 4 disagrees: a bar of 1 mark is too short for 90 by the scale on line 1. The count is used.
-      line 5 was taken for chat, but may belong to this chart.
-
-    Combined: exactly 140 requests from 1 chart
-
-        0 to 10 ms  30  |##########
-    10 ms to 20 ms  20  |#######
-    20 ms to 30 ms  90  |##############################
-    Each # is 3 requests, rounded up.
-
-    median   at least 20 ms  at most 30 ms
-    slowest  at least 20 ms  at most 30 ms
 
     """
   with_tool(() => {

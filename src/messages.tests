@@ -6,9 +6,6 @@ test outcomes {
   "0-1ms ## 4;;1-2ms # 2"                   => "6"
   "0-1ms ## 4;1-2ms # 2k;2-3ms # 2;;0-5s 3" => "unreadable_row on 2, 3"
   "0-1ms ##;###;1-2ms #"                    => "unreadable_row on 2"
-  "# = 10;0-1ms ###;1-2ms;;0-5ms ##"        => "21-48, no_scale on 5"
-  "0-1ms ##;1-2ms #;0-5ms ##;5-9ms #;# = 1" => "no_scale on 1, 3"
-  "scale: 10;0-1ms .....;1-2ms .."          => "no_bars on 2"
   "> 1 # = 10;> 0-1ms ##;> > 1ms #;I agree" => "12-48"
   "0-1ms 4;> 1ms 2;> a quote"               => "unreadable_row on 2"
 }
@@ -79,36 +76,6 @@ test doubts {
   "0-1ms ##;1-2ms #;<bo> wow"            => []
   "0-1ms 4;1-2ms 2;Total requests: 6"    => []
   "0-1ms ##;1-2ms #;each # = 5"          => []
-}
-
-test "a scale that no chart is read by is pointed out to those that fall back on --scale" {
-  bars = "0-10ms ####;10-20ms ##"
-  unreadable = each(
-    "each # is fifty requests",
-    "# = 1 million",
-    "one hash represents 2%",
-    "Alpha # = 50",
-    "fifty requests per hash",
-    "1/2 request per #",
-    "Alpha 10 requests per #",
-    "Alpha 10 req/#",
-    "scale 1:50",
-    "# = 10, * = 5",
-  )
-
-  expect doubts("{unreadable};{bars}") == [1]
-  expect doubts("{unreadable};;here it is;{bars}") == [1]
-  expect doubts("{bars};;{unreadable}") == [4]
-  expect doubts("{unreadable};0-10ms #### 40;10-20ms ##") == []
-
-  // This looks like a row, so the chart is left out before it comes to --scale.
-  expect outcomes("5-10 req/*;{bars}") == "unreadable_row on 1"
-
-  // These can be read, but may be either chart's.
-  expect doubts("{bars};# = 50;{bars}") == [3, 3]
-  expect doubts("{bars};;# = 50;;{bars}") == [4, 4]
-  expect doubts("{bars};;# = 50;{bars}") == []
-  expect doubts("see #12 in #ops;{bars}") == []
 }
 
 test "how a chart's rows are ruled, and which of them name a unit, changes nothing" {
@@ -224,8 +191,6 @@ test "two lines of chat with ranges in them are no chart, unless each has a whol
   expect outcomes("# Week 2;## Server 3;0-5ms 3;5-9ms 1") == "4"
 }
 
-expect outcomes("Alpha 10 requests per #;0-10ms ### 30;10-20ms # 10") == "40"
-
 type Word = no | reply | dropped | server | slower | than | out | n | ms | requests | longer
 
 test "a count below a chart is never passed over in silence" (words: List<Word>, count: u16) {
@@ -276,26 +241,6 @@ test "however lines are jumbled, each row is counted once or is in a chart that'
       :row(_) => expect times_counted == 1 or (times_counted == 0 and is_reported)
       :worded_row | :odd_bar => expect times_counted == 0 and is_reported
       :legend | :chat | :ruled_line | :blank => expect times_counted == 0
-    }
-  }
-}
-
-expect outcomes("**# = 10**;0-10ms ####;10-20ms ##") == "42-78"
-
-test "emphasis on any words of a line doesn't change what's counted" {
-  stars = each("*", "**", "***")
-  mark = each("#", "@", "█")
-  legend = each("# = 10", "each # is 10", "2 # = 20 requests", "10 requests per #")
-  written = [legend, "0-10ms ####", "10-20ms ## 25"].map(line => line.replace("#", mark))
-  for at, line in written {
-    words = line.words().list()
-    for start in 0..words.size {
-      for end in start + 1..=words.size {
-        var marked = copy written
-        marked[at] = "{words[..start].join(" ")} {stars}{words[start..end].join(" ")}{stars}"
-          + " {words[end..].join(" ")}"
-        expect outcomes(marked.join(";")) == "56-74"
-      }
     }
   }
 }

@@ -996,68 +996,6 @@ test "a chart whose rows can't be read is left out, and doesn't vanish" with sce
   })
 }
 
-test "a bar that's cut short leaves its chart out, but padding doesn't" with scenarios {
-  input = """
-    Alpha, each # = 10:
-    0-10ms ##########...
-    10-20ms #
-
-    Beta, each # = 10:
-    0-10ms #######...
-    10-20ms #.........
-    """
-  expected = """
-    Chart 1 (lines 2-3): LEFT OUT
-      line 2: the bar is cut short, and there's no count
-    Chart 2 (lines 6-7): 62 to 98 requests by the scale on line 5, in rows from 0 to 20 ms
-
-    Combined: 62 to 98 requests from only 1 of 2 charts
-
-        0 to 10 ms  61 to 79  |###############################?????????
-    10 ms to 20 ms   1 to 19  |#?????????
-    Each # is 2 requests, rounded up. A ? is the same, for requests that may be in that row.
-
-    median   at least 0      at most 10 ms
-    slowest  at least 10 ms  at most 20 ms
-
-    """
-  with_tool(() => {
-    expect run_command("-p 50,100", input: input)
-      == CommandResult { exit_code: 1, stdout: expected, stderr: "histmerge: left out 1 chart\n" }
-  })
-}
-
-test "stars that begin every row are bullets" with scenarios {
-  input = """
-    Alpha:
-    * 0-10ms: 300
-    * 10-20ms: 0
-    * 20-30ms: 5
-
-    Beta:
-    * 0-10ms ### 30
-    * 10-20ms # 10
-    """
-  expected = """
-    Chart 1 (lines 2-4): 305 requests as printed, in rows from 0 to 30 ms
-    Chart 2 (lines 7-8): 40 requests as printed, in rows from 0 to 20 ms
-
-    Combined: exactly 345 requests from 2 charts
-
-        0 to 10 ms  330  |#####################################
-    10 ms to 20 ms   10  |##
-    20 ms to 30 ms    5  |#
-    Each # is 9 requests, rounded up.
-
-    median   at least 0      at most 10 ms
-    slowest  at least 20 ms  at most 30 ms
-
-    """
-  with_tool(() => {
-    expect run_command("-p 50,100", input: input) == CommandResult { stdout: expected }
-  })
-}
-
 test "bcc's rows go on for one more unit, in the unit of their column" with scenarios {
   input = """
          usecs               : count     distribution

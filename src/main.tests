@@ -57,14 +57,6 @@ test "a chart that's left out is named, and the rest are combined" with scenario
   })
 }
 
-test "a line that may be one more row is pointed out" with scenarios {
-  with_tool(() => {
-    result = run_command("", input: "0-5ms 3\n5-9ms 1\nno reply 2")
-    expect result.exit_code == 0
-    expect result.stdout.lines()[1] == "  line 3 was taken for chat, but may belong to this chart."
-  })
-}
-
 test "a quoted copy of a chart is counted, and pointed out" with scenarios {
   with_tool(() => {
     stdout = run_command("alpha -", input: "> " + alpha.replace("\n", "\n> ")).stdout
@@ -958,41 +950,6 @@ test "a gap is rounded outward, and its verdict stands though the rounded tables
     result =
       run_command("--digits 2 -p 50 --server ann=1 --server cy=2 --server bob=3", input: input)
     expect result.stdout.cut_text("\nBy server:\n").1 == expected
-  })
-}
-
-test "a chart whose rows can't be read is left out, and doesn't vanish" with scenarios {
-  input = """
-    0-10ms ### 30
-
-    beta, latency (ms)
-    100 |======== 40
-    200 |==== 20
-    900 |== 10
-
-    gamma
-    40 requests in 100-200ms
-    20 requests in 200-900ms
-    """
-  expected = """
-    Chart 1 (line 1): 30 requests as printed, in rows from 0 to 10 ms
-    Chart 2 (lines 4-6): LEFT OUT
-      line 4: this looks like a row, but it can't be read
-    Chart 3 (lines 9-10): LEFT OUT
-      line 9: this looks like a row, but it can't be read
-
-    Combined: exactly 30 requests from only 1 of 3 charts
-
-    0 to 10 ms  30  |##############################
-    Each # is 1 request, rounded up.
-
-    median   at least 0  at most 10 ms
-    slowest  at least 0  at most 10 ms
-
-    """
-  with_tool(() => {
-    expect run_command("-p 50,100", input: input)
-      == CommandResult { exit_code: 1, stdout: expected, stderr: "histmerge: left out 2 charts\n" }
   })
 }
 

@@ -4,7 +4,7 @@
 // These tests run the real main on a simulated machine.
 import server/scenarios { CommandResult, run_command, start_command, write_file }
 
-const alpha = """
+pub const alpha = """
   Here's alpha:
   0-10ms   ######## 80
   10-20ms  ### 31
@@ -57,13 +57,6 @@ test "a chart that's left out is named, and the rest are combined" with scenario
   })
 }
 
-test "a quoted copy of a chart is counted, and pointed out" with scenarios {
-  with_tool(() => {
-    stdout = run_command("alpha -", input: "> " + alpha.replace("\n", "\n> ")).stdout
-    expect stdout.contains("  This repeats chart 1. Both are counted.\n\nCombined: exactly 240 ")
-  })
-}
-
 test "options supply what a chart lacks, and choose the rows and percentiles" with scenarios {
   expected = """
     Chart 1 (lines 1-2): 7 to 13 requests by --scale, in rows from 0 to 9 s
@@ -85,14 +78,6 @@ test "options supply what a chart lacks, and choose the rows and percentiles" wi
 
     refused = run_command("-p 101 alpha")
     expect refused.exit_code == 2 and refused.stderr.contains("--percentiles takes numbers")
-  })
-}
-
-test "a table with a line under each row is one chart, in its heading's unit" with scenarios {
-  input = "Latency (s)\n+-----+---+\n| 0-1 | 5 |\n+-----+---+\n| 1-2 | 3 |\n+-----+---+"
-  with_tool(() => {
-    expect run_command("--unit ms", input: input).stdout.lines()[..2]
-      == ["Chart 1 (lines 3-5): 8 requests as printed, in rows from 0 to 2 s", ""]
   })
 }
 
@@ -137,149 +122,6 @@ test "a reader that goes away ends the tool with 141" with scenarios {
     process = start_command("alpha")
     process.close_output()
     expect process.wait_for_exit(1m) == 141
-  })
-}
-
-test "a chart in two pieces keeps its heading" with scenarios {
-  input = """
-    Response time (s)
-    0-1 ### 30
-    1-2 # 10
-
-    2-3 # 10
-    3-4 # 10
-    """
-  expected = """
-    Chart 1 (lines 2-6): 60 requests as printed, in rows from 0 to 4 s
-
-    Combined: exactly 60 requests from 1 chart
-
-      0 to 1 s  30  |##############################
-    1 s to 2 s  10  |##########
-    2 s to 3 s  10  |##########
-    3 s to 4 s  10  |##########
-    Each # is 1 request, rounded up.
-
-    median   at least 0    at most 1 s
-    slowest  at least 3 s  at most 4 s
-
-    """
-  with_tool(() => {
-    expect run_command("--unit ms -p 50,100", input: input) == CommandResult { stdout: expected }
-  })
-}
-
-test "a chart that may be the rest of another is pointed out" with scenarios {
-  input = """
-    Response time (s)
-    0-1 ### 30
-    1-2 # 10
-    and here are all the slow ones
-    2-3 # 10
-    3-4 # 10
-    """
-  expected = """
-    Chart 1 (lines 2-3): 40 requests as printed, in rows from 0 to 2 s
-    Chart 2 (lines 5-6): 20 requests as printed, in rows from 2 ms to 4 ms
-      This may be the rest of chart 1.
-
-    Combined: exactly 60 requests from 2 charts
-
-       0 to 3 ms  10 to 40  |##########??????????????????????????????
-    3 ms to 4 ms  10 to 40  |##########??????????????????????????????
-     4 ms to 1 s   0 to 30  |??????????????????????????????
-      1 s to 2 s        10  |##########
-    Each # is 1 request, rounded up. A ? is the same, for requests that may be in that row.
-
-    median   at least 0    at most 1 s
-    slowest  at least 1 s  at most 2 s
-
-    """
-  with_tool(() => {
-    expect run_command("--unit ms -p 50,100", input: input) == CommandResult { stdout: expected }
-  })
-}
-
-test "a quotation of some of a chart's rows is counted, and pointed out" with scenarios {
-  input = """
-    0-10ms ### 30
-    10-20ms # 10
-    20-50ms # 10
-
-    ann wrote:
-    > 10-20ms # 10
-    > 20-50ms # 10
-    that looks slow
-    """
-  expected = """
-    Chart 1 (lines 1-3): 50 requests as printed, in rows from 0 to 50 ms
-    Chart 2 (lines 6-7): 20 requests as printed, in rows from 10 ms to 50 ms
-      This repeats part of chart 1. Both are counted.
-
-    Combined: exactly 70 requests from 2 charts
-
-        0 to 10 ms  30  |##############################
-    10 ms to 20 ms  20  |####################
-    20 ms to 50 ms  20  |####################
-    Each # is 1 request, rounded up.
-
-    median   at least 10 ms  at most 20 ms
-    slowest  at least 20 ms  at most 50 ms
-
-    """
-  with_tool(() => {
-    expect run_command("-p 50,100", input: input) == CommandResult { stdout: expected }
-  })
-}
-
-test "rows that all end in 9 go on, even with the row between them omitted" with scenarios {
-  input = """
-    0-9ms ### 30
-    20-29ms # 10
-    """
-  expected = """
-    Chart 1 (lines 1-2): 40 requests as printed, in rows from 0 to 30 ms
-
-    Combined: exactly 40 requests from 1 chart
-
-        0 to 10 ms  30  |##############################
-    10 ms to 20 ms   0  |
-    20 ms to 30 ms  10  |##########
-    Each # is 1 request, rounded up.
-
-    median   at least 0      at most 10 ms
-    slowest  at least 20 ms  at most 30 ms
-
-    """
-  with_tool(() => {
-    expect run_command("-p 50,100", input: input) == CommandResult { stdout: expected }
-  })
-}
-
-test "rows that end in 9 and share an edge end where they say" with scenarios {
-  input = """
-    0-9ms ### 30
-    9-19ms # 10
-
-    0-9ms ## 20
-    9-19ms # 10
-    """
-  expected = """
-    Chart 1 (lines 1-2): 40 requests as printed, in rows from 0 to 19 ms
-    Chart 2 (lines 4-5): 30 requests as printed, in rows from 0 to 19 ms
-
-    Combined: exactly 70 requests from 2 charts
-
-        0 to 9 ms  50  |#########################
-    9 ms to 19 ms  20  |##########
-    Each # is 2 requests, rounded up.
-
-    median   at least 0     at most 9 ms
-    slowest  at least 9 ms  at most 19 ms
-
-    """
-  with_tool(() => {
-    expect run_command("-p 50,100", input: input) == CommandResult { stdout: expected }
   })
 }
 
@@ -950,60 +792,5 @@ test "a gap is rounded outward, and its verdict stands though the rounded tables
     result =
       run_command("--digits 2 -p 50 --server ann=1 --server cy=2 --server bob=3", input: input)
     expect result.stdout.cut_text("\nBy server:\n").1 == expected
-  })
-}
-
-test "bcc's rows go on for one more unit, in the unit of their column" with scenarios {
-  input = """
-         usecs               : count     distribution
-             0 -> 1          : 0        |                    |
-             2 -> 3          : 5        |**                  |
-             4 -> 7          : 40       |********************|
-             8 -> 15         : 10       |*****               |
-
-    """
-  expected = """
-    Chart 1 (lines 2-5): 55 requests as printed, in rows from 0 to 16 us
-
-    Combined: exactly 55 requests from 1 chart
-
-     2 us to 4 us   5  |#####
-     4 us to 8 us  40  |########################################
-    8 us to 16 us  10  |##########
-    Each # is 1 request, rounded up.
-
-    median   at least 4 us  at most 8 us
-    slowest  at least 8 us  at most 16 us
-
-    """
-  with_tool(() => {
-    expect run_command("-p 50,100", input: input) == CommandResult { stdout: expected }
-  })
-}
-
-test "vegeta's rows are read, and their percentages ignored" with scenarios {
-  input = """
-    Bucket           #   %       Histogram
-    [0s,     10ms]   60  60.00%  ############
-    [10ms,   50ms]   30  30.00%  ######
-    [50ms,   +Inf]   10  10.00%  ##
-
-    """
-  expected = """
-    Chart 1 (lines 2-4): 100 requests as printed, in rows from 0 up
-
-    Combined: exactly 100 requests from 1 chart
-
-        0 to 10 ms  60  |##############################
-    10 ms to 50 ms  30  |###############
-     50 ms or more  10  |#####
-    Each # is 2 requests, rounded up.
-
-    median   at least 0      at most 10 ms
-    slowest  at least 50 ms  no upper bound
-
-    """
-  with_tool(() => {
-    expect run_command("-p 50,100", input: input) == CommandResult { stdout: expected }
   })
 }

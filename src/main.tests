@@ -1,7 +1,5 @@
 // These tests run the real main on a simulated machine. Those in tests/ go by subject, and use the
 // same machine.
-
-// These tests run the real main on a simulated machine.
 import server/scenarios { CommandResult, run_command, start_command, write_file }
 
 pub const alpha = """

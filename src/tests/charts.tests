@@ -1,7 +1,7 @@
 // Finding the charts in a paste: where each begins and ends, and what times its rows cover.
 import server/scenarios { CommandResult, run_command }
 import ../main { alpha, with_tool }
-import ./pastes { charts_in, doubts, is_reported, outcomes, read_paste }
+import ./pastes { charts_in, doubts, outcomes, read_paste }
 
 test outcomes {
   "hello"                                   => ""

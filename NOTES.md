@@ -36,9 +36,9 @@ These add to what SPEC.md and README.md say.
 - Stars that pair up as Markdown's emphasis does, as in `**# = 10**`, aren't marks.
 - A remark after `<-` on a row is ignored, unless it's only a count and the row has no other.
 - In brackets, K, M and G are powers of 1,024, as bpftrace has them.
-- A row that goes on past its written end, as `0-9` does before `10-19` and as `4 -> 7` does, goes on
-  for one more unit of its last digit, but never into the next row. So does a single value such as
-  `[1]`.
+- A row that goes on past its written end, as `0-9` does before `10-19` and as `4 -> 7` does, goes
+  on for one more unit of its last digit, but never into the next row. So does a single value such
+  as `[1]`.
 - `<10`, `<50`, `<100` are read as consecutive rows only if a count or a bar falls somewhere among
   them. Otherwise the chart may be cumulative, and is left out.
 - Dots still end a bar if a space or a `|` comes between. A row with only `...` has an empty bar.
@@ -46,13 +46,14 @@ These add to what SPEC.md and README.md say.
 
 ### Where a chart begins and ends
 - A blank line ends a chart, but for the cases that README.md gives, and so do times that start
-  again. A ruled line or `...` doesn't, if the times go on past it. The report points out `...` in or
-  beside a chart, since it may stand for rows.
+  again. A ruled line or `...` doesn't, if the times go on past it. The report points out `...` in
+  or beside a chart, since it may stand for rows.
 - A line that touches a chart and looks like a row leaves the chart out. That's one with a bar of
   known marks, or whose label is only a range, or times and words about speed, as `timed out` is.
-  Below a chart, it's also a wrapped bar or count, or any label with a `|` and a count. A label alone,
-  such as `too slow`, only does so if the row above it has no count. A summary, such as `total | 40`
-  or `p99: 18ms`, is ignored unless it has a bar, but `> max` and `p99+` aren't summaries.
+  Below a chart, it's also a wrapped bar or count, or any label with a `|` and a count. A label
+  alone, such as `too slow`, only does so if the row above it has no count. A summary, such as
+  `total | 40` or `p99: 18ms`, is ignored unless it has a bar, but `> max` and `p99+` aren't
+  summaries.
 - `5-10 min` just below a chart is a row with an empty bar, though it may be chat. The bounds stay
   true, but they widen, and the total is no longer exact.
 - The report points out the nearest line below a chart if it has a count or a range and was taken
@@ -77,19 +78,19 @@ These add to what SPEC.md and README.md say.
 ### Headings, units and warnings
 - A chart's heading is the paragraph above it. One that touches the chart above, and is set apart
   from the one below, is no heading of the lower one, unless it ends with a colon. A country is
-  passed over here, so `10.0.0.1 (US)` has no words to start a paragraph with, and `Alpha: (US)` ends
-  with a colon.
-- A row's unit comes from the row, then the heading, then the other rows if they agree, and last from
-  `--unit`. A heading gives one as in `(ms)`, `times in seconds` or `usecs : count`, but not as in
-  `a few seconds`, `back in seconds` or `duration (s): 60`, nor in a sentence that's a question. If
-  it gives two, the nearer is used, and the report points out the other.
+  passed over here, so `10.0.0.1 (US)` has no words to start a paragraph with, and `Alpha: (US)`
+  ends with a colon.
+- A row's unit comes from the row, then the heading, then the other rows if they agree, and last
+  from `--unit`. A heading gives one as in `(ms)`, `times in seconds` or `usecs : count`, but not as
+  in `a few seconds`, `back in seconds` or `duration (s): 60`, nor in a sentence that's a question.
+  If it gives two, the nearer is used, and the report points out the other.
 - If a chart is read by `--unit`, the report also points out the nearest line above it, and the
   nearest in its own paragraph below it, that plainly names another unit, as `(s)` and `seconds` do.
   `Latency(s)`, `Alpha (US)` and `sec` are only noticed in its heading.
 - A warning leaves a chart out if it's in the heading, the lines that touch the chart below or its
-  scale's line. One further up is pointed out to the next chart in the file, whoever wrote it, and to
-  its own speaker's next chart, unless it's in the footer or the scale's line of the chart before.
-  `log scale` and the like only count if a row has no count.
+  scale's line. One further up is pointed out to the next chart in the file, whoever wrote it, and
+  to its own speaker's next chart, unless it's in the footer or the scale's line of the chart
+  before. `log scale` and the like only count if a row has no count.
 
 ### Bars and scales
 - A bar stands for every count that is less than one mark away from it. One chart needn't round

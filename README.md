@@ -5,9 +5,10 @@ chat or an email. It finds the charts in a pasted message, and combines them eve
 buckets differ. It then prints a new histogram, with lower and upper bounds on the median and other
 percentiles.
 
-**The arithmetic is proved, but reading the text is only tested.** If the charts were read
-correctly, the real percentiles are within the bounds. A chart that's missed or misread can make
-them wrong with no warning, so check the report's list of charts against the message.
+**The arithmetic is proved, but reading the text is only tested.** If the charts were drawn to scale
+and read correctly, the real percentiles of those that were combined are within the bounds. A chart
+that's missed or misread can make the bounds and verdicts wrong with no warning, so check the
+report's list of charts against the message.
 [What's proved](#whats-proved) and [What's only tested](#whats-only-tested) have the details.
 
 ## Combining charts

@@ -14,31 +14,40 @@ pub data Excerpt {
   lines: [Line],
   below: Gap,
   unit: Unit?,  // the heading's
-  legends: List<Legend>,
+  legends: [Legend],
   may_continue: Int?,  // the first line of the chart above, if this one's rows go on from it
 }
 
-// `titles` are the warnings that no chart above them has taken, and `owned_scales` has the lines of
-// the scales that some chart was given.
-pub data Cuttings { excerpts: List<Excerpt>, titles: List<Title>, owned_scales: Set<Int> }
+// One thread, cut up into its charts and the gaps around them. `legends` has each chart's own.
+pub type Cuttings { lines: [Line], blocks: [Block], gaps: List<Gap>, legends: List<List<Legend>> }
 
 pub fn cut_out(lines: [Line], blocks: [Block]) -> Cuttings {
   gaps = find_gaps(lines, blocks)
   legends = assign_legends(gaps)
-  excerpts = List.filled_by(blocks.size, at => Excerpt {
-    above: gaps[at],
-    lines: lines[blocks[at].start..blocks[at].end],
-    below: gaps[at + 1],
-    unit: heading_unit(gaps[at].heading),
-    legends: legends[at],
-    may_continue: continued_block(lines, blocks[..at], blocks[at])
-      .map(upper => lines[upper.start].number),
-  })
+  Cuttings { lines, blocks, gaps, legends }
+}
 
+pub fn Cuttings.excerpt(self, at: Int) -> Excerpt {
+  block = @blocks[at]
+  Excerpt {
+    above: @gaps[at],
+    lines: @lines[block.start..block.end],
+    below: @gaps[at + 1],
+    unit: heading_unit(@gaps[at].heading),
+    legends: @legends[at],
+    may_continue: continued_block(@lines, @blocks[..at], block)
+      .map(upper => @lines[upper.start].number),
+  }
+}
+
+// The lines of the scales that some chart was given.
+pub fn Cuttings.owned_scales(self) -> Set<Int> { line_numbers(@legends.join([])) }
+
+// The warnings that no chart above them has taken.
+pub fn Cuttings.titles(self) -> List<Title> {
   var titles = List<Title>()
-  for at, gap in gaps { titles.append(titles_in(gap, legends.get(at - 1) else [])) }
-
-  Cuttings { excerpts, titles, owned_scales: line_numbers(legends.join([])) }
+  for at, gap in @gaps { titles.append(titles_in(gap, @legends.get(at - 1) else [])) }
+  titles
 }
 
 // Those in the footer of the chart above, or on the lines of its `legends`, are that chart's.

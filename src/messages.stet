@@ -1,7 +1,7 @@
 // Reads every chart in a pasted message.
 import ./caveats { Title }
 import ./charts { Chart, Draft, Fallbacks, NumberedRow, read_chart }
-import ./excerpts { Cuttings, Excerpt, cut_out }
+import ./excerpts { Excerpt, cut_out }
 import ./kinds { sort_lines }
 import ./lines { Line }
 import ./neighbors { find_doubts }
@@ -48,8 +48,10 @@ pub fn read_message(message: Str, source: Str?, fallbacks: Fallbacks) -> List<Fi
 
 fn read_thread(thread: Thread, source: Str?, fallbacks: Fallbacks) -> Reading {
   (lines, blocks) = sort_lines(unquote(thread.lines), has_speaker: thread.speaker is not none)
-  Cuttings { excerpts, titles, owned_scales } = cut_out(lines, blocks)
-  var findings = excerpts.map(excerpt => {
+  cuttings = cut_out(lines, blocks)
+  owned_scales = cuttings.owned_scales()
+  var findings = List.filled_by(blocks.size, at => {
+    excerpt = cuttings.excerpt(at)
     outcome = outcome_of(excerpt, fallbacks)
     is_scale_assumed = outcome is :read(chart) and chart.basis == :fallback
     Finding {
@@ -63,6 +65,7 @@ fn read_thread(thread: Thread, source: Str?, fallbacks: Fallbacks) -> Reading {
     }
   })
 
+  titles = cuttings.titles()
   point_out_titles(edit findings, titles)
   Reading { findings, titles }
 }

@@ -207,7 +207,7 @@ headings with and without a country.
 
 ## What's checked at run time
 Arithmetic never wraps, and a total that's too large is refused. A million rows take up to 20
-seconds on a busy machine, and about 900 MB. `--compare` takes up to twice as long.
+seconds on a busy machine, and about 1 GB. `--compare` takes up to twice as long.
 
 ## What it reads
 These are the usual forms. The places where reading goes wrong are listed under

@@ -15,6 +15,8 @@ pub table Unit | nanos: Int        | spellings: Str {
 }
 
 pub fn unit_named(word: Str) -> Unit? {
+  if word.is_empty() { return none }  // Many numbers have no word after them, so skip the search.
+
   // A capital M is millions of something, and not minutes.
   if word == "M" { return none }
   lower = word.lower_ascii()
